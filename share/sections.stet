@@ -1,6 +1,9 @@
 // What a section is, and how much of the avenue it takes up.
 import json { Json }
 
+// The largest schools have about half this many.
+pub const max_sections = 100
+
 pub type Meters = Decimal(2)
 
 // Distances are worked out in whole centimeters, so that no sum is ever rounded.

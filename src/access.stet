@@ -5,6 +5,7 @@ import server/backend { User }
 import server/private_rows { Private }
 import ../share/sections { Section }
 import ./roles { Role }
+import ./state { State }
 
 // Someone who has been let in. Only this module can make one, so an export can't skip the check.
 pub check Insider { pub readonly id: Text, pub readonly is_director: Bool }
@@ -26,4 +27,13 @@ pub fn Insider.read<T: Copy + Owned>(self, stored: Private<T>) -> T {
 
 pub fn Insider.may_change(self, stored: Private<Section>) -> Bool {
   @is_director or stored.owner == @id
+}
+
+pub fn Insider.section_to_change(self, db: State, id: Str) -> Private<Section> {
+  stored = db.sections.get(id) else fail calls.not_found("That section has been removed.")
+  if not @may_change(stored) {
+    fail calls.forbidden("Only that section's leader or the director can change it.")
+  }
+
+  stored
 }

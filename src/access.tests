@@ -1,7 +1,9 @@
 import server/access_test { Customer }
-import server/scenarios { anonymous }
+import server/scenarios { TestClient, anonymous }
 import server/two_worlds
 import ./account { joined, signed_in }
+import ../share/sections { dancers }
+import ./lineup { change_to, remove_as }
 import ./main { play }
 import ./people { invited }
 
@@ -31,12 +33,25 @@ test "only a director can tell what someone's email address is" with scenarios {
   })
 }
 
+test "a newcomer or a visitor can't tell what's in the parade" with scenarios {
+  set_time_limit(5m)
+  two_worlds.run(play, worlds => {
+    (director, newcomer) = (signed_in("director"), joined("mal"))
+    _ = worlds.secretly(
+      owner: director,
+      outsiders: [newcomer, anonymous()],
+      () => director.post_call(Server.lineup.add(dancers("Baianas", 80))),
+    )
+  })
+}
+
 // This is called for each of two leaders, on one server.
 fn set_up_users(name: Str) -> Customer {
   ((leader, _), director) = (invited(name), signed_in("director"))
   (signed_out, newcomer) = (joined("old-{name}"), joined("new-{name}"))
   expect signed_out.post("/_calls/sign_out", "").status() == 204
   (leaver, leaver_id) = invited("left-{name}", :director)
+  use_sections(leader, name)
   Customer {
     people: [leader],
     staff: [copy director],
@@ -44,6 +59,12 @@ fn set_up_users(name: Str) -> Customer {
     refused: [(signed_out, "/_calls/account/me"), (newcomer, only_for_insiders)],
     leavers: [(leaver, director.new_call(Server.people.set_disabled(leaver_id, true)))],
   }
+}
+
+fn use_sections(leader: TestClient, name: Str) {
+  id = leader.send(Server.lineup.add(dancers("Wing of {name}", 80)))
+  change_to(leader, id, dancers("Wing of {name}", 90))
+  remove_as(leader, leader.send(Server.lineup.add(dancers("Spare wing of {name}", 80))))
 }
 
 // This lists what a newcomer may use, so that a route that's added later has to refuse them too.
