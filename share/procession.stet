@@ -1,0 +1,129 @@
+// Turns lengths into places and times. A section is known here by its index in the starting order.
+//
+// The clock starts with the head of the parade on the start line, and the school keeps the one pace
+// that takes its tail over the finish line as the planned time ends. *Progress* is how far that
+// pace has carried it so far.
+//
+// At the bay, the drummers step aside and stand still. The sections that pass them walk faster
+// until they've closed the gap that the drummers left. That opens a gap of the same length behind
+// them, which the drummers step into, so the parade ends as long as it began.
+import ./course { Course }
+import ./sections { Centimeters, Length }
+
+// The drummers wait in the bay until the section `behind` has gone by, and rejoin behind it.
+pub data Stop { drummers: Size, behind: Size } where drummers < behind
+
+pub data Procession { course: Course, lengths: List<Length>, stop: Stop? }
+  where stop is not some(chosen) or chosen.behind < lengths.size
+
+pub fn Procession.length(self) -> Centimeters { @lengths.sum() }
+
+// How far the school has to walk, which is the avenue and then its own length.
+pub fn Procession.distance(self) -> Centimeters { @course.finish_line() + @length() }
+
+// ## Places
+
+// How far a section's front is behind the head of the parade as it starts.
+pub fn Procession.start_offset(self, index: Size) -> Centimeters { @lengths[..index].sum() }
+
+// The same, once the drummers have rejoined.
+pub fn Procession.finish_offset(self, index: Size) -> Centimeters {
+  offset = @start_offset(index)
+  stop = @stop else return offset
+  if index == stop.drummers { return offset + @passing_length(stop) }
+  if stop.is_passed_by(index) { offset - @lengths[stop.drummers] } else { offset }
+}
+
+// How far a section's front is past the start line. It's negative while they wait to enter.
+pub fn Procession.front(self, index: Size, progress: Centimeters) -> Centimeters {
+  steady = progress - @start_offset(index)
+  stop = @stop else return steady
+  since_stop = max(0, progress - @bay_arrival(stop))
+  if index == stop.drummers { return steady - min(since_stop, @passing_length(stop)) }
+  if stop.is_passed_by(index) { steady + @gap_closed(stop, since_stop) } else { steady }
+}
+
+pub fn Procession.tail(self, index: Size, progress: Centimeters) -> Centimeters {
+  @front(index, progress) - @lengths[index]
+}
+
+pub fn Procession.is_in_bay(self, index: Size, progress: Centimeters) -> Bool {
+  @stop is some(stop)
+    and index == stop.drummers
+    and 0 <= progress - @bay_arrival(stop) < @passing_length(stop)
+}
+
+pub fn Stop.is_passed_by(self, index: Size) -> Bool { @drummers < index <= @behind }
+
+// The length of all the sections that go by while the drummers wait.
+fn Procession.passing_length(self, stop: Stop) -> Centimeters {
+  @start_offset(stop.behind + 1) - @start_offset(stop.drummers + 1)
+}
+
+// The progress at which the drummers reach the bay.
+fn Procession.bay_arrival(self, stop: Stop) -> Centimeters {
+  @start_offset(stop.drummers) + @course.bay()
+}
+
+// How much progress there is for closing the gap. It has to be closed by the time that the drummers
+// rejoin, and before it reaches the finish line.
+fn Procession.closing_stretch(self, stop: Stop) -> Centimeters {
+  min(@passing_length(stop), @course.finish_line() - @course.bay())
+}
+
+fn Procession.gap_closed(self, stop: Stop, since_stop: Centimeters) -> Centimeters {
+  (gap, stretch) = (@lengths[stop.drummers], @closing_stretch(stop))
+  if since_stop >= stretch { gap } else { gap * since_stop / stretch }
+}
+
+// ## Times
+// These are in seconds from the start.
+
+pub fn Procession.progress_at(self, second: Int) -> Centimeters {
+  second * @distance() / @course.seconds()
+}
+
+// The first second by which the school has made this much progress.
+fn Procession.second_at(self, progress: Centimeters) -> Int {
+  (progress * @course.seconds()).ceil_div(@distance())
+}
+
+// When a section's first row reaches the start line.
+pub fn Procession.entry_second(self, index: Size) -> Int {
+  offset = @start_offset(index)
+  if @stop is some(stop) and stop.is_passed_by(index) and offset > @bay_arrival(stop) {
+    // They begin to close the gap before they enter, and may have closed it by then.
+    (gap, stretch) = (@lengths[stop.drummers], @closing_stretch(stop))
+    hurried = ((offset - @bay_arrival(stop)) * stretch).ceil_div(stretch + gap)
+    return @second_at(max(@bay_arrival(stop) + hurried, offset - gap))
+  }
+
+  @second_at(offset)
+}
+
+// When a section's last row is over the finish line.
+pub fn Procession.finish_second(self, index: Size) -> Int {
+  @second_at(@course.finish_line() + @finish_offset(index) + @lengths[index])
+}
+
+// ## Paces
+
+// In centimeters a minute. It's rounded up, so a school that keeps it is never late.
+pub type Pace = Int
+
+pub fn Procession.pace(self) -> Pace { (@distance() * 60).ceil_div(@course.seconds()) }
+
+// From `steps_in` until `gap_closed`, the sections that pass the drummers walk at `closing_pace`.
+pub data StopTimes { steps_in: Int, gap_closed: Int, rejoins: Int, closing_pace: Pace }
+
+pub fn Procession.stop_times(self) -> StopTimes? {
+  stop = try @stop
+  (arrival, stretch) = (@bay_arrival(stop), @closing_stretch(stop))
+  walked = stretch + @lengths[stop.drummers]
+  StopTimes {
+    steps_in: @second_at(arrival),
+    gap_closed: @second_at(arrival + stretch),
+    rejoins: @second_at(arrival + @passing_length(stop)),
+    closing_pace: (@distance() * 60 * walked).ceil_div(@course.seconds() * stretch),
+  }
+}
