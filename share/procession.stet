@@ -7,14 +7,16 @@
 // At the bay, the drummers step aside and stand still. The sections that pass them walk faster
 // until they've closed the gap that the drummers left. That opens a gap of the same length behind
 // them, which the drummers step into, so the parade ends as long as it began.
+part procession_claims
+
 import ./course { Course }
-import ./sections { Centimeters, Length }
+import ./sections { Centimeters, Length, max_length, max_sections }
 
 // The drummers wait in the bay until the section `behind` has gone by, and rejoin behind it.
 pub data Stop { drummers: Size, behind: Size } where drummers < behind
 
 pub data Procession { course: Course, lengths: List<Length>, stop: Stop? }
-  where stop is not some(chosen) or chosen.behind < lengths.size
+  where lengths.size <= max_sections and (stop is not some(chosen) or chosen.behind < lengths.size)
 
 pub fn Procession.length(self) -> Centimeters { @lengths.sum() }
 
@@ -24,7 +26,13 @@ pub fn Procession.distance(self) -> Centimeters { @course.finish_line() + @lengt
 // ## Places
 
 // How far a section's front is behind the head of the parade as it starts.
-pub fn Procession.start_offset(self, index: Size) -> Centimeters { @lengths[..index].sum() }
+pub fn Procession.start_offset(self, index: Size) -> Centimeters {
+  require index <= @lengths.size
+  claim never panics
+  claim 0 <= result <= index * max_length
+
+  @lengths[..index].sum()
+}
 
 // The same, once the drummers have rejoined.
 pub fn Procession.finish_offset(self, index: Size) -> Centimeters {
@@ -72,6 +80,8 @@ fn Procession.closing_stretch(self, stop: Stop) -> Centimeters {
 }
 
 fn Procession.gap_closed(self, stop: Stop, since_stop: Centimeters) -> Centimeters {
+  claim if since_stop >= 0 { 0 <= result <= @lengths[stop.drummers] }
+
   (gap, stretch) = (@lengths[stop.drummers], @closing_stretch(stop))
   if since_stop >= stretch { gap } else { gap * since_stop / stretch }
 }
@@ -111,7 +121,13 @@ pub fn Procession.finish_second(self, index: Size) -> Int {
 // In centimeters a minute. It's rounded up, so a school that keeps it is never late.
 pub type Pace = Int
 
-pub fn Procession.pace(self) -> Pace { (@distance() * 60).ceil_div(@course.seconds()) }
+pub fn Procession.pace(self) -> Pace {
+  // It's the slowest pace that covers the avenue and each section, once, in the planned time.
+  spec minutes = @course.limit_minutes - @course.spare_minutes
+  claim (result - 1) * minutes < @course.avenue_meters * 100 + @lengths.sum() <= result * minutes
+
+  (@distance() * 60).ceil_div(@course.seconds())
+}
 
 // From `steps_in` until `gap_closed`, the sections that pass the drummers walk at `closing_pace`.
 pub data StopTimes { steps_in: Int, gap_closed: Int, rejoins: Int, closing_pace: Pace }

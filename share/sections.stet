@@ -19,7 +19,8 @@ pub type Spacing = Meters where 0.5 <= it <= 20, "Enter from 0.5 to 20 meters."
 pub type FloatLength = Meters where 1 <= it <= 200, "Enter from 1 to 200 meters."
 
 // The lengths that those limits allow.
-pub type Length = Centimeters where 50 <= it <= 4_000_000
+pub const max_length = 4_000_000
+pub type Length = Centimeters where 50 <= it <= max_length
 
 // `spacing` is the distance from one row to the next.
 pub data Rows { headcount: Headcount, width: RowWidth, spacing: Spacing }

@@ -1,0 +1,92 @@
+// What's proved about every procession, wherever its drummers rejoin.
+part of procession
+
+// At the finish, each section has a stretch of its own within the parade's length. That length is
+// the sum of theirs, so there's no room for a gap, or for counting the drummers twice.
+pub proof fn each_section_is_counted_once(procession: Procession, one: Size, other: Size) {
+  require one < procession.lengths.size and other < procession.lengths.size
+
+  spec one_front = procession.finish_offset(one)
+  spec other_front = procession.finish_offset(other)
+  claim 0 <= one_front and one_front + procession.lengths[one] <= procession.lengths.sum()
+  claim one == other
+    or one_front + procession.lengths[one] <= other_front
+    or other_front + procession.lengths[other] <= one_front
+
+  start_in_order(procession.lengths, one, other)
+  place_around_stop(procession, one)
+  place_around_stop(procession, other)
+}
+
+pub proof fn nobody_finishes_late(procession: Procession, index: Size) {
+  require index < procession.lengths.size
+  claim procession.finish_second(index) <= procession.course.limit_minutes * 60
+
+  each_section_is_counted_once(procession, index, index)
+}
+
+// The finishing time that a leader is given is just when their section is drawn crossing the line.
+pub proof fn finishing_time_is_at_the_line(procession: Procession, index: Size, second: Size) {
+  require index < procession.lengths.size and second <= procession.course.limit_minutes * 60
+
+  spec tail = procession.tail(index, procession.progress_at(second))
+  claim (tail >= procession.course.avenue_meters * 100)
+    == (second >= procession.finish_second(index))
+
+  place_around_stop(procession, index)
+  progress = procession.progress_at(second)
+  line = procession.course.finish_line()
+  needed = line + procession.finish_offset(index) + procession.lengths[index]
+  prove (tail >= line) == (progress >= needed)
+  prove (progress >= needed) == (second >= procession.second_at(needed))
+}
+
+pub proof fn nobody_collides(procession: Procession, one: Size, other: Size, progress: Size) {
+  require one < other < procession.lengths.size and progress <= procession.distance()
+  claim procession.is_in_bay(one, progress)
+    or procession.front(other, progress) <= procession.tail(one, progress)
+    or procession.front(one, progress) <= procession.tail(other, progress)
+
+  start_in_order(procession.lengths, one, other)
+  place_around_stop(procession, one)
+  place_around_stop(procession, other)
+}
+
+// ## Lemmas
+
+// Says where a section starts, compared with the drummers and with the last section to pass them.
+proof fn place_around_stop(procession: Procession, index: Size) {
+  require index < procession.lengths.size
+  claim if procession.stop is some(stop) {
+    are_in_order(procession.lengths, index, stop.drummers)
+      and are_in_order(procession.lengths, index, stop.behind)
+      and are_in_order(procession.lengths, stop.drummers, stop.behind)
+  }
+
+  if procession.stop is some(stop) {
+    start_in_order(procession.lengths, index, stop.drummers)
+    start_in_order(procession.lengths, index, stop.behind)
+    start_in_order(procession.lengths, stop.drummers, stop.behind)
+  }
+}
+
+spec fn are_in_order(lengths: [Length], one: Int, other: Int) -> Bool {
+  (one >= other or lengths[..one].sum() + lengths[one] <= lengths[..other].sum())
+    and (other >= one or lengths[..other].sum() + lengths[other] <= lengths[..one].sum())
+    and lengths[..other + 1].sum() == lengths[..other].sum() + lengths[other]
+}
+
+proof fn start_in_order(lengths: [Length], one: Size, other: Size) {
+  require one < lengths.size and other < lengths.size
+  claim are_in_order(lengths, one, other)
+
+  if one < other { starts_behind(lengths, one, other) }
+  if other < one { starts_behind(lengths, other, one) }
+}
+
+proof fn starts_behind(lengths: [Length], ahead: Size, behind: Size) {
+  require ahead < behind <= lengths.size
+  claim lengths[..ahead].sum() + lengths[ahead] <= lengths[..behind].sum()
+
+  if ahead + 1 < behind { starts_behind(lengths, ahead, behind - 1) }
+}
