@@ -1,4 +1,6 @@
 // The parade as the server sends it to the page.
+import ./course { Course }
+import ./procession { Procession, Stop }
 import ./sections { Centimeters, Section }
 
 pub data Leader { id: Text, name: Text }
@@ -6,7 +8,46 @@ pub data Leader { id: Text, name: Text }
 // A section in the lineup. `is_mine` and `may_change` are about whoever asked.
 pub data Entry { key id: Text, section: Section, leader: Leader?, is_mine: Bool, may_change: Bool }
 
+// Where the drummers come back onto the avenue. `behind` has a section's id.
+pub type Rejoin = no_stop | behind(Text) | last
+
 // The lineup is in the order that the sections start in.
-pub data Parade { lineup: List<Entry> }
+pub data Parade { lineup: List<Entry>, rejoin: Rejoin, course: Course }
 
 pub fn Parade.length(self) -> Centimeters { @lineup.sum(entry => entry.section.length()) }
+pub fn Parade.index_of(self, id: Str) -> Size? { @lineup.find_where(entry => entry.id == id) }
+
+pub fn Parade.drummers_index(self) -> Size? {
+  @lineup.find_where(entry => entry.section.is_drummers())
+}
+
+// There's only a stop if there are drummers, and someone to pass them.
+pub fn Parade.stop(self) -> Stop? {
+  drummers = try @drummers_index()
+  behind = match @rejoin {
+    :no_stop => return none
+    :behind(id) => try @index_of(id)
+    :last => @lineup.size - 1
+  }
+
+  if drummers < behind { Stop { drummers, behind } } else { none }
+}
+
+pub fn Parade.procession(self) -> Procession {
+  claim result.lengths == @lineup.map(entry => entry.section.length())
+
+  Procession {
+    course: @course,
+    lengths: @lineup.map(entry => entry.section.length()),
+    stop: @stop(),
+  }
+}
+
+// Returns the order with `id` just ahead of another section, or else last.
+pub fn moved(take order: List<Text>, id: Text, ahead_of: Text?) -> List<Text> {
+  from = order.find(id) else return order
+  if ahead_of == id { return order }
+  _ = order.remove(from)
+  order.insert(order.find_where(other => other == ahead_of) else order.size, id)
+  order
+}

@@ -1,7 +1,8 @@
 // Who may see and do what. Queries and mutations get their rows from these functions, and don't
 // test the user themselves.
 import calls
-import server/backend { User }
+import server/backend { Staff, User }
+import server/members { Member }
 import server/private_rows { Private }
 import ../share/sections { Section }
 import ./roles { Role }
@@ -20,6 +21,8 @@ pub fn insider(user: User) -> Insider {
   Insider { id: user.id, is_director: user.role >= Role.director.rank() }
 }
 
+pub fn director(staff: Staff) -> Insider { Insider { id: staff.id, is_director: true } }
+
 // The parade is a secret from other schools, but everyone inside this one may read all of it.
 pub fn Insider.read<T: Copy + Owned>(self, stored: Private<T>) -> T {
   stored.read(private_rows.read_as(stored.owner)) else never
@@ -36,4 +39,12 @@ pub fn Insider.section_to_change(self, db: State, id: Str) -> Private<Section> {
   }
 
   stored
+}
+
+pub fn check_can_lead(account: Member?) {
+  if account is some(member) and member.role >= Role.leader.rank() and not member.disabled {
+    return
+  }
+
+  fail calls.invalid("That person can't lead a section, since they aren't in the school.")
 }

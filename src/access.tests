@@ -33,16 +33,22 @@ test "only a director can tell what someone's email address is" with scenarios {
   })
 }
 
+// Signing in is left out, since the outsiders try every word in the scene. That includes the
+// director's password, for which they get a session with a random token.
 test "a newcomer or a visitor can't tell what's in the parade" with scenarios {
   set_time_limit(5m)
-  two_worlds.run(play, worlds => {
-    (director, newcomer) = (signed_in("director"), joined("mal"))
-    _ = worlds.secretly(
-      owner: director,
-      outsiders: [newcomer, anonymous()],
-      () => director.post_call(Server.lineup.add(dancers("Baianas", 80))),
-    )
-  })
+  two_worlds.run(
+    play,
+    worlds => {
+      (director, newcomer) = (signed_in("director"), joined("mal"))
+      _ = worlds.secretly(
+        owner: director,
+        outsiders: [newcomer, anonymous()],
+        () => director.post_call(Server.lineup.add(dancers("Baianas", 80))),
+      )
+    },
+    except: ["POST /_calls/account/sign_in"],
+  )
 }
 
 // This is called for each of two leaders, on one server.
@@ -55,7 +61,7 @@ fn set_up_users(name: Str) -> Customer {
   Customer {
     people: [leader],
     staff: [copy director],
-    staff_only: ["/_calls/people/*"],
+    staff_only: ["/_calls/people/*", "/_calls/directing/*"],
     refused: [(signed_out, "/_calls/account/me"), (newcomer, only_for_insiders)],
     leavers: [(leaver, director.new_call(Server.people.set_disabled(leaver_id, true)))],
   }

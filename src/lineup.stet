@@ -2,7 +2,7 @@
 import calls { Edit, Seen }
 import server/backend { Tx, User }
 import server/private_rows { Private }
-import ../share/sections { Section, max_sections }
+import ../share/sections { Section }
 import ./access
 import ./state { State }
 
@@ -10,10 +10,6 @@ import ./state { State }
 // allow(mass-assignment): a Section has only what its leader enters.
 export mutation add(user: User, edit db: State, edit tx: Tx, section: Section) -> Text {
   insider = access.insider(user)
-  if db.sections.size() >= max_sections {
-    fail calls.invalid("A parade can have up to {max_sections} sections.")
-  }
-
   id = tx.new_id()
   db.sections.insert(id, Private(insider.id, section))
   id

@@ -5,15 +5,22 @@ import ./access { Insider }
 import ./state { State }
 
 export query get(user: User, db: State) -> Parade {
-  Parade { lineup: lineup(db, access.insider(user)) }
+  insider = access.insider(user)
+  Parade {
+    lineup: db.starting_order().map(id => entry(db, insider, id)),
+    rejoin: db.plan.rejoin,
+    course: db.plan.course,
+  }
 }
 
-pub fn lineup(db: State, insider: Insider) -> List<Entry> {
-  db.sections.all().to_list().map(((id, stored)) => Entry {
+// A section has no leader if theirs was only invited, and that has been withdrawn.
+fn entry(db: State, insider: Insider, id: Text) -> Entry {
+  stored = db.sections.get(id) else panic("the starting order has only saved sections")
+  Entry {
     id,
     section: insider.read(stored),
     leader: db.names.get(stored.owner).map(name => Leader { id: stored.owner, name }),
     is_mine: stored.owner == insider.id,
     may_change: insider.may_change(stored),
-  })
+  }
 }

@@ -4,12 +4,18 @@ import server/members
 import server/private_rows { Private }
 import server/saved_state
 import server/store
-import ../share/sections { Section }
+import ../share/course { Course }
+import ../share/parade { Rejoin }
+import ../share/sections { Section, max_sections }
 import ./roles { Role }
 
 // A form shows the message that follows each `where`.
 pub type UserName = Text
   where not it.is_blank() and it.char_count() <= 100, "Enter a name of up to 100 characters."
+
+// What the director has decided. `order` has the sections' ids as they were last arranged, so a
+// leader can add or remove a section without touching it.
+pub data Plan { order: List<Text> = [], rejoin: Rejoin = :no_stop, course: Course = Course {} }
 
 pub type State {
   // By user id. Show these to others, and not email addresses.
@@ -17,9 +23,18 @@ pub type State {
 
   // By id. A section's owner is its leader.
   pub sections: store.Table<Text, Private<Section>> = store.Table(),
+  pub plan: Plan = Plan {},
 }
 
 pub State is store.Tables
+
+// The sections' ids. Those that the director hasn't placed yet come last, oldest first.
+pub fn State.starting_order(self) -> List<Text> {
+  // Whatever the plan says, no section is left out or listed twice.
+  claim is_permutation(result, @sections.all().keys())
+
+  @sections.all().keys().sorted_by(id => @plan.order.find(id) else @plan.order.size)
+}
 
 pub const database = saved_state.Database<State>.new()
 
@@ -41,7 +56,7 @@ pub State is saved_state.Stored {
   // This runs after every change, whichever mutation, job or sign-up made it. If a rule is broken,
   // nothing is saved. `proved require` shows that no mutation can break one.
   fn rules(before: State, after: State, edit tx: saved_state.Tx) {
-    State { names, sections } = after
+    State { names, sections, plan } = after
     is_director = tx.role >= Role.director.rank()
 
     only_own_name = names.all_changes(before.names, (member_id, _, _) => member_id == tx.user_id)
@@ -56,5 +71,45 @@ pub State is saved_state.Stored {
     kept_own_sections =
       tx.keeps_rule("leaders change only their own sections", only_own_sections or is_director)
     proved require kept_own_sections
+
+    kept_plan =
+      tx.keeps_rule("only a director changes the plan", plan == before.plan or is_director)
+    proved require kept_plan
   }
+
+  // Many mutations could break these, so they leave it to these messages to say what's wrong.
+  fn invariants(_before: State, after: State, edit checks: saved_state.Checks) {
+    checks.guard_rule(
+      "the parade isn't too large",
+      after.sections.size() <= max_sections,
+      message: "A parade can have up to 100 sections.",
+    )
+    checks.guard_rule(
+      "there's at most one section of drummers",
+      after.drummers().size <= 1,
+      message: "The parade already has its drummers, and only one section can be them.",
+    )
+    checks.guard_rule(
+      "the drummers rejoin behind a section that starts behind them",
+      after.can_rejoin(),
+      message: "The drummers have to start ahead of the section that they rejoin behind. The director can choose another place for them to rejoin first.",
+    )
+  }
+}
+
+// ## What the rules look at
+
+fn contents(row: Private<Section>) -> Section {
+  row.read(private_rows.read_as(row.owner)) else never
+}
+
+fn State.drummers(self) -> List<Text> {
+  @sections.all().to_list().filter(((_, row)) => contents(row).is_drummers()).map(((id, _)) => id)
+}
+
+fn State.can_rejoin(self) -> Bool {
+  :behind(id) = @plan.rejoin else return true
+  order = @starting_order()
+  place = order.find(id) else return false
+  @drummers().any(drummers => order[..place].has(drummers))
 }

@@ -1,6 +1,6 @@
 // These tests break each rule on purpose. The mutations never do, so nothing else would notice if a
 // rule were weakened or removed.
-import ../share/sections { dancers }
+import ../share/sections { dancers, drummers }
 
 // Ana leads the Baianas, who are 20 m long.
 fn sample_state() -> State {
@@ -37,4 +37,25 @@ test "leaders change only their own sections" {
 test "leaders remove only their own sections" {
   expect is_allowed("ana", :leader, db => db.sections.remove("baianas"))
   expect not is_allowed("bia", :leader, db => db.sections.remove("baianas"))
+}
+
+test "only a director changes the plan" {
+  plan = each(
+    Plan { order: ["baianas"] },
+    Plan { rejoin: :last },
+    Plan { course: Course { limit_minutes: 70 } },
+  )
+  expect is_allowed("dora", :director, db => { db.plan = plan })
+  expect not is_allowed("ana", :leader, db => { db.plan = plan })
+}
+
+fn add_drummers(edit db: State, ids: [Str]) {
+  for id in ids {
+    db.sections.put(id, Private("dora", drummers("Bateria", 200)))
+  }
+}
+
+test "there's at most one section of drummers" {
+  expect is_allowed("dora", :director, db => add_drummers(edit db, ["one"]))
+  expect not is_allowed("dora", :director, db => add_drummers(edit db, ["one", "two"]))
 }

@@ -1,0 +1,35 @@
+// What the director decides. Each export takes `Staff`, so it refuses anyone else.
+import calls { Edit }
+import server/backend { Staff, Tx }
+import server/private_rows { Private }
+import ../share/course { Course }
+import ../share/parade { Rejoin, moved }
+import ./access
+import ./state { State }
+
+// Puts a section just ahead of another, or last if that's none.
+export mutation move(staff: Staff, edit db: State, id: Text, ahead_of: Text?) {
+  director = access.director(staff)
+  _ = director.section_to_change(db, id)
+  if ahead_of is some(next) and not db.sections.has(next) {
+    fail calls.invalid("The section that you put it ahead of has been removed. Try again.")
+  }
+
+  db.plan.order = moved(db.starting_order(), id, ahead_of)
+}
+
+// `State.invariants` refuses a place where they can't rejoin.
+export mutation set_rejoin(_: Staff, edit db: State, rejoin: Rejoin) { db.plan.rejoin = rejoin }
+
+// allow(mass-assignment): the director enters all of a Course.
+export mutation set_course(_: Staff, edit db: State, course: Edit<Course>) -> Course {
+  db.plan.course = course.over(db.plan.course)
+  db.plan.course
+}
+
+export mutation hand_over(staff: Staff, edit db: State, edit tx: Tx, id: Text, leader_id: Text) {
+  director = access.director(staff)
+  section = director.read(director.section_to_change(db, id))
+  access.check_can_lead(tx.members.get(leader_id))
+  db.sections.put(id, Private(leader_id, section))
+}

@@ -1,0 +1,132 @@
+import tasks
+import server/scenarios { TestClient, kill, start }
+import ../share/sections { dancers, drummers, float }
+import ./account { joined, signed_in }
+import ./lineup { change_to, remove_as, saved_sections }
+import ./main { play }
+import ./overview
+import ./people { id_of, invited }
+
+with scenarios
+
+// The people of a small school, and its sections' ids.
+pub data School {
+  director: TestClient,
+  ana: TestClient,
+  bia: TestClient,
+  opening: Text,
+  bateria: Text,
+  baianas: Text,
+  eagle: Text,
+  veterans: Text,
+}
+
+// The sections are 20, 40, 100, 60 and 80 m long, and each but the float ends in a partly filled
+// row. With the avenue, that's 1,000 m to walk in 50 minutes, so each meter takes 3 seconds.
+pub fn small_school() -> School {
+  (director, (ana, _), (bia, _)) = (signed_in("director"), invited("ana"), invited("bia"))
+  change_course(director, Course { limit_minutes: 52, spare_minutes: 2 })
+  opening = director.send(Server.lineup.add(dancers("Opening", 14, width: 3, spacing: 4)))
+  bateria = bia.send(Server.lineup.add(drummers("Bateria", 191)))
+  baianas = ana.send(Server.lineup.add(dancers("Baianas", 315, width: 8, spacing: 2.5)))
+  eagle = bia.send(Server.lineup.add(float("Eagle", 60)))
+  veterans = ana.send(Server.lineup.add(dancers("Veterans", 399)))
+  School { director, ana, bia, opening, bateria, baianas, eagle, veterans }
+}
+
+pub fn change_course(client: TestClient, course: Course) {
+  seen = client.send(Server.overview.get()).course
+  _ = client.send(Server.directing.set_course(Edit.of(seen, course)))
+}
+
+pub fn saved_order(client: TestClient) -> Text {
+  saved_sections(client).map(section => section.name).join(" ")
+}
+
+test "the director's plan lasts through a restart, and a new section goes last" {
+  play(() => {
+    School { director, ana, opening, bateria, eagle, baianas, .. } = small_school()
+    director.send(Server.directing.move(eagle, bateria))
+    director.send(Server.directing.move(opening, none))
+    director.send(Server.directing.move(baianas, baianas))
+    director.send(Server.directing.set_rejoin(:behind(baianas)))
+    kill()
+    start([])
+    _ = ana.send(Server.lineup.add(dancers("Children", 40)))
+    expect saved_order(ana) == "Eagle Bateria Baianas Veterans Opening Children"
+    expect ana.send(Server.overview.get()).rejoin == :behind(baianas)
+  })
+}
+
+test "a leader can't do the director's jobs, even for their own section" {
+  play(() => {
+    School { director, ana, baianas, .. } = small_school()
+    handing_over = Server.directing.hand_over(baianas, id_of(director, "bia"))
+    expect ana.send(handing_over) fails e and e.kind is :forbidden
+    expect ana.send(Server.directing.move(baianas, none)) fails e and e.kind is :forbidden
+    expect ana.send(Server.directing.set_rejoin(:last)) fails e and e.kind is :forbidden
+    expect change_course(ana, Course {}) fails e and e.kind is :forbidden
+  })
+}
+
+fn is_about_rejoining(refusal: calls.CallError) -> Bool {
+  refusal.message.starts_with("The drummers have to start ahead of the section")
+}
+
+test "nothing can leave the drummers without a place to rejoin" {
+  play(() => {
+    School { director, bia, opening, bateria, eagle, .. } = small_school()
+    for id in [opening, bateria, "nobody"] {
+      expect director.send(Server.directing.set_rejoin(:behind(id))) fails e
+        and is_about_rejoining(e)
+    }
+
+    director.send(Server.directing.set_rejoin(:behind(eagle)))
+    expect director.send(Server.directing.move(eagle, opening)) fails e and is_about_rejoining(e)
+    expect director.send(Server.directing.move(bateria, none)) fails e and is_about_rejoining(e)
+    expect change_to(bia, bateria, dancers("Bateria", 191)) fails e and is_about_rejoining(e)
+    for id in [eagle, bateria] { expect remove_as(bia, id) fails e and is_about_rejoining(e) }
+    expect saved_order(bia) == "Opening Bateria Baianas Eagle Veterans"
+  })
+}
+
+test "a move is refused if either of its sections has been removed" {
+  play(() => {
+    School { director, bia, opening, eagle, .. } = small_school()
+    remove_as(bia, eagle)
+    for moving in [Server.directing.move(eagle, opening), Server.directing.move(opening, eagle)] {
+      expect director.send(moving) fails e and e.message.contains("has been removed")
+    }
+  })
+}
+
+test "of three leaders who add the drummers at once, one succeeds" {
+  play(() => {
+    leaders = ["ana", "bia", "caio"].map(name => invited(name).0)
+    simulate(only: [], () => {
+      adding = Server.lineup.add(drummers("Bateria", 250))
+      replies = tasks.map_index(leaders.size, i => leaders[i].post_call(adding))
+      expect replies.map(reply => reply.status()).sorted() == [200, 409, 409]
+    })
+  })
+}
+
+test "a section that's handed over is its new leader's alone" {
+  play(() => {
+    School { director, ana, bia, baianas, .. } = small_school()
+    director.send(Server.directing.hand_over(baianas, id_of(director, "bia")))
+    expect change_to(ana, baianas, dancers("Baianas", 1)) fails e and e.kind is :forbidden
+    change_to(bia, baianas, dancers("Baianas", 1))
+  })
+}
+
+test "a section can't be handed to a newcomer, or to someone who has left" {
+  play(() => {
+    (School { director, baianas, .. }, _) = (small_school(), joined("mal"))
+    director.send(Server.people.set_disabled(id_of(director, "bia"), true))
+    for id in [id_of(director, "mal"), id_of(director, "bia"), "nobody"] {
+      expect director.send(Server.directing.hand_over(baianas, id)) fails e
+        and e.message.contains("can't lead a section")
+    }
+  })
+}
