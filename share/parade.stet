@@ -1,7 +1,7 @@
 // The parade as the server sends it to the page.
 import ./course { Course }
 import ./procession { Procession, Stop }
-import ./sections { Centimeters, Section }
+import ./sections { Centimeters, Section, max_sections }
 
 pub data Leader { id: Text, name: Text }
 
@@ -41,6 +41,18 @@ pub fn Parade.procession(self) -> Procession {
     lengths: @lineup.map(entry => entry.section.length()),
     stop: @stop(),
   }
+}
+
+// The parade as it would be if this section were saved. A new one has no id.
+pub fn Parade.with_section(self, id: Str, section: Section) -> Parade {
+  var changed = copy self
+  if @index_of(id) is some(index) {
+    changed.lineup[index].section = section
+  } else if @lineup.size < max_sections {
+    changed.lineup.push(Entry { id, section, leader: none, is_mine: true, may_change: true })
+  }
+
+  changed
 }
 
 // Returns the order with `id` just ahead of another section, or else last.

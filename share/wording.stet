@@ -1,5 +1,7 @@
 // How figures are written for people.
-import ./sections { Centimeters }
+import time { TimeOfDay }
+import ./procession { Pace }
+import ./sections { Centimeters, Formation }
 
 // Leaves out the zeros at the end of a fraction, and never rounds.
 pub fn meters(distance: Centimeters) -> Text {
@@ -9,4 +11,30 @@ pub fn meters(distance: Centimeters) -> Text {
   "{whole}.{hundredths.zero_pad(2)} m"
 }
 
-expect [0, 105, 2_250, 120_000].map(meters) == ["0 m", "1.05 m", "22.5 m", "1,200 m"]
+// Rounded up to a tenth, so that nobody who keeps to it is late.
+pub fn pace(speed: Pace) -> Text {
+  tenths = speed.ceil_div(10)
+  "{(tenths / 10).with_commas()}.{tenths % 10} m/min"
+}
+
+// What a watch shows this many seconds after the start.
+pub fn clock(start: TimeOfDay, second: Int) -> Text {
+  then = start.plus(1s * second)
+  "{then.hour.zero_pad(2)}:{then.minute.zero_pad(2)}"
+}
+
+// What the avenue's stopwatch shows.
+pub fn elapsed(second: Int) -> Text {
+  if second % 60 == 0 { "{second / 60} min" } else { "{second / 60} min {second % 60} s" }
+}
+
+pub fn makeup(formation: Formation) -> Text {
+  rows = formation.rows() else return "Float"
+  people = if formation is :drummers(_) {
+    rows.headcount.with_noun("drummer", "drummers")
+  } else {
+    rows.headcount.with_noun("dancer", "dancers")
+  }
+
+  "{people} in {rows.count().with_noun("row", "rows")} of {rows.width}"
+}

@@ -6,6 +6,9 @@
 :root { --night: #1c1233; --radius: 0.625rem }
 
 .account { display: flex; align-items: center; gap: 0.5rem; color: inherit; text-decoration: none }
+.fields { display: grid; grid-template-columns: repeat(auto-fit, minmax(8rem, 1fr)); gap: 1rem; align-items: start }
+.half { max-width: 38rem }
+.advice { padding: 0.6rem 0.9rem; border-radius: var(--radius); background: color-mix(in srgb, #fbc93d 20%, transparent) }
 
 /* Signing in */
 .gate { display: grid; min-height: 100dvh; grid-template-rows: auto 1fr }
@@ -26,3 +29,22 @@
 .sign-in-again > .row { order: -1 }
 .sign-in-again::backdrop { background: var(--background) }
 fieldset[name=code] { display: contents }
+
+/* A section's color, for whatever is inside the element. */
+.color-pink { --costume: #ff6fb1 }
+.color-red { --costume: #ff6257 }
+.color-orange { --costume: #ff9a3d }
+.color-gold { --costume: #fbc93d }
+.color-green { --costume: #3ed17c }
+.color-turquoise { --costume: #35d6d0 }
+.color-blue { --costume: #62a5ff }
+.color-violet { --costume: #b78cff }
+.color-white { --costume: #f3eee4 }
+
+/* A section's number, on its color. */
+.swatch {
+  display: inline-grid; place-items: center; flex: none; width: 1.9rem; height: 1.9rem; border-radius: 50%;
+  background: var(--costume); color: var(--night); box-shadow: inset 0 0 0 1px #0002;
+  font-size: 0.8rem; font-weight: 700;
+}
+.swatch.float { border-radius: 0.35rem }

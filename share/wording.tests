@@ -1,0 +1,8 @@
+expect [0, 105, 2_250, 120_000].map(meters) == ["0 m", "1.05 m", "22.5 m", "1,200 m"]
+expect [2_000, 2_001, 2_099].map(pace) == ["20.0 m/min", "20.1 m/min", "21.0 m/min"]
+expect [0, 59, 4_452].map(elapsed) == ["0 min", "0 min 59 s", "74 min 12 s"]
+
+test "the clock runs on past midnight" {
+  start = TimeOfDay.of(23, 30, 0) else never
+  expect [1_799, 1_800, 4_500].map(second => clock(start, second)) == ["23:59", "00:00", "00:45"]
+}

@@ -1,0 +1,47 @@
+// The small ways in which a section is shown on several screens.
+import ../../share/parade { Parade }
+import ../../share/sections { Section }
+import ../../share/wording { clock, elapsed, meters, pace }
+
+pub view Swatch(section: Section, index: Int) {
+  <span class="swatch color-{section.color.name}" class.float={section.formation is :float(_)}>
+    "{index + 1}"
+  </span>
+}
+
+// What a leader needs to know on the night.
+pub view SectionTimes(parade: Parade, index: Size) {
+  live procession = parade.procession()
+
+  entry = parade.lineup.get(index) else return
+
+  <dl class="stats times">
+    <div>
+      <dt>"Length"</dt>
+      <dd>{meters(entry.section.length())}</dd>
+      <dd>{wording.makeup(entry.section.formation)}</dd>
+    </div>
+    <TimeStat label="Enters" parade={parade} second={@procession.entry_second(index)}/>
+    <TimeStat label="Finishes" parade={parade} second={@procession.finish_second(index)}/>
+  </dl>
+  if stop_advice(parade, index) is some(advice) { <p class="advice">{advice}</p> }
+}
+
+view TimeStat(label: Str, parade: Parade, second: Int) {
+  <div>
+    <dt>{label}</dt><dd>{clock(parade.course.start, second)}</dd><dd>"after {elapsed(second)}"</dd>
+  </div>
+}
+
+// What the drummers' stop asks of this section, if anything.
+fn stop_advice(parade: Parade, index: Size) -> Text? {
+  (stop, times) = (try parade.stop(), try parade.procession().stop_times())
+  start = parade.course.start
+  if index == stop.drummers {
+    behind = parade.lineup[stop.behind].section.name
+    return "Step into the bay at {clock(start, times.steps_in)}, and rejoin behind {behind} at {clock(start, times.rejoins)}."
+  }
+
+  if not stop.is_passed_by(index) { return none }
+  "From {clock(start, times.steps_in)} to {clock(start, times.gap_closed)}, speed up to {pace(times.closing_pace)} to close the drummers' gap."
+}

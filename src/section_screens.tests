@@ -1,0 +1,110 @@
+import test_tabs { BrowserTab, css }
+import server/scenarios { becomes_true, wait }
+import ../share/sections { dancers, drummers, float }
+import ./directing { School, saved_order, small_school }
+import ./lineup { change_to, remove_as, saved_section, saved_sections }
+import ./main { play }
+import ./people { invited }
+
+with scenarios, test_tabs
+
+fn figures(tab: BrowserTab) -> Text { tab.texts(css(".times dd")).join(" | ") }
+
+test "a leader sees a section's rows and length as they type, and then adds it" {
+  play(() => {
+    tab = small_school().ana.open_tab("/")
+    tab.click("Add a section")
+    tab.type("Name", "Children")
+    tab.type("Headcount", "43")
+    tab.type("People in a row", "6")
+    tab.type("Row spacing (m)", "1.3")
+    expect tab.is_visible("8 rows × 1.3 m = 10.4 m")
+    expect tab.is_visible("The last row counts as a whole one, and has room for 5 more.")
+    expect tab.count(css(".person")) == 43 and tab.count(css(".vacancy")) == 5
+
+    // 1,010.4 m in 50 minutes is 20.208 m/min.
+    expect tab.has_text(
+      css(".effect"),
+      "This makes the parade 10.4 m longer, for a pace of 20.3 m/min.",
+    )
+    tab.click("Add to the parade")
+    expect tab.is_visible("Number 6 of 6, led by ana. The school's pace is 20.3 m/min.")
+    expect figures(tab)
+      == "10.4 m | 43 dancers in 8 rows of 6 | 22:14 | after 14 min 51 s | 22:50 | after 50 min"
+  })
+}
+
+test "a float is added once, whatever the network does" {
+  play(() => {
+    (ana, _) = invited("ana")
+    tab = ana.open_tab("/new-section")
+    tab.type("Name", "Eagle")
+    tab.type("Kind", "Float")
+    tab.type("Float length (m)", "22.5")
+    tab.set_network(each(:lost_request(1), :lost_reply(1), :repeat(5s)))
+    tab.click("Add to the parade")
+    wait(45s)
+    expect saved_sections(ana) == [float("Eagle", 22.5)]
+  })
+}
+
+test "a mistake is explained, and what was typed stays" {
+  play(() => {
+    School { ana, baianas, .. } = small_school()
+    tab = ana.open_tab("/sections/{baianas}")
+    tab.type("Kind", "Drummers")
+    tab.type("Headcount", "200")
+    tab.type("People in a row", "0")
+    tab.type("Row spacing (m)", "1.5")
+    tab.click("Save")
+    expect tab.is_visible("A row holds from 1 to 40 people.")
+    tab.type("People in a row", "10")
+    tab.click("Save")
+    expect tab.is_visible("The parade already has its drummers, and only one section can be them.")
+    expect tab.value("Headcount") == "200"
+  })
+}
+
+test "each section is told what the drummers' stop asks of it" {
+  play(() => {
+    School { director, ana, bateria, eagle, veterans, .. } = small_school()
+    director.send(Server.directing.set_rejoin(:behind(eagle)))
+    tab = ana.open_tab("/sections/{bateria}")
+    expect figures(tab)
+      == "40 m | 191 drummers in 20 rows of 10 | 22:01 | after 1 min | 22:46 | after 46 min"
+    expect tab.is_visible("Step into the bay at 22:26, and rejoin behind Eagle at 22:34.")
+    expect not tab.is_visible("Save") and not tab.is_visible("Remove section")
+    tab.visit("/sections/{eagle}")
+    expect figures(tab) == "60 m | Float | 22:08 | after 8 min | 22:44 | after 44 min"
+    expect tab.is_visible("From 22:26 to 22:34, speed up to 25.0 m/min to close the drummers' gap.")
+    tab.visit("/sections/{veterans}")
+    expect tab.count(css(".advice")) == 0
+  })
+}
+
+test "a leader's save doesn't overwrite the director's until they say so" {
+  play(() => {
+    School { director, bia, bateria, .. } = small_school()
+    tab = bia.open_tab("/sections/{bateria}")
+    tab.type("Headcount", "180")
+    expect tab.has_text(css(".effect"), "4 m shorter, for a pace of 20.0 m/min.")
+    expect tab.is_visible("Every row is full, so one more person adds 2 m.")
+    change_to(director, bateria, drummers("Bateria", 250))
+    tab.click("Save")
+    expect saved_section(bia, bateria).headcount() == 250
+    tab.click("Keep mine")
+    tab.click("Save")
+    expect saved_section(bia, bateria).headcount() == 180
+  })
+}
+
+test "a leader removes a section, and someone who has it open is told" {
+  play(() => {
+    School { ana, bia, veterans, .. } = small_school()
+    (tab, other) = (ana.open_tab("/sections/{veterans}"), bia.open_tab("/sections/{veterans}"))
+    tab.click("Remove section")
+    tab.click("Remove")
+    expect tab.address() == "/" and saved_order(ana) == "Opening Bateria Baianas Eagle"
+    expect becomes_true(15s, () => other.is_visible("That section isn't in the parade."))
+  })
+}
