@@ -7,6 +7,10 @@
 
 .account { display: flex; align-items: center; gap: 0.5rem; color: inherit; text-decoration: none }
 .fields { display: grid; grid-template-columns: repeat(auto-fit, minmax(8rem, 1fr)); gap: 1rem; align-items: start }
+.cards { display: grid; grid-template-columns: repeat(auto-fit, minmax(min(28rem, 100%), 1fr)); gap: 1rem; align-items: start }
+.two-lines { display: grid; line-height: 1.3 }
+.two-lines small { color: var(--muted-foreground); font-weight: 400 }
+@media print { .screen-only { display: none } }
 .half { max-width: 38rem }
 .advice { padding: 0.6rem 0.9rem; border-radius: var(--radius); background: color-mix(in srgb, #fbc93d 20%, transparent) }
 

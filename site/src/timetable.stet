@@ -1,0 +1,82 @@
+// Every section's length and times.
+import fields
+import extra/data_table { column }
+import ../../share/parade { Parade }
+import ../../share/wording { clock, elapsed, meters }
+import ./section_parts { Swatch }
+
+// The figures are kept as numbers, so that they sort by size, and across midnight.
+pub data Line {
+  id: Text,
+  index: Size,
+  name: Text,
+  leader: Text,
+  length: Int,
+  enters: Int,
+  finishes: Int,
+}
+
+pub Line is fields.Fields
+
+pub view Timetable(parade: Parade) {
+  live columns = [
+    column("index", "No.", width: 72, cell_class: "card-top", searchable: false),
+    column("name", "Section", cell_class: "card-top"),
+    column("leader", "Leader"),
+    column("length", "Length", searchable: false),
+    column("enters", "Enters", searchable: false),
+    column("finishes", "Finishes", searchable: false),
+  ]
+  live table = data_table.table(
+    lines(parade),
+    line => line.id,
+    @columns,
+    default_sort: "index",
+    is_paged: false,
+  )
+
+  <section class="timetable">
+    <header>
+      <h2>"Timetable"</h2>
+      <data_table.Search table={@table}/>
+    </header>
+    <data_table.Table table={@table} label="Timetable">
+      view cell(line, field) { <Cell parade={parade} line={line} field={field}/> }
+    </data_table.Table>
+  </section>
+}
+
+view Cell(parade: Parade, line: Line, field: Str) {
+  entry = parade.lineup.get(line.index) else return
+
+  match field {
+    "index" => <Swatch section={entry.section} index={line.index}/>
+    "name" => <div class="two-lines">
+      <a class="row-link" href="/sections/{line.id}">{line.name}</a>
+      <small>{wording.makeup(entry.section.formation)}</small>
+    </div>
+    "leader" => <span class="leader">{line.leader}</span>
+    "length" => <span class="length">{meters(line.length)}</span>
+    "enters" => <span class="enters">{clock(parade.course.start, line.enters)}</span>
+    else => <div class="two-lines">
+      <strong class="finishes">{clock(parade.course.start, line.finishes)}</strong>
+      <small>{elapsed(line.finishes)}</small>
+    </div>
+  }
+}
+
+fn lines(parade: Parade) -> List<Line> {
+  procession = parade.procession()
+  List.filled_by(parade.lineup.size, index => {
+    entry = parade.lineup[index]
+    Line {
+      id: entry.id,
+      index,
+      name: entry.section.name,
+      leader: entry.leader?.name else "Nobody yet",
+      length: entry.section.length(),
+      enters: procession.entry_second(index),
+      finishes: procession.finish_second(index),
+    }
+  })
+}

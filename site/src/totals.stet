@@ -1,0 +1,54 @@
+// The figures for the whole school.
+import ../../share/parade { Parade }
+import ../../share/procession { Procession }
+import ../../share/wording { clock, meters, pace }
+
+pub view Totals(parade: Parade) {
+  live procession = parade.procession()
+
+  course = parade.course
+  headcount = parade.lineup.sum(entry => entry.section.headcount())
+
+  <dl class="stats totals">
+    <div>
+      <dt>"Parade length"</dt>
+      <dd>{meters(@procession.length())}</dd>
+      <dd>
+        "{headcount.with_noun("person", "people")} in {parade.lineup.size.with_noun("section", "sections")}"
+      </dd>
+    </div>
+    <div>
+      <dt>"Pace needed"</dt>
+      <dd>{pace(@procession.pace())}</dd>
+      <dd>"{meters(@procession.distance())} to walk in {wording.elapsed(course.seconds())}"</dd>
+    </div>
+    <div>
+      <dt>"Drummers in the bay"</dt>
+      if (parade.stop(), @procession.stop_times()) is (some(stop), some(times)) {
+        <dd>"{clock(course.start, times.steps_in)}–{clock(course.start, times.rejoins)}"</dd>
+        <dd>"Rejoin behind {parade.lineup[stop.behind].section.name}"</dd>
+      } else {
+        <dd>"No stop"</dd>
+        if parade.drummers_index() is none { <dd>"There are no drummers yet"</dd> }
+      }
+    </div>
+    <div>
+      <dt>"Last row finishes"</dt>
+      <dd>{clock(course.start, course.seconds())}</dd>
+      <dd>"Time runs out at {clock(course.start, course.limit_minutes * 60)}"</dd>
+    </div>
+  </dl>
+  if pace_warning(@procession) is some(warning) { <p class="alert warning too-fast">{warning}</p> }
+}
+
+fn pace_warning(procession: Procession) -> Text? {
+  comfortable = procession.course.comfortable_pace * 100
+  excess = procession.distance() - comfortable * procession.course.seconds() / 60
+  if excess > 0 {
+    return "At a comfortable {pace(comfortable)}, the last row would still be {meters(excess)} from the finish when the planned time ends."
+  }
+
+  closing_pace = try procession.stop_times()?.closing_pace
+  if closing_pace <= comfortable { return none }
+  "Closing the drummers' gap takes {pace(closing_pace)}, which is more than a comfortable {pace(comfortable)}."
+}

@@ -1,0 +1,96 @@
+import test_tabs { BrowserTab, css }
+import time { TimeOfDay }
+import server/scenarios { becomes_true }
+import ../share/course { Course }
+import ../share/sections { dancers }
+import ./account { signed_in }
+import ./directing { School, change_course, small_school }
+import ./lineup { change_to }
+import ./main { play }
+import ./people { invited }
+import ./sample
+
+with scenarios, test_tabs
+
+fn shown(tab: BrowserTab, selector: Str) -> Text { tab.texts(css(selector)).join(" | ") }
+
+test "the totals and the timetable count the drummers once, where they rejoin" {
+  play(() => {
+    School { director, ana, eagle, .. } = small_school()
+    director.send(Server.directing.set_rejoin(:behind(eagle)))
+    tab = ana.open_tab("/")
+    expect tab.texts(css(".totals dd")) == [
+      "300 m", "919 people in 5 sections", "20.0 m/min", "1,000 m to walk in 50 min",
+      "22:26–22:34", "Rejoin behind Eagle", "22:50", "Time runs out at 22:52",
+    ]
+    expect shown(tab, "td a") == "Opening | Bateria | Baianas | Eagle | Veterans"
+    expect shown(tab, "td .leader") == "Director | bia | ana | bia | ana"
+    expect shown(tab, "td .length") == "20 m | 40 m | 100 m | 60 m | 80 m"
+    expect shown(tab, "td .enters") == "22:00 | 22:01 | 22:03 | 22:08 | 22:11"
+    expect shown(tab, "td .finishes") == "22:36 | 22:46 | 22:41 | 22:44 | 22:50"
+    expect tab.count(css(".too-fast")) == 0
+  })
+}
+
+test "a leader's own times follow another leader's change" {
+  play(() => {
+    School { ana, bia, baianas, .. } = small_school()
+    tab = bia.open_tab("/")
+    expect shown(tab, ".own h3") == "Bateria | Eagle"
+    finishes = ".own .times > div:last-child dd"
+    expect shown(tab, finishes) == "22:38 | after 38 min | 22:46 | after 46 min"
+
+    // The Baianas grow to 300 m, so each meter takes 2.5 seconds.
+    change_to(ana, baianas, dancers("Baianas", 1_500))
+    expect becomes_true(
+      15s,
+      () => shown(tab, finishes) == "22:31 | after 31 min 40 s | 22:46 | after 46 min 40 s",
+    )
+  })
+}
+
+test "the timetable sorts by finishing time across midnight" {
+  play(() => {
+    School { director, .. } = small_school()
+    change_course(director, Course { limit_minutes: 50, start: TimeOfDay.of(23, 18, 0) else never })
+    director.send(Server.directing.set_rejoin(:last))
+    tab = director.open_tab("/")
+    tab.click("Finishes")
+    expect shown(tab, "td a") == "Opening | Baianas | Eagle | Veterans | Bateria"
+    expect shown(tab, "td .finishes") == "23:54 | 23:59 | 00:02 | 00:06 | 00:08"
+  })
+}
+
+test "there's a warning only when someone has to go faster than is comfortable" {
+  (comfortable_pace, warning) = each(
+    (
+      19,
+      "At a comfortable 19.0 m/min, the last row would still be 50 m from the finish when the planned time ends.",
+    ),
+    (
+      20,
+      "Closing the drummers' gap takes 25.0 m/min, which is more than a comfortable 20.0 m/min.",
+    ),
+    (25, ""),
+  )
+
+  play(() => {
+    School { director, eagle, .. } = small_school()
+    director.send(Server.directing.set_rejoin(:behind(eagle)))
+    change_course(director, Course { limit_minutes: 52, spare_minutes: 2, comfortable_pace })
+    expect shown(director.open_tab("/"), ".too-fast") == warning
+  })
+}
+
+test "only a director can load the sample, and only into an empty parade" {
+  play(() => {
+    (director, (ana, _)) = (signed_in("director"), invited("ana"))
+    expect not ana.open_tab("/").is_visible("Load a sample parade")
+    expect ana.send(Server.sample.load()) fails e and e.kind is :forbidden
+    tab = director.open_tab("/")
+    tab.click("Load a sample parade")
+    expect tab.is_visible("2,147 people in 19 sections")
+    expect tab.is_visible("Rejoin behind Filhos de Iemanjá")
+    expect director.send(Server.sample.load()) fails e and e.message.contains("parade is empty")
+  })
+}
