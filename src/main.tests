@@ -1,6 +1,10 @@
 // Scenes run the real main on a simulated network, disk and clock.
 import server/scenarios
-import ./account { joined }  // so that stet eval has it
+
+// These are here so that `stet eval` has them.
+import ./account { joined, signed_in }
+import ./directing { small_school }
+import ./people { invited }
 
 // Starts the server and runs a scene. The settings add the first director.
 pub fn play(scene: fn()) {

@@ -5,6 +5,7 @@ import ../../share/wording { clock, meters }
 import ../../src/account
 import ../../src/overview
 import ../../src/sample
+import ./player { Player }
 import ./section_parts { SectionTimes, Swatch }
 import ./shell { Shell }
 import ./timetable { Timetable }
@@ -36,6 +37,7 @@ view ParadeScreen() at "/" in Shell {
 
     // A director holds every section that hasn't been handed over, so they go by the timetable.
     if @me.role is :leader { <OwnSections parade={@parade}/> }
+    <Player parade={@parade}/>
     <Timetable parade={@parade}/>
   }
 }

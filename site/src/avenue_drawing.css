@@ -1,0 +1,13 @@
+svg { display: block; width: 100%; background: var(--night); print-color-adjust: exact }
+text { text-anchor: middle; font-size: 13px }
+.approach { fill: #281c47 }
+.road { fill: #3b2d60 }
+.bay { fill: #3b2d60; stroke: #fbc93d88; stroke-dasharray: 4 4 }
+.tick { stroke: #8d7fb5 }
+.distance { fill: #bdb2dc }
+.gate-line { stroke: #fff; stroke-width: 2; stroke-dasharray: 6 4 }
+.landmark { fill: #fbc93d; font-weight: 700; letter-spacing: 0.12em }
+.beside { text-anchor: start }
+.body { fill: var(--costume); stroke: var(--night); stroke-width: 2 }
+.deck { fill: none; stroke: #fff; stroke-width: 2 }
+.block text { fill: var(--night); stroke: var(--costume); stroke-width: 6; stroke-linejoin: round; paint-order: stroke; font-size: 16px; font-weight: 700 }

@@ -1,0 +1,101 @@
+// The parade at any minute, with the controls that choose the minute.
+import extra/zoomable { Zoomable }
+import icons { Icon }
+import ../../share/parade { Parade }
+import ../../share/procession { Procession }
+import ../../share/sections { Centimeters }
+import ../../share/wording { clock, elapsed }
+import ./avenue_drawing { AvenueDrawing }
+import ./section_parts { Swatch }
+
+// Playing shows two minutes of the parade each second.
+const frame_time = 25ms
+const seconds_a_frame = 3
+
+pub view Player(parade: Parade) {
+  live procession = parade.procession()
+  live end = parade.course.seconds()
+
+  // It opens halfway through, since the avenue is empty at the start.
+  var chosen = parade.course.seconds() / 120 * 60
+  var is_playing = false
+  live second = min(@chosen, @end)
+  live progress = @procession.progress_at(@second)
+
+  // The whole avenue would be too small to read on a phone.
+  var zoom = zoomable.Zoom.new(scale: if Window.matches_media("(max-width: 40rem)") { 2.4 } else { 1.0 }, x: 0.6)
+
+  task play {
+    run while @is_playing
+
+    if @chosen >= @end { @chosen = 0 }
+    while @chosen < @end {
+      await sleep(frame_time)
+      @chosen += seconds_a_frame
+    }
+
+    @is_playing = false
+  }
+
+  fn show(moment: Int) {
+    @is_playing = false
+    @chosen = moment
+  }
+
+  <div class="player dark">
+    <div class="row top">
+      <p class="now"><strong>{clock(parade.course.start, @second)}</strong>" after {elapsed(@second)}"</p>
+      if @procession.stop_times() is some(times) {
+        <div class="row screen-only">
+          <button class="small" on.click={show(times.steps_in)}>"Drummers step in"</button>
+          <button class="small" on.click={show(times.rejoins)}>"Drummers rejoin"</button>
+        </div>
+      }
+    </div>
+    <div class="stage">
+      <Zoomable label="The avenue" zoom={edit @zoom} fills={true}>
+        <AvenueDrawing parade={parade} procession={@procession} progress={@progress}/>
+      </Zoomable>
+    </div>
+    <div class="controls screen-only">
+      <button class="primary" on.click={@is_playing = not @is_playing}>
+        if @is_playing { <Icon name={icons.pause}/>"Pause" } else { <Icon name={icons.play}/>"Play" }
+      </button>
+      <input type="range" aria-label="Minute" min="0" max={@end / 60} value={@second / 60} on.input={show(value * 60)}/>
+    </div>
+    <Key parade={parade} procession={@procession} progress={@progress}/>
+  </div>
+}
+
+// Names each number in the drawing, and says where that section is.
+view Key(parade: Parade, procession: Procession, progress: Centimeters) {
+  <ol class="key" aria-label="Where each section is" tabindex="0">
+    for index, entry in parade.lineup {
+      place = whereabouts(procession, index, progress)
+      <li class.away={place is :waiting | :finished}>
+        <Swatch section={entry.section} index={index}/>
+        <div class="two-lines"><span>{entry.section.name}</span><small>{place.words()}</small></div>
+      </li>
+    }
+  </ol>
+}
+
+type Whereabouts = waiting | walking(front: Centimeters) | in_bay | finishing | finished
+
+fn whereabouts(procession: Procession, index: Size, progress: Centimeters) -> Whereabouts {
+  (front, line) = (procession.front(index, progress), procession.course.finish_line())
+  if procession.is_in_bay(index, progress) { return :in_bay }
+  if procession.tail(index, progress) >= line { return :finished }
+  if front > line { return :finishing }
+  if front < 0 { :waiting } else { :walking(front) }
+}
+
+fn Whereabouts.words(self) -> Text {
+  match self {
+    :waiting => "Waiting to enter"
+    :walking(front) => "Front at {front / 100} m"
+    :in_bay => "In the bay"
+    :finishing => "Crossing the finish"
+    :finished => "Finished"
+  }
+}

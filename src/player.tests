@@ -1,0 +1,81 @@
+// These read the drawing back, and compare it with places that were worked out by hand.
+import test_tabs { BrowserTab, css }
+import server/scenarios { becomes_true, wait }
+import ../share/course { Course }
+import ./directing { School, change_course, small_school }
+import ./lineup { remove_as }
+import ./main { play }
+
+with scenarios, test_tabs
+
+// Gives each section's tail and front in meters. The 700 m of avenue run from x = 100 to x = 1100.
+fn drawn(tab: BrowserTab) -> Text {
+  List
+    .filled_by(tab.count(css(".block")), index => {
+      block: Text = ".block:nth-of-type({index + 1})"
+      transform = tab.attribute(css(block), "transform") else never
+      place = transform.replace("translate(", "").replace(")", "")
+      (x, some(y)) = place.cut(' ') else never
+      width = tab.attribute(css("{block} .body"), "width") else never
+      tail = ((x.to_float() else never) - 100.0) * 0.7
+      front = tail + (width.to_float() else never) * 0.7
+      "{tail.to_fixed(0)}..{front.to_fixed(0)}{if y == "104" { "" } else { " aside" }}"
+    })
+    .join(", ")
+}
+
+fn places(tab: BrowserTab) -> Text { tab.texts(css(".key small")).join(", ") }
+
+test "the drawing follows the drummers into the bay and out again" {
+  play(() => {
+    School { director, ana, eagle, .. } = small_school()
+    director.send(Server.directing.set_rejoin(:behind(eagle)))
+    tab = ana.open_tab("/")
+    tab.type("Minute", "5")
+    expect drawn(tab) == "80..100, 40..80, -60..40, -120..-60, -200..-120"
+    expect places(tab)
+      == "Front at 100 m, Front at 80 m, Front at 40 m, Waiting to enter, Waiting to enter"
+
+    // Halfway through the stop, half of the gap is ahead of the Baianas, and half behind the Eagle.
+    tab.type("Minute", "30")
+    expect tab.is_visible("22:30 after 30 min")
+    expect drawn(tab) == "580..600, 460..500 aside, 460..560, 400..460, 300..380"
+    expect places(tab)
+      == "Front at 600 m, In the bay, Front at 560 m, Front at 460 m, Front at 380 m"
+
+    tab.click("Drummers rejoin")
+    expect drawn(tab) == "660..680, 460..500, 560..660, 500..560, 380..460"
+    tab.click("Drummers step in")
+    expect drawn(tab) == "500..520, 460..500 aside, 360..460, 300..360, 220..300"
+    tab.type("Minute", "41")
+    expect places(tab) == "Finished, Front at 640 m, Finished, Front at 700 m, Front at 600 m"
+    tab.type("Minute", "49")
+    expect places(tab) == "Finished, Finished, Finished, Finished, Crossing the finish"
+  })
+}
+
+test "playing stops at the end, and then starts over" {
+  play(() => {
+    tab = small_school().ana.open_tab("/")
+    tab.type("Minute", "49")
+    tab.click("Play")
+    wait(1s)
+    expect tab.is_visible("22:50 after 50 min")
+    tab.click("Play")
+    wait(1200ms)
+    tab.click("Pause")
+    expect tab.value("Minute") == "2"
+  })
+}
+
+test "the drawing keeps up when a section goes and the time is cut short" {
+  play(() => {
+    School { director, ana, veterans, .. } = small_school()
+    tab = ana.open_tab("/")
+    tab.type("Minute", "45")
+    remove_as(director, veterans)
+    change_course(director, Course { limit_minutes: 40 })
+    expect becomes_true(15s, () => tab.is_visible("22:40 after 40 min"))
+    expect drawn(tab) == "900..920, 860..900, 760..860, 700..760"
+  })
+}
