@@ -11,8 +11,13 @@
 .two-lines { display: grid; line-height: 1.3 }
 .two-lines small { color: var(--muted-foreground); font-weight: 400 }
 @media print { .screen-only { display: none } }
+.roomy { max-width: none }
+.roomy .columns { --gap: 2rem; --column-width: 20rem }
+.roomy .stack { --gap: 1rem; align-content: start }
+.section-label { display: flex; align-items: center; gap: 0.75rem; min-width: 0; text-align: start }
+.times { grid-template-columns: repeat(3, 1fr); column-gap: 1rem }
 .half { max-width: 38rem }
-.advice { padding: 0.6rem 0.9rem; border-radius: var(--radius); background: color-mix(in srgb, #fbc93d 20%, transparent) }
+.advice { max-width: none; padding: 0.6rem 0.9rem; border-radius: var(--radius); background: color-mix(in srgb, #fbc93d 20%, transparent) }
 
 /* Signing in */
 .gate { display: grid; min-height: 100dvh; grid-template-rows: auto 1fr }

@@ -65,7 +65,7 @@ view OwnSections(parade: Parade) {
     }
     <div class="cards">
       for index, entry in parade.lineup if entry.is_mine {
-        <article class="card stack">
+        <div class="card stack">
           <div class="row">
             <Swatch section={entry.section} index={index}/>
             <h3>{entry.section.name}</h3>
@@ -78,7 +78,7 @@ view OwnSections(parade: Parade) {
             </a>
           </div>
           <SectionTimes parade={parade} index={index}/>
-        </article>
+        </div>
       }
     </div>
   </section>

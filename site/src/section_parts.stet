@@ -9,6 +9,14 @@ pub view Swatch(section: Section, index: Int) {
   </span>
 }
 
+// The children are the section's name.
+pub view SectionLabel(section: Section, index: Int, children: view()) {
+  <div class="section-label">
+    <Swatch section={section} index={index}/>
+    <div class="two-lines">children()<small>{wording.makeup(section.formation)}</small></div>
+  </div>
+}
+
 // What a leader needs to know on the night.
 pub view SectionTimes(parade: Parade, index: Size) {
   live procession = parade.procession()

@@ -28,7 +28,7 @@ view NewSectionScreen() at "/new-section" in Shell {
     </hgroup>
   </header>
   <form
-    class="card"
+    class="card roomy"
     edits={edit @draft}
     key={1}
     on.submit={
@@ -76,7 +76,7 @@ view SectionEditor(entry: Entry, parade: Parade) {
   var draft = Draft.of(entry.section)
 
   <form
-    class="card"
+    class="card roomy"
     edits={edit @draft}
     key={entry.id}
     on.submit={

@@ -3,7 +3,7 @@ import fields
 import extra/data_table { column }
 import ../../share/parade { Parade }
 import ../../share/wording { clock, elapsed, meters }
-import ./section_parts { Swatch }
+import ./section_parts { SectionLabel }
 
 // The figures are kept as numbers, so that they sort by size, and across midnight.
 pub data Line {
@@ -20,25 +20,24 @@ pub Line is fields.Fields
 
 pub view Timetable(parade: Parade) {
   live columns = [
-    column("index", "No.", width: 72, cell_class: "card-top", searchable: false),
-    column("name", "Section", cell_class: "card-top"),
-    column("leader", "Leader"),
-    column("length", "Length", searchable: false),
-    column("enters", "Enters", searchable: false),
-    column("finishes", "Finishes", searchable: false),
+    column("name", "Section"),
+    column("leader", "Leader", width: 200),
+    column("length", "Length", width: 110, searchable: false),
+    column("enters", "Enters", width: 110, searchable: false),
+    column("finishes", "Finishes", width: 130, searchable: false),
   ]
   live table = data_table.table(
     lines(parade),
     line => line.id,
     @columns,
-    default_sort: "index",
+    default_sort: "enters",
     is_paged: false,
   )
 
   <section class="timetable">
     <header>
       <h2>"Timetable"</h2>
-      <data_table.Search table={@table}/>
+      <div class="screen-only"><data_table.Search table={@table}/></div>
     </header>
     <data_table.Table table={@table} label="Timetable">
       view cell(line, field) { <Cell parade={parade} line={line} field={field}/> }
@@ -50,11 +49,9 @@ view Cell(parade: Parade, line: Line, field: Str) {
   entry = parade.lineup.get(line.index) else return
 
   match field {
-    "index" => <Swatch section={entry.section} index={line.index}/>
-    "name" => <div class="two-lines">
+    "name" => <SectionLabel section={entry.section} index={line.index}>
       <a class="row-link" href="/sections/{line.id}">{line.name}</a>
-      <small>{wording.makeup(entry.section.formation)}</small>
-    </div>
+    </SectionLabel>
     "leader" => <span class="leader">{line.leader}</span>
     "length" => <span class="length">{meters(line.length)}</span>
     "enters" => <span class="enters">{clock(parade.course.start, line.enters)}</span>
