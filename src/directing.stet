@@ -3,9 +3,15 @@ import calls { Edit }
 import server/backend { Staff, Tx }
 import server/private_rows { Private }
 import ../share/course { Course }
-import ../share/parade { Rejoin, moved }
+import ../share/parade { Parade, Rejoin, moved }
 import ./access
+import ./overview
 import ./state { State }
+
+// The director's screens await this, so that anyone else is turned away from them.
+export query get_parade(staff: Staff, db: State) -> Parade {
+  overview.parade_for(db, access.director(staff))
+}
 
 // Puts a section just ahead of another, or last if that's none.
 export mutation move(staff: Staff, edit db: State, id: Text, ahead_of: Text?) {

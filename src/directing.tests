@@ -4,7 +4,6 @@ import ../share/sections { dancers, drummers, float }
 import ./account { joined, signed_in }
 import ./lineup { change_to, remove_as, saved_sections }
 import ./main { play }
-import ./overview
 import ./people { id_of, invited }
 
 with scenarios

@@ -2,9 +2,6 @@
 import server/scenarios
 
 // These are here so that `stet eval` has them.
-import ./account { joined, signed_in }
-import ./directing { small_school }
-import ./people { invited }
 
 // Starts the server and runs a scene. The settings add the first director.
 pub fn play(scene: fn()) {

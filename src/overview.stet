@@ -4,8 +4,9 @@ import ../share/parade { Entry, Leader, Parade }
 import ./access { Insider }
 import ./state { State }
 
-export query get(user: User, db: State) -> Parade {
-  insider = access.insider(user)
+export query get(user: User, db: State) -> Parade { parade_for(db, access.insider(user)) }
+
+pub fn parade_for(db: State, insider: Insider) -> Parade {
   Parade {
     lineup: db.starting_order().map(id => entry(db, insider, id)),
     rejoin: db.plan.rejoin,

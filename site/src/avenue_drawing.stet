@@ -47,13 +47,21 @@ view Scenery() {
   <rect class="road" x={start_x} y="94" width={finish_x - start_x} height="84"/>
   for stand in 0..8 {
     for y in [36, 190] {
-      <rect x={start_x + 5.0 + 125.0 * F64(stand)} y={y} width="115" height="45" rx="4" fill="url(#crowd)"/>
+      <rect
+        x={start_x + 5.0 + 125.0 * F64(stand)}
+        y={y}
+        width="115"
+        height="45"
+        rx="4"
+        fill="url(#crowd)"
+      />
     }
   }
 }
 
 view Ruler(course: Course) {
   step = course.avenue_meters.ceil_div(500) * 5_000
+
   for mark in 0..=course.finish_line() / step {
     x = x_of(course, mark * step)
     <line class="tick" x1={x} x2={x} y1="274" y2="282"/>
@@ -69,6 +77,7 @@ view Line(x: F64, label: Str) {
 // The bay is drawn just long enough for the drummers.
 view Bay(course: Course, length: Centimeters) {
   (x, width) = (x_of(course, course.bay() - length), width_of(course, length))
+
   <rect class="bay" x={x - 6.0} y="178" width={width + 12.0} height="82" rx="4"/>
   <text class="landmark beside" x={x + width + 14.0} y="256">"BAY"</text>
 }
@@ -78,7 +87,12 @@ view Block(entry: Entry, index: Size, procession: Procession, progress: Centimet
   width = width_of(procession.course, procession.lengths.get(index) else return)
   x = x_of(procession.course, procession.tail(index, progress))
   y = if procession.is_in_bay(index, progress) { bay_y } else { road_y }
-  <g class="block color-{section.color.name}" transform="translate({x} {y})" data-tip={section.name}>
+
+  <g
+    class="block color-{section.color.name}"
+    transform="translate({x} {y})"
+    data-tip={section.name}
+  >
     if section.formation is :float(_) {
       <rect class="body" y="6" width={width} height="52" rx="12"/>
       <rect class="deck" x={width * 0.12} y="14" width={width * 0.76} height="36" rx="8"/>

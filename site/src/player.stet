@@ -1,6 +1,6 @@
 // The parade at any minute, with the controls that choose the minute.
-import extra/zoomable { Zoomable }
 import icons { Icon }
+import extra/zoomable { Zoomable }
 import ../../share/parade { Parade }
 import ../../share/procession { Procession }
 import ../../share/sections { Centimeters }
@@ -23,7 +23,10 @@ pub view Player(parade: Parade) {
   live progress = @procession.progress_at(@second)
 
   // The whole avenue would be too small to read on a phone.
-  var zoom = zoomable.Zoom.new(scale: if Window.matches_media("(max-width: 40rem)") { 2.4 } else { 1.0 }, x: 0.6)
+  var zoom = zoomable.Zoom.new(
+    scale: if Window.matches_media("(max-width: 40rem)") { 2.4 } else { 1.0 },
+    x: 0.6,
+  )
 
   task play {
     run while @is_playing
@@ -44,7 +47,9 @@ pub view Player(parade: Parade) {
 
   <div class="player dark">
     <div class="row top">
-      <p class="now"><strong>{clock(parade.course.start, @second)}</strong>" after {elapsed(@second)}"</p>
+      <p class="now">
+        <strong>{clock(parade.course.start, @second)}</strong>" after {elapsed(@second)}"
+      </p>
       if @procession.stop_times() is some(times) {
         <div class="row screen-only">
           <button class="small" on.click={show(times.steps_in)}>"Drummers step in"</button>
@@ -59,9 +64,20 @@ pub view Player(parade: Parade) {
     </div>
     <div class="controls screen-only">
       <button class="primary" on.click={@is_playing = not @is_playing}>
-        if @is_playing { <Icon name={icons.pause}/>"Pause" } else { <Icon name={icons.play}/>"Play" }
+        if @is_playing {
+          <Icon name={icons.pause}/>"Pause"
+        } else {
+          <Icon name={icons.play}/>"Play"
+        }
       </button>
-      <input type="range" aria-label="Minute" min="0" max={@end / 60} value={@second / 60} on.input={show(value * 60)}/>
+      <input
+        type="range"
+        aria-label="Minute"
+        min="0"
+        max={@end / 60}
+        value={@second / 60}
+        on.input={show(value * 60)}
+      />
     </div>
     <Key parade={parade} procession={@procession} progress={@progress}/>
   </div>

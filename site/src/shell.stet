@@ -17,13 +17,10 @@ pub view Shell(children: view()) in Layout {
     <header>
       <a class="brand" href="/"><Icon name={icons.drum}/>"The Length of the Parade"</a>
       <nav>
-        <a href="/" aria-current={if is_at("") { "page" }}>
-          <Icon name={icons.flag}/>"Parade"
-        </a>
+        <NavLink screen=""><Icon name={icons.flag}/>"Parade"</NavLink>
         if @me.role is :director {
-          <a href="/people" aria-current={if is_at("people") { "page" }}>
-            <Icon name={icons.users}/>"People"
-          </a>
+          <NavLink screen="order"><Icon name={icons.list_ordered}/>"Order"</NavLink>
+          <NavLink screen="people"><Icon name={icons.users}/>"People"</NavLink>
         }
       </nav>
       <div class="row">
@@ -48,4 +45,13 @@ pub view Shell(children: view()) in Layout {
   <tooltips.Tooltips/>
 }
 
-fn is_at(first_segment: Str) -> Bool { (router.segments().first() else "") == first_segment }
+view NavLink(screen: Str, children: view()) {
+  is_current = (router.segments().first() else "") == screen
+
+  <a
+    href={if screen.is_empty() { "/" } else { "/{screen}" }}
+    aria-current={if is_current { "page" }}
+  >
+    children()
+  </a>
+}

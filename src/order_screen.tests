@@ -1,0 +1,74 @@
+import test_tabs { BrowserTab, css }
+import server/scenarios { wait }
+import ../share/sections { float }
+import ./account { signed_in }
+import ./directing { School, saved_order, small_school }
+import ./lineup
+import ./main { play }
+import ./people { invited }
+
+with scenarios, test_tabs
+
+fn shown(tab: BrowserTab, selector: Str) -> Text { tab.texts(css(selector)).join(", ") }
+
+fn move_up(tab: BrowserTab, name: Str, steps: Int) {
+  tab.click("Move {name}")
+  for _ in 0..steps { tab.press("up") }
+  tab.press("enter")
+  wait(1s)
+}
+
+test "the director moves a section, and the times follow" {
+  play(() => {
+    School { director, ana, .. } = small_school()
+    tab = director.open_tab("/order")
+    move_up(tab, "Eagle", 2)
+    expect shown(tab, ".order-row strong") == "Opening, Eagle, Bateria, Baianas, Veterans"
+    expect shown(tab, ".figures span") == "20 m, 60 m, 40 m, 100 m, 80 m"
+    expect shown(tab, ".figures small").replace("finishes ", "")
+      == "22:36, 22:39, 22:41, 22:46, 22:50"
+    expect saved_order(ana) == "Opening Eagle Bateria Baianas Veterans"
+  })
+}
+
+test "the director chooses where the drummers rejoin, and the parade stays as long" {
+  play(() => {
+    tab = small_school().director.open_tab("/order")
+    tab.type("The drummers rejoin", "Behind Eagle")
+    expect shown(tab, ".order-row .badge")
+      == "Waits in the bay, Passes the bay, Drummers rejoin behind"
+    expect tab.is_visible(
+      "They wait for 8 min. The sections that pass them speed up to 25.0 m/min to close the gap."
+    )
+    expect shown(tab, "figcaption") == "At the start: 300 m →, At the finish: 300 m →"
+
+    // In a strip, x is the length of everyone behind.
+    expect tab.attribute(css(".at-start rect:nth-of-type(2)"), "x") == "24000"
+    expect tab.attribute(css(".at-finish rect:nth-of-type(2)"), "x") == "8000"
+    tab.type("The drummers rejoin", "At the very end")
+    expect tab.attribute(css(".at-finish rect:nth-of-type(2)"), "x") == "0"
+    tab.type("The drummers rejoin", "Nowhere, as they don't stop")
+    expect tab.is_visible("No stop") and shown(tab, ".order-row .badge") == ""
+  })
+}
+
+test "a move that would strand the drummers goes back, and says why" {
+  play(() => {
+    tab = small_school().director.open_tab("/order")
+    tab.type("The drummers rejoin", "Behind Baianas")
+    move_up(tab, "Baianas", 1)
+    expect tab.has_text(css("body"), "The drummers have to start ahead of the section")
+    expect shown(tab, ".order-row strong") == "Opening, Bateria, Baianas, Eagle, Veterans"
+  })
+}
+
+test "the screen says what's missing, and turns a leader away" {
+  play(() => {
+    (tab, (ana, _)) = (signed_in("director").open_tab("/order"), invited("ana"))
+    expect tab.is_visible("There are no sections to put in order yet.")
+    _ = ana.send(Server.lineup.add(float("Eagle", 60)))
+    tab.reload()
+    expect tab.has_text(css("aside"), "Once the drummers have been added")
+    expect shown(ana.open_tab("/order"), "h1") == "You don't have permission to do that."
+  })
+}
