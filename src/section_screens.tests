@@ -108,3 +108,15 @@ test "a leader removes a section, and someone who has it open is told" {
     expect becomes_true(15s, () => other.is_visible("That section isn't in the parade."))
   })
 }
+
+test "the director hands a section over, and its new leader can change it" {
+  play(() => {
+    School { director, ana, eagle, .. } = small_school()
+    (tab, anas) = (director.open_tab("/sections/{eagle}"), ana.open_tab("/sections/{eagle}"))
+    tab.type("New leader", "ana")
+    tab.click("ana (ana@example.com)")
+    tab.click("Hand over")
+    expect tab.has_text(css("hgroup"), "led by ana.")
+    expect becomes_true(15s, () => anas.is_visible("Save")) and not anas.is_visible("Hand over")
+  })
+}

@@ -4,6 +4,7 @@ import calls { CallError }
 import site
 import ./layout { Gate }
 import ./account_screen
+import ./course_screen
 import ./order_screen
 import ./parade_screen
 import ./people_screen

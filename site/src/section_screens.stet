@@ -7,9 +7,11 @@ import widgets/toasts
 import ../../share/parade { Entry, Parade }
 import ../../share/sections { Rows, Section }
 import ../../share/wording { pace }
+import ../../src/account
 import ../../src/lineup
 import ../../src/overview
 import ./formation_drawing { FormationDrawing }
+import ./hand_over { HandOver }
 import ./section_fields { SectionFields }
 import ./section_parts { SectionTimes }
 import ./shell { Shell }
@@ -46,6 +48,7 @@ view NewSectionScreen() at "/new-section" in Shell {
 
 view SectionScreen(id: Text) at "/sections/{id}" in Shell {
   live parade = await Server.overview.get()
+  live me = await Server.account.me()
 
   if @parade.index_of(id) is some(index) {
     entry = @parade.lineup[index]
@@ -65,6 +68,7 @@ view SectionScreen(id: Text) at "/sections/{id}" in Shell {
     } else {
       <div class="half"><FormationDrawing section={entry.section}/></div>
     }
+    if @me.role is :director { <HandOver entry={entry}/> }
   } else {
     <title>"No such section"</title>
     <h1>"That section isn't in the parade."</h1>

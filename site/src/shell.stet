@@ -20,6 +20,7 @@ pub view Shell(children: view()) in Layout {
         <NavLink screen=""><Icon name={icons.flag}/>"Parade"</NavLink>
         if @me.role is :director {
           <NavLink screen="order"><Icon name={icons.list_ordered}/>"Order"</NavLink>
+          <NavLink screen="avenue"><Icon name={icons.ruler}/>"Avenue"</NavLink>
           <NavLink screen="people"><Icon name={icons.users}/>"People"</NavLink>
         }
       </nav>

@@ -1,0 +1,45 @@
+// Where the director sets the avenue and the clock.
+import editing { Draft }
+import widgets/toasts
+import ../../share/parade { Parade }
+import ../../src/directing
+import ./layout { Field }
+import ./shell { Shell }
+import ./totals { Totals }
+
+view CourseScreen() at "/avenue" in Shell {
+  live parade = await Server.directing.get_parade()
+  var draft = Draft.of(@parade.course)
+
+  <title>"The avenue and the clock"</title>
+  <header>
+    <hgroup>
+      <h1>"The avenue and the clock"</h1>
+      <p>"Take these from this year's regulations. The figures below follow as you type."</p>
+    </hgroup>
+  </header>
+  <form
+    class="card roomy"
+    edits={edit @draft}
+    key={1}
+    on.submit={
+      await Server.directing.set_course(form)
+      toasts.show("Saved", kind: :success)
+    }
+  >
+    <div class="fields">
+      <Field label="Avenue length (m)" hint="From the start line to the finish line." type="number" value={edit @draft.avenue_meters} required/>
+      <Field label="Drummers' bay (m)" hint="From the start line to where their first row stops." type="number" value={edit @draft.bay_meters} required/>
+      <Field label="Comfortable pace (m/min)" hint="You're warned if anyone has to go faster." type="number" value={edit @draft.comfortable_pace} required/>
+    </div>
+    <div class="fields">
+      <Field label="Start time" hint="When the first row steps over the start line." type="time" value={edit @draft.start} required/>
+      <Field label="Time limit (min)" hint="For the last row to be over the finish line." type="number" value={edit @draft.limit_minutes} required/>
+      <Field label="Time to spare (min)" hint="The pace is set to finish this early." type="number" value={edit @draft.spare_minutes} required/>
+    </div>
+    <button class="primary">"Save"</button>
+  </form>
+  if @draft.value() is some(course) and not @parade.lineup.is_empty() {
+    <section class="stack"><h2>"What that asks of the school"</h2><Totals parade={Parade { ..@parade, course }}/></section>
+  }
+}
