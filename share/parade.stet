@@ -11,8 +11,16 @@ pub data Entry { key id: Text, section: Section, leader: Leader?, is_mine: Bool,
 // Where the drummers come back onto the avenue. `behind` has a section's id.
 pub type Rejoin = no_stop | behind(Text) | last
 
+pub data Approved { by: Text, at: Moment }
+
 // The lineup is in the order that the sections start in.
-pub data Parade { lineup: List<Entry>, rejoin: Rejoin, course: Course }
+pub data Parade {
+  lineup: List<Entry>,
+  rejoin: Rejoin,
+  course: Course,
+  approved: Approved?,
+  revision: Int,
+}
 
 pub fn Parade.length(self) -> Centimeters { @lineup.sum(entry => entry.section.length()) }
 pub fn Parade.index_of(self, id: Str) -> Size? { @lineup.find_where(entry => entry.id == id) }

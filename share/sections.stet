@@ -65,3 +65,8 @@ pub Section is Json
 pub fn Section.length(self) -> Length { @formation.length() }
 pub fn Section.headcount(self) -> Int { @formation.rows()?.headcount else 0 }
 pub fn Section.is_drummers(self) -> Bool { @formation is :drummers(_) }
+
+// Whether swapping one section for the other would leave every place and time as it is.
+pub fn Section.marches_like(self, other: Section) -> Bool {
+  @length() == other.length() and @is_drummers() == other.is_drummers()
+}

@@ -61,7 +61,9 @@ fn set_up_users(name: Str) -> Customer {
   Customer {
     people: [leader],
     staff: [copy director],
-    staff_only: ["/_calls/people/*", "/_calls/directing/*", "/_calls/sample/*"],
+    staff_only: [
+      "/_calls/people/*", "/_calls/approval/*", "/_calls/directing/*", "/_calls/sample/*",
+    ],
     refused: [(signed_out, "/_calls/account/me"), (newcomer, only_for_insiders)],
     leavers: [(leaver, director.new_call(Server.people.set_disabled(leaver_id, true)))],
   }

@@ -21,16 +21,28 @@ export mutation move(staff: Staff, edit db: State, id: Text, ahead_of: Text?) {
     fail calls.invalid("The section that you put it ahead of has been removed. Try again.")
   }
 
-  db.plan.order = moved(db.starting_order(), id, ahead_of)
+  order = moved(db.starting_order(), id, ahead_of)
+  if order == db.starting_order() { return }
+  db.plan.order = order
+  db.reopen()
 }
 
 // `State.invariants` refuses a place where they can't rejoin.
-export mutation set_rejoin(_: Staff, edit db: State, rejoin: Rejoin) { db.plan.rejoin = rejoin }
+export mutation set_rejoin(_: Staff, edit db: State, rejoin: Rejoin) {
+  if rejoin == db.plan.rejoin { return }
+  db.plan.rejoin = rejoin
+  db.reopen()
+}
 
 // allow(mass-assignment): the director enters all of a Course.
 export mutation set_course(_: Staff, edit db: State, course: Edit<Course>) -> Course {
-  db.plan.course = course.over(db.plan.course)
-  db.plan.course
+  edited = course.over(db.plan.course)
+  if edited != db.plan.course {
+    db.plan.course = edited
+    db.reopen()
+  }
+
+  edited
 }
 
 export mutation hand_over(staff: Staff, edit db: State, edit tx: Tx, id: Text, leader_id: Text) {

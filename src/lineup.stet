@@ -12,6 +12,7 @@ export mutation add(user: User, edit db: State, edit tx: Tx, section: Section) -
   insider = access.insider(user)
   id = tx.new_id()
   db.sections.insert(id, Private(insider.id, section))
+  db.reopen()
   id
 }
 
@@ -19,8 +20,10 @@ export mutation add(user: User, edit db: State, edit tx: Tx, section: Section) -
 export mutation change(user: User, edit db: State, id: Text, section: Edit<Section>) -> Section {
   insider = access.insider(user)
   stored = insider.section_to_change(db, id)
-  edited = section.over(insider.read(stored))
+  saved = insider.read(stored)
+  edited = section.over(saved)
   db.sections.put(id, Private(stored.owner, edited))
+  if not edited.marches_like(saved) { db.reopen() }
   edited
 }
 
@@ -29,4 +32,5 @@ export mutation remove(user: User, edit db: State, id: Text, seen: Seen<Section>
   insider = access.insider(user)
   seen.check_unchanged(insider.read(insider.section_to_change(db, id)))
   db.sections.remove(id)
+  db.reopen()
 }

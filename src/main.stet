@@ -18,7 +18,11 @@ import ./routes
 import ./state { database }
 
 // Only the rules, and someone who has been let in, can look inside a private row.
-claim never uses private_rows.read_as except [access.Insider.read, state.State.invariants]
+claim never uses private_rows.read_as except [
+  access.Insider.read,
+  state.State.rules,
+  state.State.invariants,
+]
 
 fn main() {
   system.private_file_modes()  // so that this machine's other users can't read what it saves

@@ -1,7 +1,8 @@
 // The whole parade, which is what most screens draw from.
 import server/backend { User }
-import ../share/parade { Entry, Leader, Parade }
+import ../share/parade { Approved, Entry, Leader, Parade }
 import ./access { Insider }
+import ./account
 import ./state { State }
 
 export query get(user: User, db: State) -> Parade { parade_for(db, access.insider(user)) }
@@ -11,6 +12,11 @@ pub fn parade_for(db: State, insider: Insider) -> Parade {
     lineup: db.starting_order().map(id => entry(db, insider, id)),
     rejoin: db.plan.rejoin,
     course: db.plan.course,
+    approved: db.approval.map(given => Approved {
+      by: account.name_of(db, given.director_id),
+      at: given.at,
+    }),
+    revision: db.revision,
   }
 }
 

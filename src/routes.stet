@@ -3,6 +3,7 @@ import server/backend
 import server/http
 import ./account
 import ./account_mail
+import ./approval
 import ./directing
 import ./lineup
 import ./overview
@@ -21,6 +22,7 @@ pub fn config() -> http.Config {
 // A file's add_routes serves its queries and mutations.
 pub fn add(edit router: backend.Router) {
   account.add_routes(edit router)
+  approval.add_routes(edit router)
   directing.add_routes(edit router)
   lineup.add_routes(edit router)
   overview.add_routes(edit router)

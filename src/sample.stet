@@ -15,6 +15,8 @@ export mutation load(staff: Staff, edit db: State, edit tx: Tx) {
     db.sections.insert(id, Private(staff.id, section))
     if section.name == rejoin_behind { db.plan.rejoin = :behind(id) }
   }
+
+  db.reopen()
 }
 
 const rejoin_behind = "Filhos de Iemanjá"

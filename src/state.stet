@@ -17,6 +17,8 @@ pub type UserName = Text
 // leader can add or remove a section without touching it.
 pub data Plan { order: List<Text> = [], rejoin: Rejoin = :no_stop, course: Course = Course {} }
 
+pub data Approval { director_id: Text, at: Moment }
+
 pub type State {
   // By user id. Show these to others, and not email addresses.
   pub names: store.Table<Text, UserName> = store.Table(),
@@ -24,9 +26,19 @@ pub type State {
   // By id. A section's owner is its leader.
   pub sections: store.Table<Text, Private<Section>> = store.Table(),
   pub plan: Plan = Plan {},
+  pub approval: Approval? = none,
+
+  // This goes up with each change that would clear an approval.
+  pub readonly revision: Int = 0,
 }
 
 pub State is store.Tables
+
+// Clears the approval, and stops any that's on its way from a screen that showed the old parade.
+pub fn State.reopen(edit self) {
+  @approval = none
+  @revision += 1
+}
 
 // The sections' ids. Those that the director hasn't placed yet come last, oldest first.
 pub fn State.starting_order(self) -> List<Text> {
@@ -56,7 +68,7 @@ pub State is saved_state.Stored {
   // This runs after every change, whichever mutation, job or sign-up made it. If a rule is broken,
   // nothing is saved. `proved require` shows that no mutation can break one.
   fn rules(before: State, after: State, edit tx: saved_state.Tx) {
-    State { names, sections, plan } = after
+    State { names, sections, plan, approval, revision } = after
     is_director = tx.role >= Role.director.rank()
 
     only_own_name = names.all_changes(before.names, (member_id, _, _) => member_id == tx.user_id)
@@ -75,6 +87,26 @@ pub State is saved_state.Stored {
     kept_plan =
       tx.keeps_rule("only a director changes the plan", plan == before.plan or is_director)
     proved require kept_plan
+
+    is_reopened = approval is none and revision > before.revision
+    same_lengths = sections.all_changes(before.sections, (_, old_row, new_row) => {
+      (some(was), some(now)) = (old_row, new_row) else return false
+      contents(was).length() == contents(now).length()
+        and contents(was).is_drummers() == contents(now).is_drummers()
+    })
+
+    kept_clearing = tx.keeps_rule(
+      "any change to a length, the drummers or the plan clears the approval",
+      (same_lengths and plan == before.plan) or is_reopened,
+    )
+    proved require kept_clearing
+
+    is_own_approval = is_director and approval?.director_id == tx.user_id
+    kept_approver = tx.keeps_rule(
+      "only a director approves, in their own name",
+      approval is none or approval == before.approval or is_own_approval,
+    )
+    proved require kept_approver
   }
 
   // Many mutations could break these, so they leave it to these messages to say what's wrong.

@@ -2,14 +2,22 @@
 // rule were weakened or removed.
 import ../share/sections { dancers, drummers }
 
-// Ana leads the Baianas, who are 20 m long.
+// Ana leads the Baianas, who are 20 m long, and Dora has approved that.
 fn sample_state() -> State {
-  var sample = State {}
+  var sample = State { approval: Approval { director_id: "dora", at: Moment.epoch() } }
   sample.sections.insert("baianas", Private("ana", dancers("Baianas", 95)))
   sample
 }
 
+// This also reopens the parade, so that the rule about approvals can't be what refuses the edit.
 fn is_allowed(user_id: Str, role: Role, make_edit: fn(edit State)) -> Bool {
+  passes_rules(user_id, role, db => {
+    db.reopen()
+    make_edit(edit db)
+  })
+}
+
+fn passes_rules(user_id: Str, role: Role, make_edit: fn(edit State)) -> Bool {
   before = sample_state()
   var after = copy before, tx = saved_state.fake_tx(user_id, Moment.epoch(), role.rank())
   make_edit(edit after)
@@ -58,4 +66,27 @@ fn add_drummers(edit db: State, ids: [Str]) {
 test "there's at most one section of drummers" {
   expect is_allowed("dora", :director, db => add_drummers(edit db, ["one"]))
   expect not is_allowed("dora", :director, db => add_drummers(edit db, ["one", "two"]))
+}
+
+test "an approval can't outlast a change to a length, the drummers or the plan" {
+  (same, longer) = (dancers("Stars", 100), dancers("Baianas", 101))
+  expect passes_rules("ana", :leader, db => db.sections.put("baianas", Private("ana", same)))
+  for section in [longer, dancers("Baianas", 90), drummers("Baianas", 95)] {
+    expect not passes_rules(
+      "ana",
+      :leader,
+      db => db.sections.put("baianas", Private("ana", section)),
+    )
+  }
+
+  expect not passes_rules("ana", :leader, db => db.sections.put("new", Private("ana", same)))
+  expect not passes_rules("dora", :director, db => db.sections.remove("baianas"))
+  expect not passes_rules("dora", :director, db => { db.plan.rejoin = :last })
+}
+
+test "only a director approves, in their own name" {
+  by_eva = Approval { director_id: "eva", at: Moment.epoch() }
+  expect is_allowed("eva", :director, db => { db.approval = by_eva })
+  expect not is_allowed("eva", :leader, db => { db.approval = by_eva })
+  expect not is_allowed("dora", :director, db => { db.approval = by_eva })
 }

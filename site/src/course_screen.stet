@@ -28,18 +28,59 @@ view CourseScreen() at "/avenue" in Shell {
     }
   >
     <div class="fields">
-      <Field label="Avenue length (m)" hint="From the start line to the finish line." type="number" value={edit @draft.avenue_meters} required/>
-      <Field label="Drummers' bay (m)" hint="From the start line to where their first row stops." type="number" value={edit @draft.bay_meters} required/>
-      <Field label="Comfortable pace (m/min)" hint="You're warned if anyone has to go faster." type="number" value={edit @draft.comfortable_pace} required/>
+      <Field
+        label="Avenue length (m)"
+        hint="From the start line to the finish line."
+        type="number"
+        value={edit @draft.avenue_meters}
+        required
+      />
+      <Field
+        label="Drummers' bay (m)"
+        hint="From the start line to where their first row stops."
+        type="number"
+        value={edit @draft.bay_meters}
+        required
+      />
+      <Field
+        label="Comfortable pace (m/min)"
+        hint="You're warned if anyone has to go faster."
+        type="number"
+        value={edit @draft.comfortable_pace}
+        required
+      />
     </div>
     <div class="fields">
-      <Field label="Start time" hint="When the first row steps over the start line." type="time" value={edit @draft.start} required/>
-      <Field label="Time limit (min)" hint="For the last row to be over the finish line." type="number" value={edit @draft.limit_minutes} required/>
-      <Field label="Time to spare (min)" hint="The pace is set to finish this early." type="number" value={edit @draft.spare_minutes} required/>
+      <Field
+        label="Start time"
+        hint="When the first row steps over the start line."
+        type="time"
+        value={edit @draft.start}
+        required
+      />
+      <Field
+        label="Time limit (min)"
+        hint="For the last row to be over the finish line."
+        type="number"
+        value={edit @draft.limit_minutes}
+        required
+      />
+      <Field
+        label="Time to spare (min)"
+        hint="The pace is set to finish this early."
+        type="number"
+        value={edit @draft.spare_minutes}
+        required
+      />
     </div>
+    if @parade.approved is not none {
+      <p class="advice">"Saving a change here clears the approval."</p>
+    }
     <button class="primary">"Save"</button>
   </form>
   if @draft.value() is some(course) and not @parade.lineup.is_empty() {
-    <section class="stack"><h2>"What that asks of the school"</h2><Totals parade={Parade { ..@parade, course }}/></section>
+    <section class="stack">
+      <h2>"What that asks of the school"</h2><Totals parade={Parade { ..@parade, course }}/>
+    </section>
   }
 }

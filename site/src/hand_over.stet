@@ -15,6 +15,7 @@ pub view HandOver(entry: Entry) {
     <form
       class="row"
       on.submit={
+        // allow(unchecked-edit): the field starts blank, so it never sends back an old leader.
         await Server.directing.hand_over(entry.id, form)
         form.reset()
         toasts.show("Handed over", kind: :success)

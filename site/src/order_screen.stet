@@ -3,6 +3,7 @@ import extra/sortable { Sortable }
 import ../../share/parade { Entry, Parade, Rejoin, moved }
 import ../../share/wording { clock, meters, pace }
 import ../../src/directing
+import ./approval_bar { ApprovalBar }
 import ./section_parts { SectionLabel }
 import ./shell { Shell }
 import ./totals { Totals }
@@ -28,6 +29,7 @@ view OrderScreen() at "/order" in Shell {
     return
   }
 
+  <ApprovalBar parade={@parade} may_approve={true}/>
   <Totals parade={@parade}/>
   <div class="desk">
     <Sortable

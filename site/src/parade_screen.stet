@@ -5,6 +5,7 @@ import ../../share/wording { clock, meters }
 import ../../src/account
 import ../../src/overview
 import ../../src/sample
+import ./approval_bar { ApprovalBar }
 import ./player { Player }
 import ./section_parts { SectionTimes, Swatch }
 import ./shell { Shell }
@@ -33,6 +34,7 @@ view ParadeScreen() at "/" in Shell {
   if @parade.lineup.is_empty() {
     <EmptyAvenue is_director={@me.role is :director}/>
   } else {
+    <ApprovalBar parade={@parade} may_approve={@me.role is :director}/>
     <Totals parade={@parade}/>
 
     // A director holds every section that hasn't been handed over, so they go by the timetable.

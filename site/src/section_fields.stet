@@ -70,6 +70,9 @@ view Effect(saved: Parade, changed: Parade) {
     direction = if growth > 0 { "longer" } else { "shorter" }
     <p class="advice effect" role="status">
       "This makes the parade {meters(growth.abs())} {direction}, for a pace of {pace(changed.procession().pace())}."
+      if saved.approved is not none {
+        <strong>" Saving it clears the director's approval."</strong>
+      }
     </p>
   }
 }

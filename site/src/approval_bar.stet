@@ -1,0 +1,35 @@
+// Says whether the parade is approved, and lets a director decide.
+import calls
+import icons { Icon }
+import locale
+import ../../share/parade { Parade }
+import ../../src/approval
+
+pub view ApprovalBar(parade: Parade, may_approve: Bool) {
+  live decision = calls.deciding_on(parade.revision)
+
+  <div class="approval" class.given={parade.approved is not none}>
+    if parade.approved is some(approved) {
+      <Icon name={icons.badge_check}/>
+      <p role="status">
+        <strong>"Approved"</strong>" by {approved.by} on {locale.date_time(approved.at)}."
+      </p>
+      if may_approve {
+        <button class="screen-only" on.click={await Server.approval.withdraw(@decision.seen)}>
+          "Withdraw approval"
+        </button>
+      }
+    } else {
+      <Icon name={icons.hourglass}/>
+      <p role="status"><strong>"Not approved"</strong>" yet, so these times may change."</p>
+      if may_approve {
+        <button
+          class="primary screen-only"
+          on.click={await Server.approval.approve(@decision.seen)}
+        >
+          "Approve the parade"
+        </button>
+      }
+    }
+  </div>
+}

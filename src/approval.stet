@@ -1,0 +1,19 @@
+// The director's approval. Each call has the revision that the director was looking at.
+import calls { Seen }
+import server/backend { Staff, Tx }
+import ./state { Approval, State }
+
+const changed = "The parade has changed since you saw it. Look it over, and try again."
+
+export mutation approve(_: Staff, edit db: State, edit tx: Tx, revision: Seen<Int>) {
+  revision.check_unchanged(db.revision, message: changed)
+  if db.sections.size() == 0 { fail calls.invalid("There's no parade to approve yet.") }
+  if db.approval is none {
+    db.approval = Approval { director_id: tx.user_id, at: tx.now }
+  }
+}
+
+export mutation withdraw(_: Staff, edit db: State, revision: Seen<Int>) {
+  revision.check_unchanged(db.revision, message: changed)
+  if db.approval is not none { db.reopen() }
+}

@@ -1,0 +1,127 @@
+import calls { Edit }
+import tasks
+import test_tabs { css }
+import server/scenarios { TestClient, becomes_true, kill, start }
+import ../share/course { Course }
+import ../share/sections { dancers, float }
+import ./account { signed_in }
+import ./directing { School, change_course, small_school }
+import ./lineup { change_to, remove_as, saved_section }
+import ./main { play }
+import ./overview
+import ./people { id_of }
+
+with scenarios
+
+pub fn seen_revision(client: TestClient) -> Seen<Int> {
+  Seen.of(client.send(Server.overview.get()).revision)
+}
+
+pub fn approve_as(client: TestClient) {
+  client.send(Server.approval.approve(seen_revision(client)))
+}
+
+fn is_approved(client: TestClient) -> Bool {
+  client.send(Server.overview.get()).approved is not none
+}
+
+fn clears_approval(director: TestClient, change: fn()) -> Bool {
+  approve_as(director)
+  expect is_approved(director)
+  change()
+  not is_approved(director)
+}
+
+test "each change to a length or to the plan clears the approval" {
+  play(() => {
+    School { director, ana, bia, eagle, veterans, .. } = small_school()
+    expect clears_approval(director, () => change_to(ana, veterans, dancers("Veterans", 401)))
+    expect clears_approval(director, () => change_to(bia, eagle, float("Eagle", 59.99)))
+    expect clears_approval(director, () => { _ = ana.send(Server.lineup.add(float("Moon", 1))) })
+    expect clears_approval(director, () => remove_as(ana, veterans))
+    expect clears_approval(director, () => director.send(Server.directing.move(eagle, none)))
+    expect clears_approval(director, () => director.send(Server.directing.set_rejoin(:last)))
+    expect clears_approval(director, () => change_course(director, Course {}))
+  })
+}
+
+test "the approval lasts through whatever leaves the lengths and the plan alone" {
+  play(() => {
+    School { director, ana, eagle, veterans, .. } = small_school()
+    approve_as(director)
+    change_to(ana, veterans, dancers("Velha Guarda", 400))  // The last row had room for one more.
+    director.send(Server.directing.hand_over(eagle, id_of(director, "ana")))
+    director.send(Server.directing.move(eagle, veterans))
+    director.send(Server.directing.set_rejoin(:no_stop))
+    change_course(director, director.send(Server.overview.get()).course)
+    kill()
+    start([])
+    expect is_approved(ana)
+  })
+}
+
+test "a leader can't approve or withdraw, and nobody can approve an empty parade" {
+  play(() => {
+    expect approve_as(signed_in("director")) fails e and e.message.contains("no parade to approve")
+    School { director, ana, .. } = small_school()
+    expect approve_as(ana) fails e and e.kind is :forbidden
+    approve_as(director)
+    expect ana.send(Server.approval.withdraw(seen_revision(ana))) fails e and e.kind is :forbidden
+  })
+}
+
+test "an approval that arrives after a withdrawal doesn't undo it" {
+  play(() => {
+    School { director, .. } = small_school()
+    seen = seen_revision(director)
+    director.send(Server.approval.approve(seen))
+    director.send(Server.approval.withdraw(seen))
+    expect director.send(Server.approval.approve(seen)) fails e and e.message == changed
+    approve_as(director)
+    expect director.send(Server.approval.withdraw(seen)) fails e and e.message == changed
+  })
+}
+
+test "if a float grows just as the director approves, the parade isn't approved" {
+  play(() => {
+    School { director, bia, eagle, .. } = small_school()
+    approving = Server.approval.approve(seen_revision(director))
+    growing = Server.lineup.change(eagle, Edit.of(float("Eagle", 60), float("Eagle", 70)))
+    simulate(() => {
+      _ = tasks.map_index(2, i => if i == 0 {
+        director.post_call(approving)
+      } else {
+        bia.post_call(growing)
+      })
+    })
+
+    // A crash may have lost either call.
+    expect saved_section(bia, eagle) == float("Eagle", 60) or not is_approved(director)
+  })
+}
+
+test "a leader is warned, and the director has to look again before approving" with test_tabs {
+  play(() => {
+    School { director, bia, eagle, .. } = small_school()
+    (office, tab) = (director.open_tab("/order"), bia.open_tab("/sections/{eagle}"))
+    office.click("Approve the parade")
+    expect office.has_text(css(".approval"), "Approved by Director on Mar 1, 2027")
+    tab.type("Float length (m)", "70")
+    expect becomes_true(
+      15s,
+      () => tab.has_text(css(".effect"), "Saving it clears the director's approval."),
+    )
+    tab.click("Save")
+    expect becomes_true(15s, () => office.is_visible("Not approved"))
+
+    change_to(bia, eagle, float("Eagle", 90))
+    expect becomes_true(15s, () => office.is_visible("330 m"))
+    office.click("Approve the parade")
+    expect office.has_text(css("body"), "has changed since") and not is_approved(bia)
+    office.click("Approve the parade")
+    tab.visit("/")
+    expect tab.is_visible("Approved") and not tab.is_visible("Withdraw approval")
+    office.click("Withdraw approval")
+    expect not is_approved(bia)
+  })
+}
