@@ -14,7 +14,7 @@ test "each route keeps users apart" with scenarios {
   access_test.run(play, set_up_users, [
     :shared("/_calls/account/join"),
     :shared("/_calls/reset/*"),
-    :shared_reply("/_calls/overview/get"),
+    :shared_reply("/_calls/overview/get /_calls/history/list"),
   ])
 }
 

@@ -1,6 +1,7 @@
 // The director's approval. Each call has the revision that the director was looking at.
 import calls { Seen }
 import server/backend { Staff, Tx }
+import ./history
 import ./state { Approval, State }
 
 const changed = "The parade has changed since you saw it. Look it over, and try again."
@@ -8,12 +9,14 @@ const changed = "The parade has changed since you saw it. Look it over, and try 
 export mutation approve(_: Staff, edit db: State, edit tx: Tx, revision: Seen<Int>) {
   revision.check_unchanged(db.revision, message: changed)
   if db.sections.size() == 0 { fail calls.invalid("There's no parade to approve yet.") }
-  if db.approval is none {
-    db.approval = Approval { director_id: tx.user_id, at: tx.now }
-  }
+  if db.approval is not none { return }
+  db.approval = Approval { director_id: tx.user_id, at: tx.now }
+  history.record(edit db, edit tx, "approved the parade")
 }
 
-export mutation withdraw(_: Staff, edit db: State, revision: Seen<Int>) {
+export mutation withdraw(_: Staff, edit db: State, edit tx: Tx, revision: Seen<Int>) {
   revision.check_unchanged(db.revision, message: changed)
-  if db.approval is not none { db.reopen() }
+  if db.approval is not none {
+    history.record_and_reopen(edit db, edit tx, "withdrew the approval")
+  }
 }

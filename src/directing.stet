@@ -5,6 +5,8 @@ import server/private_rows { Private }
 import ../share/course { Course }
 import ../share/parade { Parade, Rejoin, moved }
 import ./access
+import ./account
+import ./history
 import ./overview
 import ./state { State }
 
@@ -14,9 +16,9 @@ export query get_parade(staff: Staff, db: State) -> Parade {
 }
 
 // Puts a section just ahead of another, or last if that's none.
-export mutation move(staff: Staff, edit db: State, id: Text, ahead_of: Text?) {
+export mutation move(staff: Staff, edit db: State, edit tx: Tx, id: Text, ahead_of: Text?) {
   director = access.director(staff)
-  _ = director.section_to_change(db, id)
+  section = director.read(director.section_to_change(db, id))
   if ahead_of is some(next) and not db.sections.has(next) {
     fail calls.invalid("The section that you put it ahead of has been removed. Try again.")
   }
@@ -24,22 +26,30 @@ export mutation move(staff: Staff, edit db: State, id: Text, ahead_of: Text?) {
   order = moved(db.starting_order(), id, ahead_of)
   if order == db.starting_order() { return }
   db.plan.order = order
-  db.reopen()
+  index = order.find(id) else panic("a move keeps every section")
+  history.record_and_reopen(edit db, edit tx, "moved {section.name} to number {index + 1}")
 }
 
 // `State.invariants` refuses a place where they can't rejoin.
-export mutation set_rejoin(_: Staff, edit db: State, rejoin: Rejoin) {
+export mutation set_rejoin(staff: Staff, edit db: State, edit tx: Tx, rejoin: Rejoin) {
   if rejoin == db.plan.rejoin { return }
   db.plan.rejoin = rejoin
-  db.reopen()
+  words = describe_stop(overview.parade_for(db, access.director(staff)))
+  history.record_and_reopen(edit db, edit tx, words)
+}
+
+fn describe_stop(planned: Parade) -> Text {
+  if planned.rejoin is :last { return "set the drummers to rejoin at the very end" }
+  stop = planned.stop() else return "took out the drummers' stop"
+  "set the drummers to rejoin behind {planned.lineup[stop.behind].section.name}"
 }
 
 // allow(mass-assignment): the director enters all of a Course.
-export mutation set_course(_: Staff, edit db: State, course: Edit<Course>) -> Course {
+export mutation set_course(_: Staff, edit db: State, edit tx: Tx, course: Edit<Course>) -> Course {
   edited = course.over(db.plan.course)
   if edited != db.plan.course {
     db.plan.course = edited
-    db.reopen()
+    history.record_and_reopen(edit db, edit tx, "changed the avenue or the clock")
   }
 
   edited
@@ -50,4 +60,6 @@ export mutation hand_over(staff: Staff, edit db: State, edit tx: Tx, id: Text, l
   section = director.read(director.section_to_change(db, id))
   access.check_can_lead(tx.members.get(leader_id))
   db.sections.put(id, Private(leader_id, section))
+  words: Text = "handed {section.name} to {account.name_of(db, leader_id)}"
+  history.record(edit db, edit tx, words)
 }

@@ -3,7 +3,9 @@ import calls { Edit, Seen }
 import server/backend { Tx, User }
 import server/private_rows { Private }
 import ../share/sections { Section }
+import ../share/wording { meters }
 import ./access
+import ./history
 import ./state { State }
 
 // Whoever adds a section leads it.
@@ -12,25 +14,52 @@ export mutation add(user: User, edit db: State, edit tx: Tx, section: Section) -
   insider = access.insider(user)
   id = tx.new_id()
   db.sections.insert(id, Private(insider.id, section))
-  db.reopen()
+  history.record_and_reopen(edit db, edit tx, "added {section.name} ({meters(section.length())})")
   id
 }
 
 // allow(mass-assignment): a Section has only what its leader enters.
-export mutation change(user: User, edit db: State, id: Text, section: Edit<Section>) -> Section {
+export mutation change(
+  user: User,
+  edit db: State,
+  edit tx: Tx,
+  id: Text,
+  section: Edit<Section>,
+) -> Section {
   insider = access.insider(user)
   stored = insider.section_to_change(db, id)
   saved = insider.read(stored)
   edited = section.over(saved)
   db.sections.put(id, Private(stored.owner, edited))
-  if not edited.marches_like(saved) { db.reopen() }
+  if not edited.marches_like(saved) {
+    history.record_and_reopen(edit db, edit tx, describe_change(saved, edited))
+  } else if edited != saved {
+    history.record(edit db, edit tx, describe_change(saved, edited))
+  }
+
   edited
 }
 
 // allow(mass-assignment): `seen` is only compared.
-export mutation remove(user: User, edit db: State, id: Text, seen: Seen<Section>) {
+export mutation remove(user: User, edit db: State, edit tx: Tx, id: Text, seen: Seen<Section>) {
   insider = access.insider(user)
-  seen.check_unchanged(insider.read(insider.section_to_change(db, id)))
+  saved = insider.read(insider.section_to_change(db, id))
+  seen.check_unchanged(saved)
   db.sections.remove(id)
-  db.reopen()
+  history.record_and_reopen(edit db, edit tx, "removed {saved.name} ({meters(saved.length())})")
+}
+
+fn describe_change(saved: Section, edited: Section) -> Text {
+  name: Text = if edited.name == saved.name {
+    saved.name
+  } else {
+    "{saved.name} (now {edited.name})"
+  }
+
+  (was, now) = (meters(saved.length()), meters(edited.length()))
+  if was == now {
+    "changed {name}, which is still {now}"
+  } else {
+    "changed {name} from {was} to {now}"
+  }
 }

@@ -5,6 +5,7 @@ import ./account
 import ./account_mail
 import ./approval
 import ./directing
+import ./history
 import ./lineup
 import ./overview
 import ./people
@@ -24,6 +25,7 @@ pub fn add(edit router: backend.Router) {
   account.add_routes(edit router)
   approval.add_routes(edit router)
   directing.add_routes(edit router)
+  history.add_routes(edit router)
   lineup.add_routes(edit router)
   overview.add_routes(edit router)
   people.add_routes(edit router)

@@ -3,6 +3,7 @@ import calls
 import server/backend { Staff, Tx }
 import server/private_rows { Private }
 import ../share/sections { Color, FloatLength, Headcount, Name, RowWidth, Rows, Section, Spacing }
+import ./history
 import ./state { State }
 
 export mutation load(staff: Staff, edit db: State, edit tx: Tx) {
@@ -16,7 +17,7 @@ export mutation load(staff: Staff, edit db: State, edit tx: Tx) {
     if section.name == rejoin_behind { db.plan.rejoin = :behind(id) }
   }
 
-  db.reopen()
+  history.record_and_reopen(edit db, edit tx, "loaded the sample parade")
 }
 
 const rejoin_behind = "Filhos de Iemanjá"

@@ -19,6 +19,8 @@ pub data Plan { order: List<Text> = [], rejoin: Rejoin = :no_stop, course: Cours
 
 pub data Approval { director_id: Text, at: Moment }
 
+pub data Event { at: Moment, words: Text, cleared_approval: Bool }
+
 pub type State {
   // By user id. Show these to others, and not email addresses.
   pub names: store.Table<Text, UserName> = store.Table(),
@@ -30,6 +32,9 @@ pub type State {
 
   // This goes up with each change that would clear an approval.
   pub readonly revision: Int = 0,
+
+  // Oldest first. An event's owner is whoever caused it.
+  pub history: store.Table<Text, Private<Event>> = store.Table(),
 }
 
 pub State is store.Tables
@@ -68,7 +73,7 @@ pub State is saved_state.Stored {
   // This runs after every change, whichever mutation, job or sign-up made it. If a rule is broken,
   // nothing is saved. `proved require` shows that no mutation can break one.
   fn rules(before: State, after: State, edit tx: saved_state.Tx) {
-    State { names, sections, plan, approval, revision } = after
+    State { names, sections, plan, approval, revision, history } = after
     is_director = tx.role >= Role.director.rank()
 
     only_own_name = names.all_changes(before.names, (member_id, _, _) => member_id == tx.user_id)
@@ -107,6 +112,12 @@ pub State is saved_state.Stored {
       approval is none or approval == before.approval or is_own_approval,
     )
     proved require kept_approver
+
+    is_only_added_to = history.all_old_rows(before.history, _ => false)
+      and history.all_new_values(before.history, row => row.owner, id => id == tx.user_id)
+    kept_history =
+      tx.keeps_rule("people only add to the history, in their own name", is_only_added_to)
+    proved require kept_history
   }
 
   // Many mutations could break these, so they leave it to these messages to say what's wrong.

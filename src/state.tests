@@ -6,6 +6,7 @@ import ../share/sections { dancers, drummers }
 fn sample_state() -> State {
   var sample = State { approval: Approval { director_id: "dora", at: Moment.epoch() } }
   sample.sections.insert("baianas", Private("ana", dancers("Baianas", 95)))
+  sample.history.insert("1", event_by("ana", "added Baianas"))
   sample
 }
 
@@ -89,4 +90,15 @@ test "only a director approves, in their own name" {
   expect is_allowed("eva", :director, db => { db.approval = by_eva })
   expect not is_allowed("eva", :leader, db => { db.approval = by_eva })
   expect not is_allowed("dora", :director, db => { db.approval = by_eva })
+}
+
+test "people only add to the history, in their own name" {
+  expect is_allowed("ana", :leader, db => db.history.put("2", event_by("ana", "came")))
+  expect not is_allowed("dora", :director, db => db.history.put("2", event_by("ana", "came")))
+  expect not is_allowed("ana", :leader, db => db.history.put("1", event_by("ana", "left")))
+  expect not is_allowed("dora", :director, db => db.history.remove("1"))
+}
+
+fn event_by(user_id: Str, words: Str) -> Private<Event> {
+  Private(user_id, Event { at: Moment.epoch(), words, cleared_approval: false })
 }

@@ -5,6 +5,7 @@ import site
 import ./layout { Gate }
 import ./account_screen
 import ./course_screen
+import ./history_screen
 import ./order_screen
 import ./parade_screen
 import ./people_screen

@@ -21,7 +21,11 @@ pub view ApprovalBar(parade: Parade, may_approve: Bool) {
       }
     } else {
       <Icon name={icons.hourglass}/>
-      <p role="status"><strong>"Not approved"</strong>" yet, so these times may change."</p>
+      <p role="status">
+        <strong>"Not approved"</strong>
+        " yet, so these times may change. "
+        <a class="screen-only" href="/changes">"See what has changed"</a>
+      </p>
       if may_approve {
         <button
           class="primary screen-only"

@@ -23,6 +23,7 @@ pub view Shell(children: view()) in Layout {
           <NavLink screen="avenue"><Icon name={icons.ruler}/>"Avenue"</NavLink>
           <NavLink screen="people"><Icon name={icons.users}/>"People"</NavLink>
         }
+        <NavLink screen="changes"><Icon name={icons.scroll_text}/>"Changes"</NavLink>
       </nav>
       <div class="row">
         <a class="account" href="/account" aria-label="Your account">

@@ -1,0 +1,35 @@
+// What has been done to the parade, so that a director can see why an approval has gone.
+import server/backend { Tx, User }
+import server/private_rows { Private }
+import ./access
+import ./account
+import ./state { Event, State }
+
+// `words` follow the name of whoever is calling, as in "approved the parade".
+pub fn record(edit db: State, edit tx: Tx, words: Text, cleared_approval: Bool = false) {
+  db.history.insert(tx.new_id(), Private(tx.user_id, Event { at: tx.now, words, cleared_approval }))
+}
+
+// Records a change that no approval can outlast.
+pub fn record_and_reopen(edit db: State, edit tx: Tx, words: Text) {
+  was_approved = db.approval is not none
+  record(edit db, edit tx, words, cleared_approval: was_approved)
+  db.reopen()
+}
+
+pub data ListedEvent { key id: Text, at: Moment, author: Text, words: Text, cleared_approval: Bool }
+
+// `next` is what to pass as `before` for the following page, if there is one.
+pub data EventPage { events: List<ListedEvent>, next: Text? }
+
+const page_size = 30
+
+export query list(user: User, db: State, before: Text?) -> EventPage {
+  insider = access.insider(user)
+  page = db.history.all().reversed().page(before else "", page_size, (id, stored) => {
+    Event { at, words, cleared_approval } = insider.read(stored)
+    ListedEvent { id, at, author: account.name_of(db, stored.owner), words, cleared_approval }
+  })
+
+  EventPage { events: page.items, next: page.next }
+}

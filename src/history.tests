@@ -1,0 +1,50 @@
+import test_tabs { css }
+import server/scenarios
+import ../share/sections { dancers, float }
+import ./account { joined }
+import ./approval { approve_as }
+import ./directing { School, small_school }
+import ./lineup { change_to, remove_as }
+import ./main { play }
+import ./people { id_of, invited }
+
+with scenarios, test_tabs
+
+test "the history says who did what, and which change cleared the approval" {
+  play(() => {
+    School { director, ana, bia, opening, eagle, veterans, .. } = small_school()
+    director.send(Server.directing.move(veterans, eagle))
+    director.send(Server.directing.set_rejoin(:behind(eagle)))
+    approve_as(director)
+    change_to(ana, veterans, dancers("Velha Guarda", 400))
+    change_to(bia, eagle, float("Eagle", 62.5))
+    director.send(Server.directing.hand_over(opening, id_of(director, "ana")))
+    remove_as(ana, opening)
+
+    tab = bia.open_tab("/")
+    tab.click("See what has changed")
+    expect tab.texts(css(".list p"))[..8] == [
+      "ana removed Opening (20 m).",
+      "Director handed Opening to ana.",
+      "bia changed Eagle from 60 m to 62.5 m.",
+      "ana changed Veterans (now Velha Guarda), which is still 80 m.",
+      "Director approved the parade.",
+      "Director set the drummers to rejoin behind Eagle.",
+      "Director moved Veterans to number 4.",
+      "ana added Veterans (80 m).",
+    ]
+    expect tab.count(css(".list .badge")) == 1 and tab.count(css("li:nth-child(3) .badge")) == 1
+    expect joined("mal").send(Server.history.list(none)) fails e and e.kind is :forbidden
+  })
+}
+
+test "older changes start where the first page ends" {
+  play(() => {
+    (ana, _) = invited("ana")
+    for number in 1..=31 { _ = ana.send(Server.lineup.add(float("Float {number}", 10))) }
+    tab = ana.open_tab("/changes")
+    expect tab.texts(css(".list p")).last() == "ana added Float 2 (10 m)."
+    tab.click("Older changes")
+    expect tab.texts(css(".list p")) == ["ana added Float 1 (10 m)."]
+  })
+}
