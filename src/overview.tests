@@ -15,7 +15,7 @@ test "a newcomer sees the parade once the director lets them in" with scenarios,
     tab = open_tab("/")
     join_by_form(tab, "ana")
     expect tab.is_visible("The parade director hasn't let you in yet.")
-    signed_in("director").open_tab("/people").click("Make ana@example.com leader")
+    signed_in("director").open_tab("/people").click("Let in ana@example.com")
     expect becomes_true(1m, () => tab.is_visible("The parade"))
   })
 }

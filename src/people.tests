@@ -1,6 +1,7 @@
-import test_tabs { open_tab }
+import test_tabs { css }
 import server/scenarios { TestClient, anonymous, checkpoint }
 import ./account { mailed_code, signed_in }
+import ./directing { School, small_school }
 import ./main { play }
 import ./people
 import ./reset
@@ -31,9 +32,11 @@ test "a director invites another, demotes them, and disables them" with scenario
 
     ann = signed_in("ann")
     expect ann.send(Server.people.list()).size == 2
-    office.click("Make ann@example.com leader")
+    office.click("Change ann@example.com")
+    office.click("Make leader")
     expect ann.send(Server.people.list()) fails e and e.kind is :forbidden
-    office.click("Disable ann@example.com")
+    office.click("Change ann@example.com")
+    office.click("Disable")
     expect ann.send(Server.people.list()) fails e and e.kind is :signed_out
   })
 }
@@ -54,5 +57,21 @@ test "a director can disable another, even the first, but not themselves" with s
     ann.send(Server.people.set_disabled(id_of(ann, "director"), true))
     expect first.send(Server.people.list()) fails e and e.kind is :signed_out
     expect ann.send(Server.people.set_disabled(ann_id, true)) fails e and e.kind is :forbidden
+  })
+}
+
+test "a section stays in the parade when its leader's invitation is withdrawn"
+    with scenarios, test_tabs {
+  play(() => {
+    School { director, eagle, .. } = small_school()
+    director.send(Server.people.invite("cy", "cy@example.com", :leader))
+    director.send(Server.directing.hand_over(eagle, id_of(director, "cy")))
+    office = director.open_tab("/people")
+    expect office.texts(css(".leads"))
+      == ["Leads Opening", "Leads Baianas, Veterans", "Leads Bateria", "Leads Eagle"]
+    office.click("Change cy@example.com")
+    office.click("Withdraw invitation")
+    office.visit("/sections/{eagle}")
+    expect office.has_text(css("hgroup"), "Number 4 of 5, led by nobody yet.")
   })
 }
