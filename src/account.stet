@@ -1,5 +1,5 @@
 // Joining, signing in, and a user's own account.
-import calls
+import calls { Edit }
 import server/backend { Password, Session, User }
 import ../share/joining { anyone_may_join }
 import ./account_mail
@@ -14,6 +14,12 @@ pub data Me { name: Text, role: Role }
 
 export query me(user: User, db: State) -> Me {
   Me { name: name_of(db, user.id), role: roles.with_rank(user.role) }
+}
+
+export mutation rename(user: User, edit db: State, name: Edit<UserName>) -> UserName {
+  edited = name.over(db.names.get(user.id) else panic("every account has a name"))
+  db.names.put(user.id, edited)
+  edited
 }
 
 // The page calls this twice: the first call mails a code, and the second brings it. Without that, a

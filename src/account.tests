@@ -80,3 +80,13 @@ test "nobody joins without the code that was mailed to their address" with scena
     expect anonymous().send(Server.account.sign_in("bo@example.com", "a-password")) fails _
   })
 }
+
+test "the first director puts in their own name" with scenarios, test_tabs {
+  play(() => {
+    director = signed_in("director")
+    tab = director.open_tab("/account")
+    tab.type("Your name", "Dora")
+    tab.click("Change name")
+    expect director.send(Server.account.me()).name == "Dora"
+  })
+}
