@@ -16,6 +16,7 @@
 .roomy .stack { --gap: 1rem; align-content: start }
 .section-label { display: flex; align-items: center; gap: 0.75rem; min-width: 0; text-align: start }
 .times { grid-template-columns: repeat(3, 1fr); column-gap: 1rem }
+.list > li { align-items: center; column-gap: 0.75rem }
 .half { max-width: 38rem }
 .advice { max-width: none; padding: 0.6rem 0.9rem; border-radius: var(--radius); background: color-mix(in srgb, #fbc93d 20%, transparent) }
 

@@ -36,7 +36,7 @@ test "the director chooses where the drummers rejoin, and the parade stays as lo
     tab = small_school().director.open_tab("/order")
     tab.type("The drummers rejoin", "Behind Eagle")
     expect shown(tab, ".order-row .badge")
-      == "Waits in the bay, Passes the bay, Drummers rejoin behind"
+      == "Waits in the bay, Passes the drummers, Drummers rejoin behind"
     expect tab.is_visible(
       "They wait for 8 min. The sections that pass them speed up to 25.0 m/min to close the gap."
     )

@@ -79,3 +79,11 @@ test "the drawing keeps up when a section goes and the time is cut short" {
     expect drawn(tab) == "900..920, 860..900, 760..860, 700..760"
   })
 }
+
+test "a wide screen shows the whole avenue" {
+  play(() => {
+    tab = small_school().ana.open_tab("/")
+    (frame, road) = (tab.bounding_box(css(".stage")), tab.bounding_box(css(".road")))
+    expect frame.x < road.x and road.x + road.width < frame.x + frame.width
+  })
+}

@@ -1,8 +1,10 @@
 // The page. Each screen is a view with an address. To add one, write it in a file of its own and
 // import that file here.
 import calls { CallError }
+import icons { Icon }
+import router
 import site
-import ./layout { Gate }
+import ./layout { Gate, Layout }
 import ./account_screen
 import ./course_screen
 import ./history_screen
@@ -18,24 +20,23 @@ const config = site.Config {}
 
 // This takes a screen's place if there's no such address, or if a query that the screen awaits is
 // refused.
-view ErrorPage(error: CallError) at else in Gate {
+view ErrorPage(error: CallError) at else in Layout {
   // If a session has just ended, the layout is already offering a sign-in.
   if error.kind is :signed_out and not Server.session_ended {
-    <SignInForm/>
+    <Gate><SignInForm/></Gate>
   } else {
     <Refusal error={error}/>
   }
 }
 
 view Refusal(error: CallError) {
-  // Someone who is waiting gets their screen as soon as they're let in.
-  task live { await Server.follow_changes() }
-
-  <h1>{error.message}</h1>
-  <div class="row">
-    <a class="button" href="/">"Go to the parade"</a>
-    if error.kind is :forbidden {
-      <button on.click={Server.sign_out("/")}>"Sign out"</button>
+  <div class="empty">
+    <Icon name={icons.drum}/>
+    <h1>{error.message}</h1>
+    if not router.segments().is_empty() {
+      <a class="button" href="/">"Go to the parade"</a>
+    } else if error.kind is :forbidden {
+      <p>"Tell them that you've joined. The parade will appear here once you're in."</p>
     }
   </div>
 }

@@ -15,7 +15,7 @@ pub view Layout(children: view()) {
 }
 
 // Goes around the screens that someone sees before they're inside, such as the sign-in form.
-pub view Gate(children: view()) in Layout {
+pub view Gate(children: view()) {
   <div class="gate">
     <aside>
       <Icon name={icons.drum}/>

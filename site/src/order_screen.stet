@@ -69,7 +69,7 @@ view OrderRow(parade: Parade, entry: Entry) {
         if index == stop.behind {
           <span class="badge primary">"Drummers rejoin behind"</span>
         } else if stop.is_passed_by(index) {
-          <span class="badge">"Passes the bay"</span>
+          <span class="badge">"Passes the drummers"</span>
         }
       }
     </div>

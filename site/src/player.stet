@@ -16,17 +16,11 @@ pub view Player(parade: Parade) {
   live procession = parade.procession()
   live end = parade.course.seconds()
 
-  // It opens halfway through, since the avenue is empty at the start.
-  var chosen = parade.course.seconds() / 120 * 60
+  var chosen = first_minute(parade.procession()) * 60
   var is_playing = false
+  var zoom = first_zoom()
   live second = min(@chosen, @end)
   live progress = @procession.progress_at(@second)
-
-  // The whole avenue would be too small to read on a phone.
-  var zoom = zoomable.Zoom.new(
-    scale: if Window.matches_media("(max-width: 40rem)") { 2.4 } else { 1.0 },
-    x: 0.6,
-  )
 
   task play {
     run while @is_playing
@@ -81,6 +75,18 @@ pub view Player(parade: Parade) {
     </div>
     <Key parade={parade} procession={@procession} progress={@progress}/>
   </div>
+}
+
+// The whole avenue would be too small to read on a phone.
+fn first_zoom() -> zoomable.Zoom {
+  if not Window.matches_media("(max-width: 40rem)") { return zoomable.Zoom.new() }
+  zoomable.Zoom.new(scale: 2.4, x: 0.6)
+}
+
+// The avenue is empty at the start, so it opens with the drummers in the bay, or else halfway.
+fn first_minute(procession: Procession) -> Int {
+  times = procession.stop_times() else return procession.course.seconds() / 120
+  (times.steps_in + times.gap_closed) / 120
 }
 
 // Names each number in the drawing, and says where that section is.
