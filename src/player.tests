@@ -87,3 +87,10 @@ test "a wide screen shows the whole avenue" {
     expect frame.x < road.x and road.x + road.width < frame.x + frame.width
   })
 }
+
+test "an arrow points to each of a leader's own sections" {
+  play(() => {
+    tab = small_school().ana.open_tab("/")
+    expect tab.texts(css(".block:has(.marker) text")) == ["3", "5"]
+  })
+}

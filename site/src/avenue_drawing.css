@@ -11,3 +11,4 @@ text { text-anchor: middle; font-size: 13px }
 .body { fill: var(--costume); stroke: var(--night); stroke-width: 2 }
 .deck { fill: none; stroke: #fff; stroke-width: 2 }
 .block text { fill: var(--night); stroke: var(--costume); stroke-width: 6; stroke-linejoin: round; paint-order: stroke; font-size: 16px; font-weight: 700 }
+.marker { fill: #fff; stroke: var(--night); stroke-width: 2 }

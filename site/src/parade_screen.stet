@@ -39,7 +39,7 @@ view ParadeScreen() at "/" in Shell {
 
     // A director holds every section that hasn't been handed over, so they go by the timetable.
     if @me.role is :leader { <OwnSections parade={@parade}/> }
-    <Player parade={@parade}/>
+    <Player parade={@parade} marks_own={@me.role is :leader}/>
     <Timetable parade={@parade}/>
   }
 }

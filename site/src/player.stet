@@ -12,7 +12,7 @@ import ./section_parts { Swatch }
 const frame_time = 25ms
 const seconds_a_frame = 3
 
-pub view Player(parade: Parade) {
+pub view Player(parade: Parade, marks_own: Bool) {
   live procession = parade.procession()
   live end = parade.course.seconds()
 
@@ -53,7 +53,7 @@ pub view Player(parade: Parade) {
     </div>
     <div class="stage">
       <Zoomable label="The avenue" zoom={edit @zoom} fills={true}>
-        <AvenueDrawing parade={parade} procession={@procession} progress={@progress}/>
+        <AvenueDrawing parade={parade} procession={@procession} progress={@progress} marks_own={marks_own}/>
       </Zoomable>
     </div>
     <div class="controls screen-only">
