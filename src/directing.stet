@@ -1,5 +1,5 @@
 // What the director decides. Each export takes `Staff`, so it refuses anyone else.
-import calls { Edit }
+import calls { Edit, Seen }
 import server/backend { Staff, Tx }
 import server/private_rows { Private }
 import ../share/course { Course }
@@ -8,7 +8,7 @@ import ./access
 import ./account
 import ./history
 import ./overview
-import ./state { State }
+import ./state { Plan, State }
 
 // The director's screens await this, so that anyone else is turned away from them.
 export query get_parade(staff: Staff, db: State) -> Parade {
@@ -62,4 +62,13 @@ export mutation hand_over(staff: Staff, edit db: State, edit tx: Tx, id: Text, l
   db.sections.put(id, Private(leader_id, section))
   words: Text = "handed {section.name} to {account.name_of(db, leader_id)}"
   history.record(edit db, edit tx, words)
+}
+
+// Removes every section, as after trying the sample, or for next year. The avenue and the clock
+// stay.
+export mutation clear(_: Staff, edit db: State, edit tx: Tx, revision: Seen<Int>) {
+  revision.check_unchanged(db.revision)
+  for id in db.sections.all().keys() { db.sections.remove(id) }
+  db.plan = Plan { course: db.plan.course }
+  history.record_and_reopen(edit db, edit tx, "removed every section, to start over")
 }

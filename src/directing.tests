@@ -2,6 +2,7 @@ import tasks
 import server/scenarios { TestClient, kill, start }
 import ../share/sections { dancers, drummers, float }
 import ./account { joined, signed_in }
+import ./approval { seen_revision }
 import ./lineup { change_to, remove_as, saved_sections }
 import ./main { play }
 import ./people { id_of, invited }
@@ -127,5 +128,15 @@ test "a section can't be handed to a newcomer, or to someone who has left" {
       expect director.send(Server.directing.hand_over(baianas, id)) fails e
         and e.message.contains("can't lead a section")
     }
+  })
+}
+
+test "only a director who has seen the whole parade can clear it" {
+  play(() => {
+    School { director, ana, .. } = small_school()
+    clearing = Server.directing.clear(seen_revision(director))
+    expect ana.send(clearing) fails e and e.kind is :forbidden
+    _ = ana.send(Server.lineup.add(dancers("Children", 40)))
+    expect director.send(clearing) fails e and e.code == "changed_elsewhere"
   })
 }

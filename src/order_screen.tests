@@ -72,3 +72,14 @@ test "the screen says what's missing, and turns a leader away" {
     expect shown(ana.open_tab("/order"), "h1") == "You don't have permission to do that."
   })
 }
+
+test "the director starts over, and keeps the avenue and the clock" {
+  play(() => {
+    tab = small_school().director.open_tab("/order")
+    tab.type("The drummers rejoin", "Behind Eagle")
+    tab.click("Start over")
+    tab.click("Remove them all")
+    tab.visit("/")
+    expect tab.is_visible("The avenue is empty") and tab.has_text(css("hgroup"), "52 minutes")
+  })
+}

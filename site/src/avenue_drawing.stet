@@ -18,7 +18,12 @@ fn width_of(course: Course, length: Centimeters) -> F64 {
 
 fn x_of(course: Course, place: Centimeters) -> F64 { start_x + width_of(course, place) }
 
-pub view AvenueDrawing(parade: Parade, procession: Procession, progress: Centimeters, marks_own: Bool) {
+pub view AvenueDrawing(
+  parade: Parade,
+  procession: Procession,
+  progress: Centimeters,
+  marks_own: Bool,
+) {
   <svg viewBox="0 0 1200 310" role="img" aria-label="The parade on the avenue">
     <defs>
       <pattern id="crowd" width="8" height="9" patternUnits="userSpaceOnUse">
@@ -35,7 +40,13 @@ pub view AvenueDrawing(parade: Parade, procession: Procession, progress: Centime
       <Bay course={parade.course} length={parade.lineup[index].section.length()}/>
     }
     for index, entry in parade.lineup {
-      <Block entry={entry} index={index} is_marked={marks_own and entry.is_mine} procession={procession} progress={progress}/>
+      <Block
+        entry={entry}
+        index={index}
+        is_marked={marks_own and entry.is_mine}
+        procession={procession}
+        progress={progress}
+      />
     }
     <Line x={start_x} label="START"/>
     <Line x={finish_x} label="FINISH"/>
@@ -82,7 +93,13 @@ view Bay(course: Course, length: Centimeters) {
   <text class="landmark beside" x={x + width + 14.0} y="256">"BAY"</text>
 }
 
-view Block(entry: Entry, index: Size, is_marked: Bool, procession: Procession, progress: Centimeters) {
+view Block(
+  entry: Entry,
+  index: Size,
+  is_marked: Bool,
+  procession: Procession,
+  progress: Centimeters,
+) {
   section = entry.section
   width = width_of(procession.course, procession.lengths.get(index) else return)
   x = x_of(procession.course, procession.tail(index, progress))

@@ -1,5 +1,7 @@
 // Where the director orders the sections and chooses where the drummers rejoin.
+import calls
 import extra/sortable { Sortable }
+import widgets/dialog
 import ../../share/parade { Entry, Parade, Rejoin, moved }
 import ../../share/wording { clock, meters, pace }
 import ../../src/directing
@@ -22,6 +24,7 @@ view OrderScreen() at "/order" in Shell {
       <h1>"The order"</h1>
       <p>"Drag a section to move it, or press its handle and use the arrow keys."</p>
     </hgroup>
+    if not @parade.lineup.is_empty() { <StartOver parade={@parade}/> }
     <a class="button" href="/new-section">"Add a section"</a>
   </header>
   if @parade.lineup.is_empty() {
@@ -54,6 +57,27 @@ fn after_moves(lineup: [Entry], moves: [(Text, Text?)]) -> List<Entry> {
   var order = lineup.map(entry => entry.id)
   for (id, ahead_of) in moves { order = moved(order, id, ahead_of) }
   lineup.sorted_by(entry => order.find(entry.id) else order.size)
+}
+
+view StartOver(parade: Parade) {
+  live decision = calls.deciding_on(parade.revision)
+
+  <button
+    class="ghost"
+    on.click={
+      detail = "The leaders would have to enter them again. This can't be undone."
+      if await dialog.confirm(
+        "Remove every section?",
+        detail,
+        accept: "Remove them all",
+        is_destructive: true,
+      ) {
+        await Server.directing.clear(@decision.seen)
+      }
+    }
+  >
+    "Start over"
+  </button>
 }
 
 view OrderRow(parade: Parade, entry: Entry) {

@@ -1,4 +1,5 @@
-// The directors' list of accounts. For anyone else the query is refused, and they get the error page.
+// The directors' list of accounts. For anyone else the query is refused, and they get the error
+// page.
 import avatar { Avatar }
 import icons { Icon }
 import widgets/menus { Menu, MenuItem }
@@ -53,6 +54,7 @@ view InvitationForm() {
 
 view PersonRow(person: Person, parade: Parade) {
   led = parade.lineup.filter(entry => entry.leader?.id == person.id)
+
   <li tabindex="-1">
     <Avatar name={person.name}/>
     <div>
@@ -63,12 +65,21 @@ view PersonRow(person: Person, parade: Parade) {
       <small>{person.email}</small>
       if not led.is_empty() {
         <small class="leads">
-          if led.size > 3 { "Leads {led.size} sections" } else { "Leads {led.map(entry => entry.section.name).join(", ")}" }
+          if led.size > 3 {
+            "Leads {led.size} sections"
+          } else {
+            "Leads {led.map(entry => entry.section.name).join(", ")}"
+          }
         </small>
       }
     </div>
     if person.role is :waiting and not person.is_disabled {
-      <button aria-label="Let in {person.email}" on.click={await Server.people.set_role(person.id, :leader)}>"Let in"</button>
+      <button
+        aria-label="Let in {person.email}"
+        on.click={await Server.people.set_role(person.id, :leader)}
+      >
+        "Let in"
+      </button>
     }
     if person.may_change { <PersonMenu person={person}/> }
   </li>
@@ -83,7 +94,9 @@ view PersonMenu(person: Person) {
   <Menu class="ghost icon" aria-label="Change {person.email}">
     view label() { <Icon name={icons.ellipsis}/> }
     for role in [Role.leader, Role.director] if role != person.role {
-      <MenuItem on.click={await Server.people.set_role(person.id, role)}>"Make {role.name}"</MenuItem>
+      <MenuItem on.click={await Server.people.set_role(person.id, role)}>
+        "Make {role.name}"
+      </MenuItem>
     }
     <MenuItem on.click={await Server.people.set_disabled(person.id, not person.is_disabled)}>
       if person.is_disabled { "Enable" } else { "Disable" }

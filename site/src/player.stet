@@ -53,7 +53,12 @@ pub view Player(parade: Parade, marks_own: Bool) {
     </div>
     <div class="stage">
       <Zoomable label="The avenue" zoom={edit @zoom} fills={true}>
-        <AvenueDrawing parade={parade} procession={@procession} progress={@progress} marks_own={marks_own}/>
+        <AvenueDrawing
+          parade={parade}
+          procession={@procession}
+          progress={@progress}
+          marks_own={marks_own}
+        />
       </Zoomable>
     </div>
     <div class="controls screen-only">
