@@ -25,3 +25,15 @@ The parade:
 The approval:
 - Any change in a section's length clears the approval, and so does adding or removing a section.
 - A director never approves a parade that has changed since they saw it.
+
+## Other rules
+- The clock runs from the first row's step over the start line until the last row is over the finish line. So the school walks the avenue and then its own length.
+- The avenue starts out as 700 m, with the bay at 500 m, 80 minutes from 22:00 and no time to spare. These aren't taken from any year's regulations.
+- Times are worked out from the exact pace. The pace that's shown is rounded up to 0.1 m/min, and a clock time is the minute that a watch would show.
+- A pace above the comfortable one gets a warning, but can still be approved.
+- Whoever adds a section leads it, and it goes last until a director moves it.
+- A change that leaves a section as long as it was, such as a new name or filling its last row, keeps the approval, unless it changes who the drummers are. So does handing it over.
+- While the drummers are set to rejoin behind a section, neither can be removed, or moved past the other. The director has to choose another place first.
+- Drummers who are set to rejoin at the very end, and are already last, don't stop.
+- A section stays in the parade when its leader leaves.
+- The sample can only be loaded into an empty parade. Starting over removes every section, and keeps the avenue, the clock and the history.
