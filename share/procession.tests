@@ -59,7 +59,8 @@ test "every time agrees with where the sections are at that second" (
   second: u8,
   bay_meters: Bay,
 ) {
-  lengths = ([u8(30), 7] + meters).map(whole => Length(Int(whole) * 100 + 53))
+  var lengths = ([u8(30), 7] + meters).map(whole => Length(Int(whole) * 100 + 53))
+  lengths.truncate(max_sections)
   (a, b) = (Int(first) % lengths.size, Int(second) % lengths.size)
   stop = if a == b { none } else { some(Stop { drummers: min(a, b), behind: max(a, b) }) }
   check_times(Procession { course: Course { bay_meters, limit_minutes: 13 }, lengths, stop })
