@@ -17,6 +17,10 @@
 .section-label { display: flex; align-items: center; gap: 0.75rem; min-width: 0; text-align: start }
 .times { grid-template-columns: repeat(3, 1fr); column-gap: 1rem }
 .list > li { align-items: center; column-gap: 0.75rem }
+.totals dt + dd { font-size: clamp(1.5rem, 2.6vw, 1.9rem) }
+.too-fast { max-width: none }
+.hand-over { max-width: 32rem }
+.hand-over input { width: 100% }
 .half { max-width: 38rem }
 .advice { max-width: none; padding: 0.6rem 0.9rem; border-radius: var(--radius); background: color-mix(in srgb, #fbc93d 20%, transparent) }
 

@@ -61,6 +61,20 @@ test "the timetable sorts by finishing time across midnight" {
   })
 }
 
+test "the timetable lists the largest parade whole, and can be searched" {
+  play(() => {
+    (ana, _) = invited("ana")
+    for number in 1..=100 {
+      _ = ana.send(Server.lineup.add(dancers("Wing {number}", 80)))
+    }
+
+    tab = ana.open_tab("/")
+    expect tab.count(css("td a")) == 100
+    tab.type(css(".timetable input"), "wing 73")
+    expect becomes_true(5s, () => shown(tab, "td a") == "Wing 73")
+  })
+}
+
 test "there's a warning only when someone has to go faster than is comfortable" {
   (comfortable_pace, warning) = each(
     (

@@ -13,7 +13,7 @@ pub view HandOver(entry: Entry) {
   <section>
     <h2>"Hand it to another leader"</h2>
     <form
-      class="row"
+      class="row hand-over"
       on.submit={
         // allow(unchecked-edit): the field starts blank, so it never sends back an old leader.
         await Server.directing.hand_over(entry.id, form)

@@ -12,7 +12,7 @@
 
 .key {
   display: grid; grid-template-columns: repeat(auto-fill, minmax(12.5rem, 1fr)); gap: 0.6rem 1rem;
-  margin: 0; padding: 1rem 1.25rem; list-style: none; border-top: 1px solid #fff2;
+  max-height: 20rem; overflow-y: auto; margin: 0; padding: 1rem 1.25rem; list-style: none; border-top: 1px solid #fff2;
 }
 .key li { display: flex; align-items: center; gap: 0.6rem; margin: 0 }
 .key .two-lines span { overflow: hidden; text-overflow: ellipsis; white-space: nowrap }

@@ -96,7 +96,7 @@ fn first_minute(procession: Procession) -> Int {
 
 // Names each number in the drawing, and says where that section is.
 view Key(parade: Parade, procession: Procession, progress: Centimeters) {
-  <ol class="key" aria-label="Where each section is" tabindex="0">
+  <ol class="key screen-only" aria-label="Where each section is" tabindex="0">
     for index, entry in parade.lineup {
       place = whereabouts(procession, index, progress)
       <li class.away={place is :waiting | :finished}>

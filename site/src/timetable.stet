@@ -2,6 +2,7 @@
 import fields
 import extra/data_table { column }
 import ../../share/parade { Parade }
+import ../../share/sections { max_sections }
 import ../../share/wording { clock, elapsed, meters }
 import ./section_parts { SectionLabel }
 
@@ -20,19 +21,16 @@ pub Line is fields.Fields
 
 pub view Timetable(parade: Parade) {
   live columns = [
-    column("name", "Section"),
+    column("name", "Section", cell_class: "wrap"),
     column("leader", "Leader", width: 200),
     column("length", "Length", width: 110, searchable: false),
     column("enters", "Enters", width: 110, searchable: false),
     column("finishes", "Finishes", width: 130, searchable: false),
   ]
-  live table = data_table.table(
-    lines(parade),
-    line => line.id,
-    @columns,
-    default_sort: "enters",
-    is_paged: false,
-  )
+
+  // One page holds the whole parade.
+  var query = data_table.Query { page_size: max_sections }
+  live table = data_table.table(lines(parade), line => line.id, @columns, @query, default_sort: "enters", on.query: @query = value)
 
   <section class="timetable">
     <header>
