@@ -30,7 +30,14 @@ pub view Timetable(parade: Parade) {
 
   // One page holds the whole parade.
   var query = data_table.Query { page_size: max_sections }
-  live table = data_table.table(lines(parade), line => line.id, @columns, @query, default_sort: "enters", on.query: @query = value)
+  live table = data_table.table(
+    lines(parade),
+    line => line.id,
+    @columns,
+    @query,
+    default_sort: "enters",
+    on.query: @query = value,
+  )
 
   <section class="timetable">
     <header>

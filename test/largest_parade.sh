@@ -1,0 +1,30 @@
+#!/bin/sh
+# Fills the built server with the largest parade that it allows, and reads that back after a restart.
+set -eu
+DATA=$(mktemp -d)
+export DATA ADMIN_EMAIL=director@example.com ADMIN_PASSWORD=a-password
+cookies=$(mktemp)
+trap 'kill "$server"; wait; rm -rf "$DATA" "$cookies"' EXIT
+
+start() {
+  timeout 120 "$PROGRAM" >/dev/null 2>&1 &
+  server=$!
+  curl -fs --retry 30 --retry-delay 1 --retry-connrefused "$URL/healthz" >/dev/null
+}
+
+call() {
+  curl -sS -b "$cookies" -c "$cookies" -H "origin: $URL" -H 'content-type: application/json' \
+    -d "$2" "$URL/_calls/$1"
+}
+
+longest='{"section":{"name":"Wing","formation":{"dancers":{"headcount":2000,"width":1,"spacing":20}}}}'
+
+start
+call account/sign_in '{"email":"director@example.com","password":"a-password"}' >/dev/null
+for _ in $(seq 100); do call lineup/add "$longest" >/dev/null; done
+call lineup/add "$longest" | grep 'A parade can have up to 100 sections'
+
+kill "$server"
+wait
+start
+test "$(call overview/get '{}' | grep -o '"headcount":2000' | wc -l)" -eq 100
