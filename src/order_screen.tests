@@ -83,3 +83,16 @@ test "the director starts over, and keeps the avenue and the clock" {
     expect tab.is_visible("The avenue is empty") and tab.has_text(css("hgroup"), "52 minutes")
   })
 }
+
+test "a move shows at once on a slow connection, and is then saved" {
+  play(() => {
+    School { director, ana, .. } = small_school()
+    tab = director.open_tab("/order")
+    tab.set_network(:late_request(5s))
+    move_up(tab, "Veterans", 1)
+    expect shown(tab, ".order-row strong") == "Opening, Bateria, Baianas, Veterans, Eagle"
+    expect saved_order(ana) == "Opening Bateria Baianas Eagle Veterans"
+    wait(10s)
+    expect saved_order(ana) == "Opening Bateria Baianas Veterans Eagle"
+  })
+}

@@ -28,6 +28,7 @@ test "the totals and the timetable count the drummers once, where they rejoin" {
     expect shown(tab, "td .length") == "20 m | 40 m | 100 m | 60 m | 80 m"
     expect shown(tab, "td .enters") == "22:00 | 22:01 | 22:03 | 22:08 | 22:11"
     expect shown(tab, "td .finishes") == "22:36 | 22:46 | 22:41 | 22:44 | 22:50"
+    expect shown(tab, ".finishes + small") == "36 min | 46 min | 41 min | 44 min | 50 min"
     expect tab.count(css(".too-fast")) == 0
   })
 }

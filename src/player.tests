@@ -94,3 +94,17 @@ test "an arrow points to each of a leader's own sections" {
     expect tab.texts(css(".block:has(.marker) text")) == ["3", "5"]
   })
 }
+
+test "the ruler and the bay are to the same scale as the sections" {
+  play(() => {
+    School { director, .. } = small_school()
+    change_course(director, Course { avenue_meters: 1_000, bay_meters: 640 })
+    tab = director.open_tab("/")
+    expect tab.texts(css(".distance")).join(" ")
+      == "0 m 100 m 200 m 300 m 400 m 500 m 600 m 700 m 800 m 900 m 1,000 m"
+    expect tab.attribute(css(".distance", text: "600 m"), "x") == "700"
+
+    // The drummers stand from 600 to 640 m, and the bay has a margin of 6 on each side.
+    expect tab.attribute(css(".bay"), "x") == "694" and tab.attribute(css(".bay"), "width") == "52"
+  })
+}

@@ -1,6 +1,7 @@
 import test_tabs { BrowserTab, css }
 import server/scenarios { becomes_true, wait }
 import ../share/sections { dancers, drummers, float }
+import ./account { joined }
 import ./directing { School, saved_order, small_school }
 import ./lineup { change_to, remove_as, saved_section, saved_sections }
 import ./main { play }
@@ -27,6 +28,7 @@ test "a leader sees a section's rows and length as they type, and then adds it" 
       css(".effect"),
       "This makes the parade 10.4 m longer, for a pace of 20.3 m/min.",
     )
+    expect not tab.has_text(css(".effect"), "approval")
     tab.click("Add to the parade")
     expect tab.is_visible("Number 6 of 6, led by ana. The school's pace is 20.3 m/min.")
     expect figures(tab)
@@ -112,8 +114,10 @@ test "a leader removes a section, and someone who has it open is told" {
 test "the director hands a section over, and its new leader can change it" {
   play(() => {
     School { director, ana, eagle, .. } = small_school()
+    _ = joined("anabel")
     (tab, anas) = (director.open_tab("/sections/{eagle}"), ana.open_tab("/sections/{eagle}"))
     tab.type("New leader", "ana")
+    expect tab.texts(css("[role=option]")) == ["ana (ana@example.com)"]
     tab.click("ana (ana@example.com)")
     tab.click("Hand over")
     expect tab.has_text(css("hgroup"), "led by ana.")
