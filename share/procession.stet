@@ -18,10 +18,20 @@ pub data Stop { drummers: Size, behind: Size } where drummers < behind
 pub data Procession { course: Course, lengths: List<Length>, stop: Stop? }
   where lengths.size <= max_sections and (stop is not some(chosen) or chosen.behind < lengths.size)
 
-pub fn Procession.length(self) -> Centimeters { @lengths.sum() }
+pub fn Procession.length(self) -> Centimeters {
+  claim never panics
+  claim 0 <= result <= max_sections * max_length
+
+  @lengths.sum()
+}
 
 // How far the school has to walk, which is the avenue and then its own length.
-pub fn Procession.distance(self) -> Centimeters { @course.finish_line() + @length() }
+pub fn Procession.distance(self) -> Centimeters {
+  claim never panics
+  claim result == @course.avenue_meters * 100 + @lengths.sum()
+
+  @course.finish_line() + @length()
+}
 
 // ## Places
 
@@ -36,6 +46,9 @@ pub fn Procession.start_offset(self, index: Size) -> Centimeters {
 
 // The same, once the drummers have rejoined.
 pub fn Procession.finish_offset(self, index: Size) -> Centimeters {
+  require index < @lengths.size
+  claim never panics
+
   offset = @start_offset(index)
   stop = @stop else return offset
   if index == stop.drummers { return offset + @passing_length(stop) }
@@ -44,6 +57,9 @@ pub fn Procession.finish_offset(self, index: Size) -> Centimeters {
 
 // How far a section's front is past the start line. It's negative while they wait to enter.
 pub fn Procession.front(self, index: Size, progress: Centimeters) -> Centimeters {
+  require index < @lengths.size and progress >= 0
+  claim never panics
+
   steady = progress - @start_offset(index)
   stop = @stop else return steady
   since_stop = max(0, progress - @bay_arrival(stop))
@@ -52,10 +68,16 @@ pub fn Procession.front(self, index: Size, progress: Centimeters) -> Centimeters
 }
 
 pub fn Procession.tail(self, index: Size, progress: Centimeters) -> Centimeters {
+  require index < @lengths.size and progress >= 0
+  claim never panics
+
   @front(index, progress) - @lengths[index]
 }
 
 pub fn Procession.is_in_bay(self, index: Size, progress: Centimeters) -> Bool {
+  require progress >= 0
+  claim never panics
+
   @stop is some(stop)
     and index == stop.drummers
     and 0 <= progress - @bay_arrival(stop) < @passing_length(stop)
@@ -90,6 +112,9 @@ fn Procession.gap_closed(self, stop: Stop, since_stop: Centimeters) -> Centimete
 // These are in seconds from the start.
 
 pub fn Procession.progress_at(self, second: Int) -> Centimeters {
+  require 0 <= second <= @course.limit_minutes * 60
+  claim never panics
+
   second * @distance() / @course.seconds()
 }
 
@@ -100,6 +125,9 @@ fn Procession.second_at(self, progress: Centimeters) -> Int {
 
 // When a section's first row reaches the start line.
 pub fn Procession.entry_second(self, index: Size) -> Int {
+  require index < @lengths.size
+  claim never panics
+
   offset = @start_offset(index)
   if @stop is some(stop) and stop.is_passed_by(index) and offset > @bay_arrival(stop) {
     // They begin to close the gap before they enter, and may have closed it by then.
@@ -113,6 +141,9 @@ pub fn Procession.entry_second(self, index: Size) -> Int {
 
 // When a section's last row is over the finish line.
 pub fn Procession.finish_second(self, index: Size) -> Int {
+  require index < @lengths.size
+  claim never panics
+
   @second_at(@course.finish_line() + @finish_offset(index) + @lengths[index])
 }
 
@@ -122,6 +153,8 @@ pub fn Procession.finish_second(self, index: Size) -> Int {
 pub type Pace = Int
 
 pub fn Procession.pace(self) -> Pace {
+  claim never panics
+
   // It's the slowest pace that covers the avenue and each section, once, in the planned time.
   spec minutes = @course.limit_minutes - @course.spare_minutes
   claim (result - 1) * minutes < @course.avenue_meters * 100 + @lengths.sum() <= result * minutes
@@ -133,6 +166,8 @@ pub fn Procession.pace(self) -> Pace {
 pub data StopTimes { steps_in: Int, gap_closed: Int, rejoins: Int, closing_pace: Pace }
 
 pub fn Procession.stop_times(self) -> StopTimes? {
+  claim never panics
+
   stop = try @stop
   (arrival, stretch) = (@bay_arrival(stop), @closing_stretch(stop))
   walked = stretch + @lengths[stop.drummers]

@@ -26,6 +26,8 @@ pub type Length = Centimeters where 50 <= it <= max_length
 pub data Rows { headcount: Headcount, width: RowWidth, spacing: Spacing }
 
 pub fn Rows.count(self) -> Headcount {
+  claim never panics
+
   // Everyone has a place in a row, and no row is empty.
   claim (result - 1) * @width < @headcount <= result * @width
 
@@ -35,6 +37,7 @@ pub fn Rows.count(self) -> Headcount {
 pub type Formation = dancers(Rows) | drummers(Rows) | float(FloatLength)
 
 pub fn Formation.length(self) -> Length {
+  claim never panics
   claim match self {
     :dancers(rows) | :drummers(rows) => result == rows.count() * rows.spacing.units
     :float(meters) => result == meters.units
