@@ -38,7 +38,8 @@ pub proof fn finishing_time_is_at_the_line(procession: Procession, index: Size, 
   line = procession.course.finish_line()
   needed = line + procession.finish_offset(index) + procession.lengths[index]
   prove (tail >= line) == (progress >= needed)
-  prove (progress >= needed) == (second >= procession.second_at(needed))
+  each_section_is_counted_once(procession, index, index)
+  is_reached_at(procession, needed, second)
 }
 
 pub proof fn nobody_collides(procession: Procession, one: Size, other: Size, progress: Size) {
@@ -52,7 +53,51 @@ pub proof fn nobody_collides(procession: Procession, one: Size, other: Size, pro
   place_around_stop(procession, other)
 }
 
+// ## The bay
+// These limit the excuse in `nobody_collides`.
+
+// Only the drummers are ever in the bay, and only if they have a stop. They stand still there, from
+// when their first row gets to it until the section that they rejoin behind has gone by.
+pub proof fn only_the_drummers_wait(procession: Procession, index: Size, progress: Size) {
+  require index < procession.lengths.size
+
+  spec bay = procession.course.bay_meters * 100
+  claim procession.is_in_bay(index, progress)
+    == (procession.stop is some(stop)
+      and index == stop.drummers
+      and procession.front(index, progress) >= bay
+      and procession.tail(stop.behind, progress) < bay)
+  claim if procession.is_in_bay(index, progress) { procession.front(index, progress) == bay }
+
+  place_around_stop(procession, index)
+}
+
+// The drummers are drawn in the bay from the second when they're told to step in, until the one
+// when they're told to rejoin. That's within the planned time.
+pub proof fn bay_times_match_the_drawing(procession: Procession, second: Size) {
+  require second <= procession.course.limit_minutes * 60
+
+  claim (procession.stop_times() is none) == (procession.stop is none)
+  claim if (procession.stop, procession.stop_times()) is (some(stop), some(times)) {
+    procession.is_in_bay(stop.drummers, procession.progress_at(second))
+        == (times.steps_in <= second < times.rejoins)
+      and 0 < times.steps_in <= times.rejoins <= procession.course.seconds()
+  }
+
+  if procession.stop is some(stop) {
+    place_around_stop(procession, stop.drummers)
+    arrival = procession.bay_arrival(stop)
+    is_reached_at(procession, arrival, second)
+    is_reached_at(procession, arrival + procession.passing_length(stop), second)
+  }
+}
+
 // ## Lemmas
+
+proof fn is_reached_at(procession: Procession, progress: Size, second: Size) {
+  require progress <= procession.distance() and second <= procession.course.limit_minutes * 60
+  claim (procession.progress_at(second) >= progress) == (second >= procession.second_at(progress))
+}
 
 // Says where a section starts, compared with the drummers and with the last section to pass them.
 proof fn place_around_stop(procession: Procession, index: Size) {
