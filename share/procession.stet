@@ -92,12 +92,18 @@ fn Procession.passing_length(self, stop: Stop) -> Centimeters {
 
 // The progress at which the drummers reach the bay.
 fn Procession.bay_arrival(self, stop: Stop) -> Centimeters {
+  require stop.behind < @lengths.size
+  claim never panics
+
   @start_offset(stop.drummers) + @course.bay()
 }
 
 // How much progress there is for closing the gap. It has to be closed by the time that the drummers
 // rejoin, and before it reaches the finish line.
 fn Procession.closing_stretch(self, stop: Stop) -> Centimeters {
+  require stop.behind < @lengths.size
+  claim never panics
+
   min(@passing_length(stop), @course.finish_line() - @course.bay())
 }
 
@@ -115,11 +121,18 @@ pub fn Procession.progress_at(self, second: Int) -> Centimeters {
   require 0 <= second <= @course.limit_minutes * 60
   claim never panics
 
+  // It grows evenly, and is the whole distance as the planned time ends.
+  spec planned = (@course.limit_minutes - @course.spare_minutes) * 60
+  claim result * planned <= second * @distance() < (result + 1) * planned
+
   second * @distance() / @course.seconds()
 }
 
 // The first second by which the school has made this much progress.
 fn Procession.second_at(self, progress: Centimeters) -> Int {
+  require 0 <= progress <= @distance()
+  claim never panics
+
   (progress * @course.seconds()).ceil_div(@distance())
 }
 

@@ -51,6 +51,17 @@ test "the largest parade doesn't overflow" {
   check_times(procession)
 }
 
+test "the sections that pass the drummers are drawn at the pace that they're told" {
+  procession = rejoining(each(2, 3, 4))
+  times = procession.stop_times() else never
+  for minute in 0..50 {
+    (from, to) = (procession.progress_at(minute * 60), procession.progress_at(minute * 60 + 60))
+    is_closing = times.steps_in <= minute * 60 < times.gap_closed
+    expect procession.front(2, to) - procession.front(2, from)
+      == if is_closing { times.closing_pace } else { procession.pace() }
+  }
+}
+
 type Bay = Int where 1 <= it < 700
 
 test "every time agrees with where the sections are at that second" (

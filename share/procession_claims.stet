@@ -89,14 +89,115 @@ pub proof fn bay_times_match_the_drawing(procession: Procession, second: Size) {
     arrival = procession.bay_arrival(stop)
     is_reached_at(procession, arrival, second)
     is_reached_at(procession, arrival + procession.passing_length(stop), second)
+    times_are_in_order(procession, arrival, arrival + procession.passing_length(stop))
   }
+}
+
+// ## Closing the gap
+
+// Until the drummers step in, every section keeps its starting place in the parade. From the time
+// that's given for closing the gap, and no sooner, those that pass them have their finishing
+// places.
+pub proof fn gap_closes_when_told(procession: Procession, index: Size, second: Size) {
+  require index < procession.lengths.size and second <= procession.course.limit_minutes * 60
+
+  spec progress = procession.progress_at(second)
+  spec offset = progress - procession.front(index, progress)
+  claim if (procession.stop, procession.stop_times()) is (some(stop), some(times)) {
+    times.steps_in <= times.gap_closed <= times.rejoins
+      and (second >= times.steps_in or offset == procession.lengths[..index].sum())
+      and (not (stop.drummers < index <= stop.behind)
+        or (offset == procession.finish_offset(index)) == (second >= times.gap_closed))
+  }
+
+  if procession.stop is some(stop) {
+    place_around_stop(procession, index)
+    arrival = procession.bay_arrival(stop)
+    is_reached_at(procession, arrival, second)
+    closed = arrival + procession.closing_stretch(stop)
+    is_reached_at(procession, closed, second)
+    times_are_in_order(procession, arrival, closed)
+    times_are_in_order(procession, closed, arrival + procession.passing_length(stop))
+  }
+}
+
+// The sections that pass the drummers are drawn walking evenly while they close the gap, and the
+// pace that they're given is that walk's, rounded up to a whole centimeter a minute.
+pub proof fn closing_pace_matches_the_drawing(
+  procession: Procession,
+  stop: Stop,
+  times: StopTimes,
+  index: Size,
+  progress: Size,
+) {
+  require procession.stop == stop and procession.stop_times() == times
+  require stop.drummers < index <= stop.behind
+
+  // The walk is between the two times that they're given.
+  spec from = procession.bay_arrival(stop)
+  spec stretch = procession.closing_stretch(stop)
+  spec to = from + stretch
+  claim times.steps_in == procession.second_at(from)
+  claim times.gap_closed == procession.second_at(to)
+
+  spec walked = stretch + procession.lengths[stop.drummers]
+  claim procession.front(index, to) == procession.front(index, from) + walked
+  claim if from <= progress <= to {
+    procession.front(index, progress)
+      == procession.front(index, from) + walked * (progress - from) / stretch
+  }
+
+  // The walk takes `time / distance` seconds.
+  spec time = procession.course.seconds() * stretch
+  claim (times.closing_pace - 1) * time
+    < procession.distance() * 60 * walked
+    <= times.closing_pace * time
+
+  // They've stopped hurrying by the time that they reach the finish line.
+  claim procession.front(index, to) <= procession.course.avenue_meters * 100
+
+  place_around_stop(procession, index)
+  if from <= progress <= to {
+    (gap, done) = (procession.lengths[stop.drummers], progress - from)
+    walks_evenly(gap, stretch, done)
+    prove procession.gap_closed(stop, done) == gap * done / stretch
+    prove procession.front(index, progress)
+      == procession.front(index, from) + done + gap * done / stretch
+  }
+}
+
+// Whatever the stop asks of a section, it's never to walk backward.
+pub proof fn nobody_walks_backward(
+  procession: Procession,
+  index: Size,
+  earlier: Size,
+  later: Size,
+) {
+  require index < procession.lengths.size and earlier <= later
+  claim procession.front(index, earlier) <= procession.front(index, later)
+
+  place_around_stop(procession, index)
 }
 
 // ## Lemmas
 
+proof fn walks_evenly(gap: Size, stretch: Size, done: Size) {
+  require stretch > 0
+  claim done + gap * done / stretch == (stretch + gap) * done / stretch
+  claim gap * stretch / stretch == gap
+}
+
 proof fn is_reached_at(procession: Procession, progress: Size, second: Size) {
   require progress <= procession.distance() and second <= procession.course.limit_minutes * 60
   claim (procession.progress_at(second) >= progress) == (second >= procession.second_at(progress))
+}
+
+proof fn times_are_in_order(procession: Procession, earlier: Size, later: Size) {
+  require 0 < earlier <= later <= procession.distance()
+  claim 0
+    < procession.second_at(earlier)
+    <= procession.second_at(later)
+    <= procession.course.seconds()
 }
 
 // Says where a section starts, compared with the drummers and with the last section to pass them.
