@@ -18,6 +18,27 @@ pub proof fn each_section_is_counted_once(procession: Procession, one: Size, oth
   place_around_stop(procession, other)
 }
 
+// The sections line up in order behind the start line, with no room between them.
+pub proof fn sections_start_in_order(procession: Procession, index: Size) {
+  require index < procession.lengths.size
+  claim procession.front(index, 0) == if index == 0 { 0 } else { procession.tail(index - 1, 0) }
+
+  place_around_stop(procession, index)
+  if index > 0 { place_around_stop(procession, index - 1) }
+}
+
+// They finish in that order too, except that the drummers are overtaken by the section that they
+// rejoin behind, and by those in between.
+pub proof fn only_the_drummers_are_overtaken(procession: Procession, one: Size, other: Size) {
+  require one < other < procession.lengths.size
+  claim (procession.finish_offset(other) < procession.finish_offset(one))
+    == (procession.stop is some(stop) and one == stop.drummers and other <= stop.behind)
+
+  start_in_order(procession.lengths, one, other)
+  place_around_stop(procession, one)
+  place_around_stop(procession, other)
+}
+
 pub proof fn nobody_finishes_late(procession: Procession, index: Size) {
   require index < procession.lengths.size
   claim procession.finish_second(index) <= procession.course.limit_minutes * 60
@@ -40,6 +61,33 @@ pub proof fn finishing_time_is_at_the_line(procession: Procession, index: Size, 
   prove (tail >= line) == (progress >= needed)
   each_section_is_counted_once(procession, index, index)
   is_reached_at(procession, needed, second)
+}
+
+// The same goes for the entry time and the start line, even for those who enter in a hurry.
+pub proof fn entry_time_is_at_the_line(procession: Procession, index: Size, second: Size) {
+  require index < procession.lengths.size and second <= procession.course.limit_minutes * 60
+
+  spec front = procession.front(index, procession.progress_at(second))
+  claim (front >= 0) == (second >= procession.entry_second(index))
+
+  place_around_stop(procession, index)
+  (offset, progress) = (procession.start_offset(index), procession.progress_at(second))
+  if procession.stop is some(stop)
+      and stop.is_passed_by(index)
+      and offset > procession.bay_arrival(stop) {
+    (gap, stretch) = (procession.lengths[stop.drummers], procession.closing_stretch(stop))
+    arrival = procession.bay_arrival(stop)
+    hurried = ((offset - arrival) * stretch).ceil_div(stretch + gap)
+    hurries_to(gap, stretch, offset - arrival, max(0, progress - arrival))
+    needed = max(arrival + hurried, offset - gap)
+    prove procession.entry_second(index) == procession.second_at(needed)
+    prove (front >= 0) == (progress >= needed)
+    is_reached_at(procession, needed, second)
+  } else {
+    prove procession.entry_second(index) == procession.second_at(offset)
+    prove (front >= 0) == (progress >= offset)
+    is_reached_at(procession, offset, second)
+  }
 }
 
 pub proof fn nobody_collides(procession: Procession, one: Size, other: Size, progress: Size) {
@@ -185,6 +233,18 @@ proof fn walks_evenly(gap: Size, stretch: Size, done: Size) {
   require stretch > 0
   claim done + gap * done / stretch == (stretch + gap) * done / stretch
   claim gap * stretch / stretch == gap
+}
+
+// How much progress it takes to cover `way` at the closing pace.
+proof fn hurries_to(gap: Size, stretch: Size, way: Size, done: Size) {
+  require stretch > 0
+
+  spec needed = (way * stretch).ceil_div(stretch + gap)
+  claim (done + gap * done / stretch >= way) == (done >= needed)
+  claim needed <= way
+  claim if done >= stretch { gap * done / stretch >= gap } else { gap * done / stretch <= gap }
+
+  walks_evenly(gap, stretch, done)
 }
 
 proof fn is_reached_at(procession: Procession, progress: Size, second: Size) {
