@@ -1,6 +1,6 @@
 // How figures are written for people.
 import time { TimeOfDay }
-import ./procession { Pace }
+import ./procession { Pace, Procession }
 import ./sections { Centimeters, Formation }
 
 // Leaves out the zeros at the end of a fraction, and never rounds.
@@ -13,8 +13,33 @@ pub fn meters(distance: Centimeters) -> Text {
 
 // Rounded up to a tenth, so that nobody who keeps to it is late.
 pub fn pace(speed: Pace) -> Text {
+  require speed >= 0
+  claim never panics
+  claim any shown: Int { reads_as(result, shown) and speed <= shown * 10 < speed + 10 }
+
   tenths = speed.ceil_div(10)
-  "{(tenths / 10).with_commas()}.{tenths % 10} m/min"
+  text: Text = "{(tenths / 10).with_commas()}.{tenths % 10} m/min"
+  prove reads_as(text, tenths)
+  text
+}
+
+// Whether the text says exactly this many tenths of a meter a minute.
+spec fn reads_as(text: Str, tenths: Int) -> Bool {
+  text == decimal_with_commas(tenths / 10) + "." + signed_decimal(tenths % 10) + " m/min"
+}
+
+// At the pace on the screen, the last row is over the finish line with the spare time still left.
+pub proof fn shown_pace_is_fast_enough(procession: Procession) {
+  spec course = procession.course
+  spec minutes = course.limit_minutes - course.spare_minutes
+  claim any tenths: Int {
+    reads_as(pace(procession.pace()), tenths)
+      and tenths * 10 * minutes >= course.avenue_meters * 100 + procession.lengths.sum()
+  }
+
+  shown = procession.pace().ceil_div(10)
+  prove reads_as(pace(procession.pace()), shown)
+  prove shown * 10 * minutes >= procession.pace() * minutes
 }
 
 // What a watch shows this many seconds after the start.

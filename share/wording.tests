@@ -6,3 +6,14 @@ test "the clock runs on past midnight" {
   start = TimeOfDay.of(23, 30, 0) else never
   expect [1_799, 1_800, 4_500].map(second => clock(start, second)) == ["23:59", "00:00", "00:45"]
 }
+
+// Reads a figure such as "1,200.5 m" back as centimeters.
+fn read_back(text: Str, unit: Str) -> Centimeters? {
+  (try sections.Meters.read((try text.strip_suffix(unit)).replace(",", ""))).units
+}
+
+test "a length reads back exactly, and a pace as the next tenth up" (centimeters: u32) {
+  expect read_back(meters(centimeters), " m") == Int(centimeters)
+  shown = read_back(pace(centimeters), " m/min") else panic("it isn't a number")
+  expect centimeters <= shown < Int(centimeters) + 10
+}
