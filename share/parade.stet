@@ -42,12 +42,43 @@ pub fn Parade.stop(self) -> Stop? {
 }
 
 pub fn Parade.procession(self) -> Procession {
+  require @lineup.size <= max_sections
+  claim never panics
   claim result.lengths == @lineup.map(entry => entry.section.length())
+  claim result.course == @course
+
+  // It has the stop that the director chose, and no other.
+  claim if result.stop is some(stop) { @is_chosen(stop) }
+  claim if @has_no_repeats() {
+    every stop: Stop {
+      if @is_chosen(stop) { result.stop == stop }
+    }
+  }
 
   Procession {
     course: @course,
     lengths: @lineup.map(entry => entry.section.length()),
     stop: @stop(),
+  }
+}
+
+pub spec fn Parade.is_chosen(self, stop: Stop) -> Bool {
+  stop.behind < @lineup.size
+    and @lineup[stop.drummers].section.formation is :drummers(_)
+    and match @rejoin {
+      :no_stop => false
+      :behind(id) => @lineup[stop.behind].id == id
+      :last => stop.behind == @lineup.size - 1
+    }
+}
+
+// No section is listed twice, and at most one is the drummers.
+pub spec fn Parade.has_no_repeats(self) -> Bool {
+  every j, later in @lineup {
+    every i in 0..j {
+      @lineup[i].id != later.id
+        and not (@lineup[i].section.is_drummers() and later.section.is_drummers())
+    }
   }
 }
 
@@ -65,6 +96,20 @@ pub fn Parade.with_section(self, id: Str, section: Section) -> Parade {
 
 // Returns the order with `id` just ahead of another section, or else last.
 pub fn moved(take order: List<Text>, id: Text, ahead_of: Text?) -> List<Text> {
+  claim is_permutation(result, old order)
+
+  // Only that section moves, and the others keep their order.
+  spec next = if ahead_of is some(other) and (old order).has(other) { ahead_of } else { none }
+  claim if (old order).find(id) is some(was) and ahead_of != id {
+    any now in 0..result.size {
+      result[now] == id
+        and result.get(now + 1) == next
+        and result.without(now) == (old order).without(was)
+    }
+  } else {
+    result == old order
+  }
+
   from = order.find(id) else return order
   if ahead_of == id { return order }
   _ = order.remove(from)
