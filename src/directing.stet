@@ -12,6 +12,8 @@ import ./state { Plan, State }
 
 // The director's screens await this, so that anyone else is turned away from them.
 export query get_parade(staff: Staff, db: State) -> Parade {
+  claim succeeds and overview.shows(result, db)
+
   overview.parade_for(db, access.director(staff))
 }
 

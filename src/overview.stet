@@ -3,11 +3,29 @@ import server/backend { User }
 import ../share/parade { Approved, Entry, Leader, Parade }
 import ./access { Insider }
 import ./account
+import ./roles { Role }
 import ./state { State }
 
-export query get(user: User, db: State) -> Parade { parade_for(db, access.insider(user)) }
+export query get(user: User, db: State) -> Parade {
+  claim succeeds == (user.role >= Role.leader.rank())
+  claim if succeeds { shows(result, db) }
+
+  parade_for(db, access.insider(user))
+}
+
+// The parade has the saved sections in their starting order, and what the director has decided.
+pub spec fn shows(parade: Parade, db: State) -> Bool {
+  parade.lineup.map(entry => entry.id) == db.starting_order()
+    and (every entry in parade.lineup { db.section(entry.id) == entry.section })
+    and parade.course == db.plan.course
+    and parade.rejoin == db.plan.rejoin
+    and parade.revision == db.revision
+    and (parade.approved is none) == (db.approval is none)
+}
 
 pub fn parade_for(db: State, insider: Insider) -> Parade {
+  claim shows(result, db)
+
   Parade {
     lineup: db.starting_order().map(id => entry(db, insider, id)),
     rejoin: db.plan.rejoin,

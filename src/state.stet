@@ -49,8 +49,21 @@ pub fn State.reopen(edit self) {
 pub fn State.starting_order(self) -> List<Text> {
   // Whatever the plan says, no section is left out or listed twice.
   claim is_permutation(result, @sections.all().keys())
+  claim every j, later in result {
+    every i in 0..j { @plan.starts_ahead(result[i], later) }
+  }
 
   @sections.all().keys().sorted_by(id => @plan.order.find(id) else @plan.order.size)
+}
+
+// Whether `one` has to start ahead of `other`. An older section has a smaller id.
+pub spec fn Plan.starts_ahead(self, one: Text, other: Text) -> Bool {
+  match (@order.find(one), @order.find(other)) {
+    (some(one_place), some(other_place)) => one_place < other_place
+    (some(_), none) => true
+    (none, some(_)) => false
+    (none, none) => one < other
+  }
 }
 
 pub const database = saved_state.Database<State>.new()
@@ -144,6 +157,10 @@ pub State is saved_state.Stored {
 
 fn contents(row: Private<Section>) -> Section {
   row.read(private_rows.read_as(row.owner)) else never
+}
+
+pub spec fn State.section(self, id: Text) -> Section? {
+  @sections.row(id).map(row => contents(row))
 }
 
 fn State.drummers(self) -> List<Text> {
