@@ -19,6 +19,15 @@ export query get_parade(staff: Staff, db: State) -> Parade {
 
 // Puts a section just ahead of another, or last if that's none.
 export mutation move(staff: Staff, edit db: State, edit tx: Tx, id: Text, ahead_of: Text?) {
+  claim succeeds
+    == (old db.sections.row(id) is not none
+      and (ahead_of is not some(next) or old db.sections.row(next) is not none))
+  claim if succeeds {
+    db.starting_order() == moved(old db.starting_order(), id, ahead_of)
+  }
+
+  claim db.plan == Plan { ..old db.plan, order: db.plan.order }
+
   director = access.director(staff)
   section = director.read(director.section_to_change(db, id))
   if ahead_of is some(next) and not db.sections.has(next) {
@@ -34,6 +43,8 @@ export mutation move(staff: Staff, edit db: State, edit tx: Tx, id: Text, ahead_
 
 // `State.invariants` refuses a place where they can't rejoin.
 export mutation set_rejoin(staff: Staff, edit db: State, edit tx: Tx, rejoin: Rejoin) {
+  claim succeeds and db.plan == Plan { ..old db.plan, rejoin }
+
   if rejoin == db.plan.rejoin { return }
   db.plan.rejoin = rejoin
   words = describe_stop(overview.parade_for(db, access.director(staff)))
@@ -48,6 +59,11 @@ fn describe_stop(planned: Parade) -> Text {
 
 // allow(mass-assignment): the director enters all of a Course.
 export mutation set_course(_: Staff, edit db: State, edit tx: Tx, course: Edit<Course>) -> Course {
+  claim succeeds == (course.over(old db.plan.course) returns _)
+  claim if succeeds {
+    result == course.over(old db.plan.course) and db.plan == Plan { ..old db.plan, course: result }
+  }
+
   edited = course.over(db.plan.course)
   if edited != db.plan.course {
     db.plan.course = edited

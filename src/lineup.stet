@@ -6,11 +6,20 @@ import ../share/sections { Section }
 import ../share/wording { meters }
 import ./access
 import ./history
+import ./roles { Role }
 import ./state { State }
 
 // Whoever adds a section leads it.
 // allow(mass-assignment): a Section has only what its leader enters.
 export mutation add(user: User, edit db: State, edit tx: Tx, section: Section) -> Text {
+  claim succeeds == (user.role >= Role.leader.rank())
+  claim if succeeds {
+    old db.section(result) is none
+      and db.section(result) == section
+      and db.sections.row(result)?.owner == user.id
+      and db.sections.differs_only_at(old db.sections, result)
+  }
+
   insider = access.insider(user)
   id = tx.new_id()
   db.sections.insert(id, Private(insider.id, section))
@@ -26,6 +35,16 @@ export mutation change(
   id: Text,
   section: Edit<Section>,
 ) -> Section {
+  claim succeeds
+    == (is_theirs_to_change(old db, user, id)
+      and old db.section(id) is some(was)
+      and section.over(was) returns _)
+  claim if succeeds and old db.section(id) is some(was) {
+    db.section(id) == section.over(was)
+      and db.sections.row(id)?.owner == old db.sections.row(id)?.owner
+      and db.sections.differs_only_at(old db.sections, id)
+  }
+
   insider = access.insider(user)
   stored = insider.section_to_change(db, id)
   saved = insider.read(stored)
@@ -42,11 +61,21 @@ export mutation change(
 
 // allow(mass-assignment): `seen` is only compared.
 export mutation remove(user: User, edit db: State, edit tx: Tx, id: Text, seen: Seen<Section>) {
+  claim succeeds == (is_theirs_to_change(old db, user, id) and old db.section(id) == seen.value)
+  claim if succeeds {
+    db.section(id) is none and db.sections.differs_only_at(old db.sections, id)
+  }
+
   insider = access.insider(user)
   saved = insider.read(insider.section_to_change(db, id))
   seen.check_unchanged(saved)
   db.sections.remove(id)
   history.record_and_reopen(edit db, edit tx, "removed {saved.name} ({meters(saved.length())})")
+}
+
+spec fn is_theirs_to_change(db: State, user: User, id: Text) -> Bool {
+  user.role >= Role.director.rank()
+    or (user.role >= Role.leader.rank() and db.sections.row(id)?.owner == user.id)
 }
 
 fn describe_change(saved: Section, edited: Section) -> Text {

@@ -53,6 +53,9 @@ pub fn State.starting_order(self) -> List<Text> {
     every i in 0..j { @plan.starts_ahead(result[i], later) }
   }
 
+  // So a plan that places every section is followed to the letter.
+  claim if is_permutation(@plan.order, @sections.all().keys()) { result == @plan.order }
+
   @sections.all().keys().sorted_by(id => @plan.order.find(id) else @plan.order.size)
 }
 
