@@ -1,6 +1,7 @@
 // The whole parade, which is what most screens draw from.
 import server/backend { User }
 import ../share/parade { Approved, Entry, Leader, Parade }
+import ../share/sections { max_sections }
 import ./access { Insider }
 import ./account
 import ./roles { Role }
@@ -21,6 +22,34 @@ pub spec fn shows(parade: Parade, db: State) -> Bool {
     and parade.rejoin == db.plan.rejoin
     and parade.revision == db.revision
     and (parade.approved is none) == (db.approval is none)
+}
+
+// Any parade that the server sends can be made into a procession. If the director has chosen a
+// section for the drummers to rejoin behind, that's where they do.
+pub proof fn chosen_stop_is_kept(db: State, parade: Parade) {
+  require db.passes_checks() and shows(parade, db)
+  claim parade.lineup.size <= max_sections and parade.has_no_repeats()
+  claim if db.plan.rejoin is :behind(id) {
+    parade.procession().stop is some(stop) and parade.lineup[stop.behind].id == id
+  }
+
+  order = db.starting_order()
+  prove parade.lineup.size == order.size
+  prove every i, entry in parade.lineup { entry.id == order[i] }
+  prove every j in 0..order.size {
+    every i in 0..j { order[i] != order[j] }
+  }
+
+  prove every entry in parade.lineup {
+    if entry.section.is_drummers() { db.are_drummers(entry.id) }
+  }
+
+  if db.plan.rejoin is :behind(id) {
+    prove parade.index_of(id) == order.find(id)
+    prove order.find(id) is some(place)
+      and any ahead in 0..place { parade.lineup[ahead].section.is_drummers() }
+    prove parade.stop() is not none
+  }
 }
 
 pub fn parade_for(db: State, insider: Insider) -> Parade {

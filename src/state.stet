@@ -156,6 +156,27 @@ pub State is saved_state.Stored {
   }
 }
 
+// What `State.invariants` checks on every change.
+pub spec fn State.passes_checks(self) -> Bool {
+  claim if result {
+    every one: Text {
+      every other: Text {
+        if @are_drummers(one) and @are_drummers(other) { one == other }
+      }
+    }
+  }
+
+  @sections.size() <= max_sections
+    and @drummers() returns _
+    and @drummers().size <= 1
+    and @can_rejoin() returns _
+    and @can_rejoin()
+}
+
+pub spec fn State.are_drummers(self, id: Text) -> Bool {
+  @section(id)?.formation is some(:drummers(_))
+}
+
 // ## What the rules look at
 
 fn contents(row: Private<Section>) -> Section {
@@ -167,10 +188,17 @@ pub spec fn State.section(self, id: Text) -> Section? {
 }
 
 fn State.drummers(self) -> List<Text> {
+  claim every id: Text { result.has(id) == @are_drummers(id) }
+
   @sections.all().to_list().filter(((_, row)) => contents(row).is_drummers()).map(((id, _)) => id)
 }
 
 fn State.can_rejoin(self) -> Bool {
+  claim if result and @plan.rejoin is :behind(id) {
+    @starting_order().find(id) is some(place)
+      and any ahead in 0..place { @are_drummers(@starting_order()[ahead]) }
+  }
+
   :behind(id) = @plan.rejoin else return true
   order = @starting_order()
   place = order.find(id) else return false
