@@ -1,5 +1,6 @@
 // What the server saves, and the rules that it follows. Rows are held in memory, and each change is
 // synced to a log on disk before the reply is sent.
+import calls { Seen }
 import server/members
 import server/private_rows { Private }
 import server/saved_state
@@ -28,7 +29,7 @@ pub type State {
   // By id. A section's owner is its leader.
   pub sections: store.Table<Text, Private<Section>> = store.Table(),
   pub plan: Plan = Plan {},
-  pub approval: Approval? = none,
+  pub readonly approval: Approval? = none,
 
   // This goes up with each change that would clear an approval.
   pub readonly revision: Int = 0,
@@ -43,6 +44,14 @@ pub State is store.Tables
 pub fn State.reopen(edit self) {
   @approval = none
   @revision += 1
+}
+
+// This is the only way to give an approval. `seen` is from the director's screen, since main.stet
+// stops the server from making one up.
+pub fn State.approve(edit self, seen: Seen<Int>, approval: Approval) {
+  proved require seen.value == @revision
+
+  @approval = approval
 }
 
 // The sections' ids. Those that the director hasn't placed yet come last, oldest first.
@@ -121,6 +130,10 @@ pub State is saved_state.Stored {
       (same_lengths and plan == before.plan) or is_reopened,
     )
     proved require kept_clearing
+
+    // With the rule above, this means that a revision always stands for the same lengths and plan.
+    kept_revision = tx.keeps_rule("the revision never goes back", revision >= before.revision)
+    proved require kept_revision
 
     is_own_approval = is_director and approval?.director_id == tx.user_id
     kept_approver = tx.keeps_rule(

@@ -85,11 +85,30 @@ test "an approval can't outlast a change to a length, the drummers or the plan" 
   expect not passes_rules("dora", :director, db => { db.plan.rejoin = :last })
 }
 
+test "clearing the approval isn't enough, since another may be on its way" {
+  expect not passes_rules("dora", :director, db => {
+    db.plan.rejoin = :last
+    db.approval = none
+  })
+}
+
+test "a parade can't be changed and approved in one go" {
+  expect not is_allowed("dora", :director, db => {
+    db.plan.rejoin = :last
+    db.approval = Approval { director_id: "dora", at: Moment.epoch() }
+  })
+}
+
 test "only a director approves, in their own name" {
   by_eva = Approval { director_id: "eva", at: Moment.epoch() }
   expect is_allowed("eva", :director, db => { db.approval = by_eva })
   expect not is_allowed("eva", :leader, db => { db.approval = by_eva })
   expect not is_allowed("dora", :director, db => { db.approval = by_eva })
+}
+
+test "the revision never goes back" {
+  expect passes_rules("dora", :director, db => { db.revision += 1 })
+  expect not passes_rules("dora", :director, db => { db.revision -= 1 })
 }
 
 test "people only add to the history, in their own name" {
