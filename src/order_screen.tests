@@ -6,6 +6,7 @@ import ./directing { School, saved_order, small_school }
 import ./lineup
 import ./main { play }
 import ./people { invited }
+import ./overview
 
 with scenarios, test_tabs
 
@@ -94,5 +95,25 @@ test "a move shows at once on a slow connection, and is then saved" {
     expect saved_order(ana) == "Opening Bateria Baianas Eagle Veterans"
     wait(10s)
     expect saved_order(ana) == "Opening Bateria Baianas Veterans Eagle"
+  })
+}
+
+test "the director can't approve an order that's only on their screen" {
+  play(() => {
+    School { director, ana, .. } = small_school()
+    tab = director.open_tab("/order")
+    tab.type("The drummers rejoin", "Behind Baianas")
+
+    // This move will be refused, so it leaves the revision as it is.
+    tab.set_network(:late_request(5s))
+    move_up(tab, "Baianas", 1)
+    expect shown(tab, ".order-row strong") == "Opening, Baianas, Bateria, Eagle, Veterans"
+    expect tab.is_disabled("Approve the parade")
+
+    tab.set_network(:ok)
+    wait(20s)
+    expect shown(tab, ".order-row strong") == "Opening, Bateria, Baianas, Eagle, Veterans"
+    tab.click("Approve the parade")
+    expect ana.send(Server.overview.get()).approved is not none
   })
 }

@@ -5,7 +5,10 @@ import locale
 import ../../share/parade { Parade }
 import ../../src/approval
 
-pub view ApprovalBar(parade: Parade, may_approve: Bool) {
+// `is_unsaved` means that the parade shows a choice which the server may yet refuse. Its revision
+// is still the saved parade's, so an approval would be of something other than what's on the
+// screen.
+pub view ApprovalBar(parade: Parade, may_approve: Bool, is_unsaved: Bool = false) {
   live decision = calls.deciding_on(parade.revision)
 
   <div class="approval" class.given={parade.approved is not none}>
@@ -29,6 +32,7 @@ pub view ApprovalBar(parade: Parade, may_approve: Bool) {
       if may_approve {
         <button
           class="primary screen-only"
+          disabled={is_unsaved}
           on.click={await Server.approval.approve(@decision.seen)}
         >
           "Approve the parade"

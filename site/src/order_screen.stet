@@ -32,7 +32,7 @@ view OrderScreen() at "/order" in Shell {
     return
   }
 
-  <ApprovalBar parade={@parade} may_approve={true}/>
+  <ApprovalBar parade={@parade} may_approve={true} is_unsaved={@parade != @saved}/>
   <Totals parade={@parade}/>
   <div class="desk">
     <Sortable
