@@ -142,6 +142,16 @@ pub State is saved_state.Stored {
     )
     proved require kept_approver
 
+    // The rules above already keep them from the sections and the plan.
+    leaves_the_rest = approval == before.approval
+      and revision == before.revision
+      and history.all_changes(before.history, (_, _, _) => false)
+    kept_newcomers_out = tx.keeps_rule(
+      "someone who hasn't been let in leaves the approval and the history alone",
+      tx.role >= Role.leader.rank() or leaves_the_rest,
+    )
+    proved require kept_newcomers_out
+
     is_only_added_to = history.all_old_rows(before.history, _ => false)
       and history.all_new_values(before.history, row => row.owner, id => id == tx.user_id)
     kept_history =

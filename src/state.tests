@@ -27,7 +27,7 @@ fn passes_rules(user_id: Str, role: Role, make_edit: fn(edit State)) -> Bool {
 }
 
 test "only a director can set someone else's name" {
-  expect is_allowed("ana", :waiting, db => db.names.put("ana", "Ana"))
+  expect passes_rules("ana", :waiting, db => db.names.put("ana", "Ana"))
   expect not is_allowed("bia", :leader, db => db.names.put("ana", "Ana"))
   expect is_allowed("dora", :director, db => db.names.put("ana", "Ana"))
 }
@@ -37,6 +37,7 @@ test "leaders change only their own sections" {
   (for_ana, for_bia) = (Private("ana", dancers("Stars", 95)), Private("bia", dancers("Stars", 95)))
   expect is_allowed("ana", :leader, db => db.sections.put(id, for_ana))
   expect is_allowed("dora", :director, db => db.sections.put(id, for_bia))
+  expect not passes_rules("ana", :waiting, db => db.sections.put("baianas", for_ana))
   expect not is_allowed("ana", :waiting, db => db.sections.put(id, for_ana))
   expect not is_allowed("ana", :leader, db => db.sections.put(id, for_bia))
   expect not is_allowed("bia", :leader, db => db.sections.put(id, for_ana))
@@ -116,6 +117,14 @@ test "people only add to the history, in their own name" {
   expect not is_allowed("dora", :director, db => db.history.put("2", event_by("ana", "came")))
   expect not is_allowed("ana", :leader, db => db.history.put("1", event_by("ana", "left")))
   expect not is_allowed("dora", :director, db => db.history.remove("1"))
+}
+
+test "someone who hasn't been let in leaves the approval and the history alone" {
+  role = each(Role.waiting, :leader)
+  is_let_in = role == :leader
+  expect passes_rules("bia", role, db => { db.approval = none }) == is_let_in
+  expect passes_rules("bia", role, db => { db.revision += 1 }) == is_let_in
+  expect passes_rules("bia", role, db => db.history.put("2", event_by("bia", "came"))) == is_let_in
 }
 
 fn event_by(user_id: Str, words: Str) -> Private<Event> {
