@@ -1,0 +1,193 @@
+// Takes generated steps on the server and on a plain list, and compares them after each one. The
+// list follows NOTES.md, and calls none of the server's code.
+import calls { Edit, Seen }
+import server/scenarios { TestClient, kill, start }
+import ../share/course { Course, LimitMinutes }
+import ../share/parade { Parade }
+import ../share/sections { Section, dancers, drummers, float }
+import ./account { signed_in }
+import ./approval { seen_revision }
+import ./directing { change_course }
+import ./lineup
+import ./main { play }
+import ./overview
+import ./people { id_of, invited }
+
+type Who = director | ana | bia
+type Place = Int where 0 <= it <= 4
+
+// The first two are the same length.
+table Shape  | meters: Int {
+  part_row   | 20
+  full_row   | 20
+  long_float | 30
+  bateria    | 20
+}
+
+type Step =
+  | add(Who, Shape)
+  | change(Who, Place, Shape)
+  | remove(Who, Place)
+  | move(Place, ahead_of: Place?)
+  | rejoin(behind: Place?)
+  | hand_over(Place, Who)
+  | set_limit(is_short: Bool)
+  | look
+  | approve
+  | restart
+
+type Steps = List<Step> where it.size <= 24
+
+data ModelSection { id: Text, leader: Who, shape: Shape }
+
+data Model {
+  lineup: List<ModelSection>,
+  behind: Text? = none,
+  limit_minutes: LimitMinutes = 80,
+  is_approved: Bool = false,
+  has_changed_since_look: Bool = false,
+}
+
+fn Shape.section(self) -> Section {
+  match self {
+    :part_row => dancers("Wing", 91)
+    :full_row => dancers("Wing", 100)
+    :long_float => float("Eagle", 30)
+    :bateria => drummers("Bateria", 100)
+  }
+}
+
+fn Model.is_possible(self) -> Bool {
+  if @lineup.count(it => it.shape == :bateria) > 1 { return false }
+  behind = @behind else return true
+  place = @lineup.find_where(it => it.id == behind) else return false
+  @lineup[..place].any(it => it.shape == :bateria)
+}
+
+// What the director approves.
+fn Model.layout(self) -> (List<(Text, Int, Bool)>, Text?, Int) {
+  (@lineup.map(it => (it.id, it.shape.meters, it.shape == :bateria)), @behind, @limit_minutes)
+}
+
+fn Model.id_at(self, place: Place) -> Text { @lineup.get(place)?.id else "removed" }
+
+fn Model.section_at(self, place: Place) -> Section {
+  (@lineup.get(place)?.shape else :full_row).section()
+}
+
+fn Model.may_change(self, who: Who, place: Place) -> Bool {
+  @lineup.get(place) is some(it) and (who == :director or who == it.leader)
+}
+
+// What a step would make of the model, or none if it isn't theirs to take. `new_id` is for an add.
+fn Model.after(self, step: Step, new_id: Str) -> Model? {
+  var next = copy self
+  match step {
+    :add(who, shape) => next.lineup.push(ModelSection { id: new_id, leader: who, shape })
+    :change(who, place, shape) => {
+      if not @may_change(who, place) { return none }
+      next.lineup[place].shape = shape
+    }
+    :remove(who, place) => {
+      if not @may_change(who, place) { return none }
+      _ = next.lineup.remove(place)
+    }
+    :move(place, ahead_of) => {
+      moving = try @lineup.get(place)
+      if ahead_of is some(other) and other >= @lineup.size { return none }
+      to = ahead_of else @lineup.size
+      _ = next.lineup.remove(place)
+      next.lineup.insert(if to > place { to - 1 } else { to }, moving)
+    }
+    :rejoin(place) => next.behind = place.map(it => @id_at(it))
+    :hand_over(place, who) => {
+      if place >= @lineup.size { return none }
+      next.lineup[place].leader = who
+    }
+    :set_limit(is_short) => next.limit_minutes = if is_short { 70 } else { 80 }
+    :look => next.has_changed_since_look = false
+    :approve => {
+      if @has_changed_since_look or @lineup.is_empty() { return none }
+      next.is_approved = true
+    }
+    :restart => {}
+  }
+
+  if next.layout() != @layout() {
+    (next.is_approved, next.has_changed_since_look) = (false, true)
+  }
+
+  if next.is_possible() { next } else { none }
+}
+
+// Takes the step on the server, and returns the id of any section that it added.
+fn send_step(step: Step, model: Model, clients: [TestClient], edit seen: Seen<Int>) -> Text {
+  director = clients[Int(Who.director)]
+  match step {
+    :add(who, shape) => return clients[Int(who)].send(Server.lineup.add(shape.section()))
+    :change(who, place, shape) => {
+      change = Edit.of(model.section_at(place), shape.section())
+      _ = clients[Int(who)].send(Server.lineup.change(model.id_at(place), change))
+    }
+    :remove(who, place) => {
+      section = Seen.of(model.section_at(place))
+      clients[Int(who)].send(Server.lineup.remove(model.id_at(place), section))
+    }
+    :move(place, ahead_of) => {
+      director.send(Server.directing.move(model.id_at(place), ahead_of.map(it => model.id_at(it))))
+    }
+    :rejoin(none) => director.send(Server.directing.set_rejoin(:no_stop))
+    :rejoin(some(place)) => director.send(Server.directing.set_rejoin(:behind(model.id_at(place))))
+    :hand_over(place, who) => {
+      director.send(Server.directing.hand_over(model.id_at(place), id_of(director, who.name)))
+    }
+    :set_limit(is_short) => {
+      change_course(director, Course { limit_minutes: if is_short { 70 } else { 80 } })
+    }
+    :look => seen = seen_revision(director)
+    :approve => director.send(Server.approval.approve(seen))
+    :restart => {
+      kill()
+      start([])
+    }
+  }
+
+  ""
+}
+
+fn check_parade(parade: Parade, model: Model) {
+  expect parade.lineup.map(it => (it.id, it.section, it.leader?.name.lower_ascii() else ""))
+    == model.lineup.map(it => (it.id, it.shape.section(), Text(it.leader.name)))
+  expect (parade.approved is not none) == model.is_approved
+
+  procession = parade.procession()
+  expect procession.lengths == model.lineup.map(it => it.shape.meters * 100)
+  expect procession.course.limit_minutes == model.limit_minutes
+  expect procession.stop.map(stop => model.lineup[stop.behind].id) == model.behind
+}
+
+test "the server agrees with a plain list of sections" (steps: Steps) with scenarios {
+  set_time_limit(2m)
+  play(() => {
+    clients = [signed_in("director"), invited("ana").0, invited("bia").0]
+    var model = Model { lineup: [] }, seen = seen_revision(clients[0])
+
+    // Most steps need a parade that has some sections, and are more telling once it's approved.
+    opening: List<Step> = [
+      :add(:ana, :part_row), :add(:bia, :bateria), :add(:ana, :long_float), :add(:bia, :full_row),
+      :look, :approve,
+    ]
+
+    for step in opening + steps {
+      new_id = send_step(step, model, clients, edit seen) catch refusal {
+        expect refusal.kind is :forbidden | :invalid | :not_found
+        expect model.after(step, "new") is none
+        check_parade(clients[1].send(Server.overview.get()), model)
+        continue
+      }
+
+      model = model.after(step, new_id) else panic("the server should have refused that")
+      check_parade(clients[1].send(Server.overview.get()), model)
+    }
+  })
+}
