@@ -1,5 +1,6 @@
 import calls { Edit }
 import server/access_test { Customer }
+import server/request_search
 import server/scenarios { TestClient, anonymous, checkpoint }
 import server/two_worlds
 import ../share/sections { dancers, drummers }
@@ -8,7 +9,7 @@ import ./approval { seen_revision }
 import ./directing { School, small_school }
 import ./lineup { change_to, remove_as, saved_sections }
 import ./main { play }
-import ./people { invited }
+import ./people { id_of, invited }
 import ./reset
 import ./sample
 
@@ -20,6 +21,14 @@ test "each route keeps users apart" with scenarios {
     :shared("/_calls/account/join"),
     :shared("/_calls/reset/*"),
     :shared_reply("/_calls/overview/get /_calls/history/list"),
+  ])
+}
+
+// Setting a password is left out, since it takes a code from a mail. reset.tests has that.
+test "no request panics, gets a 500 or breaks a rule" (seed: request_search.Seed) with scenarios {
+  set_time_limit(5m)
+  request_search.run(play_with_drummers, seed, set_up_users, except: [
+    "POST /_calls/reset/set_password",
   ])
 }
 
@@ -130,6 +139,8 @@ fn set_up_users(name: Str) -> Customer {
   expect signed_out.post("/_calls/sign_out", "").status() == 204
   (leaver, leaver_id) = invited("left-{name}", :director)
   use_sections(leader, director, name)
+  director.send(Server.people.invite("Guest of {name}", "guest-{name}@example.com", :leader))
+  _ = id_of(director, "guest-{name}")  // so that a request can withdraw that invitation
   Customer {
     people: [leader],
     staff: [copy director],
