@@ -65,7 +65,13 @@ pub data Section { name: Name, color: Color = :pink, formation: Formation }
 
 pub Section is Json
 
-pub fn Section.length(self) -> Length { @formation.length() }
+pub fn Section.length(self) -> Length {
+  // The rules and the other claims measure a section by this, so they'd share a slip in it.
+  claim result == @formation.length()
+
+  @formation.length()
+}
+
 pub fn Section.headcount(self) -> Int { @formation.rows()?.headcount else 0 }
 pub fn Section.is_drummers(self) -> Bool { @formation is :drummers(_) }
 
