@@ -22,9 +22,6 @@ pub proof fn each_section_is_counted_once(procession: Procession, one: Size, oth
 pub proof fn sections_start_in_order(procession: Procession, index: Size) {
   require index < procession.lengths.size
   claim procession.front(index, 0) == if index == 0 { 0 } else { procession.tail(index - 1, 0) }
-
-  place_around_stop(procession, index)
-  if index > 0 { place_around_stop(procession, index - 1) }
 }
 
 // They finish in that order too, except that the drummers are overtaken by the section that they
@@ -34,7 +31,6 @@ pub proof fn only_the_drummers_are_overtaken(procession: Procession, one: Size, 
   claim (procession.finish_offset(other) < procession.finish_offset(one))
     == (procession.stop is some(stop) and one == stop.drummers and other <= stop.behind)
 
-  start_in_order(procession.lengths, one, other)
   place_around_stop(procession, one)
   place_around_stop(procession, other)
 }
@@ -43,6 +39,7 @@ pub proof fn nobody_finishes_late(procession: Procession, index: Size) {
   require index < procession.lengths.size
   claim procession.finish_second(index) <= procession.course.limit_minutes * 60
 
+  // Nobody finishes behind the parade's tail, which is on time.
   each_section_is_counted_once(procession, index, index)
 }
 
@@ -96,7 +93,6 @@ pub proof fn nobody_collides(procession: Procession, one: Size, other: Size, pro
     or procession.front(other, progress) <= procession.tail(one, progress)
     or procession.front(one, progress) <= procession.tail(other, progress)
 
-  start_in_order(procession.lengths, one, other)
   place_around_stop(procession, one)
   place_around_stop(procession, other)
 }
@@ -116,8 +112,6 @@ pub proof fn only_the_drummers_wait(procession: Procession, index: Size, progres
       and procession.front(index, progress) >= bay
       and procession.tail(stop.behind, progress) < bay)
   claim if procession.is_in_bay(index, progress) { procession.front(index, progress) == bay }
-
-  place_around_stop(procession, index)
 }
 
 // The drummers are drawn in the bay from the second when they're told to step in, until the one
@@ -133,7 +127,6 @@ pub proof fn bay_times_match_the_drawing(procession: Procession, second: Size) {
   }
 
   if procession.stop is some(stop) {
-    place_around_stop(procession, stop.drummers)
     arrival = procession.bay_arrival(stop)
     is_reached_at(procession, arrival, second)
     is_reached_at(procession, arrival + procession.passing_length(stop), second)
@@ -243,8 +236,6 @@ proof fn hurries_to(gap: Size, stretch: Size, way: Size, done: Size) {
   claim (done + gap * done / stretch >= way) == (done >= needed)
   claim needed <= way
   claim if done >= stretch { gap * done / stretch >= gap } else { gap * done / stretch <= gap }
-
-  walks_evenly(gap, stretch, done)
 }
 
 proof fn is_reached_at(procession: Procession, progress: Size, second: Size) {
@@ -268,12 +259,6 @@ proof fn place_around_stop(procession: Procession, index: Size) {
       and are_in_order(procession.lengths, index, stop.behind)
       and are_in_order(procession.lengths, stop.drummers, stop.behind)
   }
-
-  if procession.stop is some(stop) {
-    start_in_order(procession.lengths, index, stop.drummers)
-    start_in_order(procession.lengths, index, stop.behind)
-    start_in_order(procession.lengths, stop.drummers, stop.behind)
-  }
 }
 
 spec fn are_in_order(lengths: [Length], one: Int, other: Int) -> Bool {
@@ -285,14 +270,4 @@ spec fn are_in_order(lengths: [Length], one: Int, other: Int) -> Bool {
 proof fn start_in_order(lengths: [Length], one: Size, other: Size) {
   require one < lengths.size and other < lengths.size
   claim are_in_order(lengths, one, other)
-
-  if one < other { starts_behind(lengths, one, other) }
-  if other < one { starts_behind(lengths, other, one) }
-}
-
-proof fn starts_behind(lengths: [Length], ahead: Size, behind: Size) {
-  require ahead < behind <= lengths.size
-  claim lengths[..ahead].sum() + lengths[ahead] <= lengths[..behind].sum()
-
-  if ahead + 1 < behind { starts_behind(lengths, ahead, behind - 1) }
 }

@@ -18,9 +18,7 @@ pub fn pace(speed: Pace) -> Text {
   claim any shown: Int { reads_as(result, shown) and speed <= shown * 10 < speed + 10 }
 
   tenths = speed.ceil_div(10)
-  text: Text = "{(tenths / 10).with_commas()}.{tenths % 10} m/min"
-  prove reads_as(text, tenths)
-  text
+  "{(tenths / 10).with_commas()}.{tenths % 10} m/min"
 }
 
 // Whether the text says exactly this many tenths of a meter a minute.
@@ -39,7 +37,6 @@ pub proof fn shown_pace_is_fast_enough(procession: Procession) {
 
   shown = procession.pace().ceil_div(10)
   prove reads_as(pace(procession.pace()), shown)
-  prove shown * 10 * minutes >= procession.pace() * minutes
 }
 
 // What a watch shows this many seconds after the start.

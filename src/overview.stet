@@ -33,22 +33,11 @@ pub proof fn chosen_stop_is_kept(db: State, parade: Parade) {
     parade.procession().stop is some(stop) and parade.lineup[stop.behind].id == id
   }
 
+  // The lineup has the starting order's ids, which are a table's keys and so all differ.
   order = db.starting_order()
-  prove parade.lineup.size == order.size
   prove every i, entry in parade.lineup { entry.id == order[i] }
   prove every j in 0..order.size {
     every i in 0..j { order[i] != order[j] }
-  }
-
-  prove every entry in parade.lineup {
-    if entry.section.is_drummers() { db.are_drummers(entry.id) }
-  }
-
-  if db.plan.rejoin is :behind(id) {
-    prove parade.index_of(id) == order.find(id)
-    prove order.find(id) is some(place)
-      and any ahead in 0..place { parade.lineup[ahead].section.is_drummers() }
-    prove parade.stop() is not none
   }
 }
 
