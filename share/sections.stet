@@ -67,7 +67,11 @@ pub Section is Json
 
 pub fn Section.length(self) -> Length {
   // The rules and the other claims measure a section by this, so they'd share a slip in it.
-  claim result == @formation.length()
+  claim match @formation {
+    :dancers(rows) | :drummers(rows) =>
+      result == rows.headcount.ceil_div(rows.width) * rows.spacing.units
+    :float(meters) => result == meters.units
+  }
 
   @formation.length()
 }
