@@ -24,14 +24,6 @@ test "each route keeps users apart" with scenarios {
   ])
 }
 
-// Setting a password is left out, since it takes a code from a mail. reset.tests has that.
-test "no request panics, gets a 500 or breaks a rule" (seed: request_search.Seed) with scenarios {
-  set_time_limit(5m)
-  request_search.run(play_with_drummers, seed, set_up_users, except: [
-    "POST /_calls/reset/set_password",
-  ])
-}
-
 // This plays a scene twice, changing only a secret, and fails if any route then sends an outsider
 // something different.
 test "only a director can tell what someone's email address is" with scenarios {
@@ -130,6 +122,14 @@ test "only an insider adds the drummers, and only their leader or a director cha
     _ = signed_in(each("ana", "director")).send(changing)
     expect saved_sections(ana) == [drummers("Bateria", 90)]
   })
+}
+
+// Setting a password is left out, since it takes a code from a mail. reset.tests has that.
+test "no request panics, gets a 500 or breaks a rule" (seed: request_search.Seed) with scenarios {
+  set_time_limit(5m)
+  request_search.run(play_with_drummers, seed, set_up_users, except: [
+    "POST /_calls/reset/set_password",
+  ])
 }
 
 // This is called for each of two leaders, on one server.
