@@ -117,3 +117,23 @@ test "the director can't approve an order that's only on their screen" {
     expect ana.send(Server.overview.get()).approved is not none
   })
 }
+
+test "the director can't approve while they're holding a section in a new place" {
+  play(() => {
+    School { director, ana, .. } = small_school()
+    tab = director.open_tab("/order")
+    tab.click("Move Eagle")
+    tab.press("up")
+
+    // A press elsewhere would put the Eagle back, and then be taken for an approval.
+    press_approve(tab)
+    expect ana.send(Server.overview.get()).approved is none
+  })
+}
+
+// Unlike `click`, this tries even if the button is disabled.
+fn press_approve(tab: BrowserTab) {
+  tab.point_at("Approve the parade", 10.0, 10.0)
+  tab.pointer_down()
+  tab.pointer_up()
+}
