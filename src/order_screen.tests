@@ -3,7 +3,7 @@ import server/scenarios { wait }
 import ../share/sections { float }
 import ./account { signed_in }
 import ./directing { School, saved_order, small_school }
-import ./lineup
+import ./lineup { remove_as }
 import ./main { play }
 import ./people { invited }
 import ./overview
@@ -136,4 +136,84 @@ fn press_approve(tab: BrowserTab) {
   tab.point_at("Approve the parade", 10.0, 10.0)
   tab.pointer_down()
   tab.pointer_up()
+}
+
+// ## Whatever happens before Approve is pressed
+
+type Row = Int where 0 <= it <= 4
+
+type Happening =
+  | move(Row, is_up: Bool, is_put_down: Bool)
+  | choose_stop(Row)
+  | slow_request
+  | removal(Row)
+  | pause
+
+type Happenings = List<Happening> where it.size <= 5
+
+fn act_out(happening: Happening, school: School, tab: BrowserTab) {
+  names = tab.texts(css(".order-row strong"))
+  match happening {
+    :move(row, is_up, is_put_down) => {
+      tab.press("escape")
+      tab.click("Move {names[row % names.size]}")
+      tab.press(if is_up { "up" } else { "down" })
+      if is_put_down { tab.press("enter") }
+    }
+    :choose_stop(row) => {
+      options = tab.texts(css("option:enabled"))
+      tab.type("The drummers rejoin", options[row % options.size])
+    }
+    :slow_request => tab.set_network(:late_request(5s), optional: true)
+    :removal(row) => {
+      // This is refused if they've gone already, or if the drummers rejoin behind them.
+      id = [school.opening, school.baianas, school.eagle, school.veterans][row % 4]
+      if school.ana.send(Server.overview.get()).index_of(id) is not none {
+        remove_as(school.director, id) catch refusal { expect refusal.kind is :invalid }
+      }
+    }
+    :pause => wait(10s)
+  }
+}
+
+// This goes by where the rows are drawn, since a held one keeps its place in the markup.
+fn order_on_screen(tab: BrowserTab) -> Text {
+  (names, boxes) = (tab.texts(css(".order-row strong")), tab.bounding_boxes(css(".order-row")))
+  List
+    .filled_by(names.size, row => row)
+    .sorted_by(row => boxes[row].y)
+    .map(row => names[row])
+    .join(" ")
+}
+
+test "only the order and the stop that are on the screen are approved" (happenings: Happenings) {
+  set_time_limit(2m)
+  play(() => {
+    school = small_school()
+    school.director.send(Server.directing.set_rejoin(:behind(school.baianas)))
+    tab = school.director.open_tab("/order")
+    tab.set_reduced_motion(true)
+    for happening in happenings { act_out(happening, school, tab) }
+
+    (order, stop) = (order_on_screen(tab), tab.value("The drummers rejoin"))
+    press_approve(tab)
+    wait(1m)
+    saved = school.ana.send(Server.overview.get())
+    if saved.approved is not none {
+      expect saved_order(school.ana) == order
+      expect stop == match saved.rejoin {
+        :behind(id) => id
+        :last => "last"
+        :no_stop => "no_stop"
+      }
+    } else {
+      // It isn't refused for good. A first press may only point out someone else's change.
+      tab.press("escape")
+      for _ in 0..2 {
+        if tab.is_visible("Not approved") { tab.click("Approve the parade") }
+      }
+
+      expect school.ana.send(Server.overview.get()).approved is not none
+    }
+  })
 }
