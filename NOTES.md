@@ -33,7 +33,7 @@ The approval:
 - A pace above the comfortable one gets a warning, but can still be approved.
 - Whoever adds a section leads it, and it goes last until a director moves it.
 - A change that leaves a section as long as it was, such as a new name or filling its last row, keeps the approval, unless it changes who the drummers are. So does handing it over. Neither stops an approval from a screen that doesn't show it yet.
-- The Approve button is disabled while a move or a place to rejoin is still being saved.
+- The Approve button is disabled while a section is being held in the order, and while a move or a place to rejoin is still being saved.
 - While the drummers are set to rejoin behind a section, neither can be removed, or moved past the other. The director has to choose another place first.
 - Drummers who are set to rejoin at the very end, and are already last, don't stop.
 - A section stays in the parade when its leader leaves.

@@ -133,47 +133,41 @@ test "the director can't approve while they're holding a section in a new place"
 
 // Unlike `click`, this tries even if the button is disabled.
 fn press_approve(tab: BrowserTab) {
-  tab.point_at("Approve the parade", 10.0, 10.0)
+  (bar, button) = (tab.bounding_box(css(".approval")), tab.bounding_box("Approve the parade"))
+  tab.point_at(css(".approval"), button.x - bar.x + 10.0, button.y - bar.y + 10.0)
   tab.pointer_down()
   tab.pointer_up()
 }
 
 // ## Whatever happens before Approve is pressed
 
-type Row = Int where 0 <= it <= 4
+type Happening = hold | move | refused_move | choose_stop | removal | pause
 
-type Happening =
-  | move(Row, is_up: Bool, is_put_down: Bool)
-  | choose_stop(Row)
-  | slow_request
-  | removal(Row)
-  | pause
+// Long enough for both slow requests to be answered.
+const settling_time = 4s
 
-type Happenings = List<Happening> where it.size <= 5
-
+// The drummers start out rejoining behind the Baianas. Every request from the tab is slow.
 fn act_out(happening: Happening, school: School, tab: BrowserTab) {
-  names = tab.texts(css(".order-row strong"))
+  tab.set_network(:late_request(1s), optional: true)
   match happening {
-    :move(row, is_up, is_put_down) => {
-      tab.press("escape")
-      tab.click("Move {names[row % names.size]}")
-      tab.press(if is_up { "up" } else { "down" })
-      if is_put_down { tab.press("enter") }
+    :hold => hold_up(tab, "Veterans")
+    :move | :refused_move => {
+      hold_up(tab, if happening == :move { "Veterans" } else { "Baianas" })
+      tab.press("enter")
     }
-    :choose_stop(row) => {
-      options = tab.texts(css("option:enabled"))
-      tab.type("The drummers rejoin", options[row % options.size])
+    :choose_stop => {
+      is_offered = tab.texts(css("option")).has("Behind Eagle")
+      tab.type("The drummers rejoin", if is_offered { "Behind Eagle" } else { "At the very end" })
     }
-    :slow_request => tab.set_network(:late_request(5s), optional: true)
-    :removal(row) => {
-      // This is refused if they've gone already, or if the drummers rejoin behind them.
-      id = [school.opening, school.baianas, school.eagle, school.veterans][row % 4]
-      if school.ana.send(Server.overview.get()).index_of(id) is not none {
-        remove_as(school.director, id) catch refusal { expect refusal.kind is :invalid }
-      }
-    }
-    :pause => wait(10s)
+    :removal => if saved_order(school.ana).contains("Eagle") { remove_as(school.bia, school.eagle) }
+    :pause => wait(settling_time)
   }
+}
+
+fn hold_up(tab: BrowserTab, name: Str) {
+  tab.press("escape")
+  tab.click("Move {name}")
+  tab.press("up")
 }
 
 // This goes by where the rows are drawn, since a held one keeps its place in the markup.
@@ -186,8 +180,9 @@ fn order_on_screen(tab: BrowserTab) -> Text {
     .join(" ")
 }
 
-test "only the order and the stop that are on the screen are approved" (happenings: Happenings) {
+test "only the order and the stop that are on the screen are approved" {
   set_time_limit(2m)
+  happenings = [each(Happening.all), each(Happening.all)]
   play(() => {
     school = small_school()
     school.director.send(Server.directing.set_rejoin(:behind(school.baianas)))
@@ -197,7 +192,7 @@ test "only the order and the stop that are on the screen are approved" (happenin
 
     (order, stop) = (order_on_screen(tab), tab.value("The drummers rejoin"))
     press_approve(tab)
-    wait(1m)
+    wait(settling_time)
     saved = school.ana.send(Server.overview.get())
     if saved.approved is not none {
       expect saved_order(school.ana) == order
@@ -211,6 +206,7 @@ test "only the order and the stop that are on the screen are approved" (happenin
       tab.press("escape")
       for _ in 0..2 {
         if tab.is_visible("Not approved") { tab.click("Approve the parade") }
+        wait(settling_time)  // The slow request may be this one.
       }
 
       expect school.ana.send(Server.overview.get()).approved is not none

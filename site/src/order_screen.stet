@@ -1,6 +1,6 @@
 // Where the director orders the sections and chooses where the drummers rejoin.
 import calls
-import extra/sortable { Sortable }
+import extra/sortable
 import widgets/dialog
 import ../../share/parade { Entry, Parade, Rejoin, moved }
 import ../../share/wording { clock, meters, pace }
@@ -17,12 +17,21 @@ view OrderScreen() at "/order" in Shell {
   live moves = Server.directing.move.pending.map(call => (call.args.id, call.args.ahead_of))
   live rejoin = Server.directing.set_rejoin.pending.last()?.args.rejoin else @saved.rejoin
   live parade = Parade { ..@saved, lineup: after_moves(@saved.lineup, @moves), rejoin: @rejoin }
+  live board = sortable.board(
+    [@parade.lineup],
+    entry => entry.id,
+    entry => entry.section.name,
+    on.move: Server.directing.move(value.id, value.before),
+  )
+
+  // A section that's being held is drawn in its new place before any move is sent.
+  live is_unsaved = @parade != @saved or @board.holding is not none
 
   <title>"The order"</title>
   <header>
     <hgroup>
       <h1>"The order"</h1>
-      <p>"Drag a section to move it, or press its handle and use the arrow keys."</p>
+      <p>"Drag a section to move it, or press its handle, use the arrow keys and then press Enter."</p>
     </hgroup>
     if not @parade.lineup.is_empty() { <StartOver parade={@parade}/> }
     <a class="button" href="/new-section">"Add a section"</a>
@@ -32,18 +41,12 @@ view OrderScreen() at "/order" in Shell {
     return
   }
 
-  <ApprovalBar parade={@parade} may_approve={true} is_unsaved={@parade != @saved}/>
+  <ApprovalBar parade={@parade} may_approve={true} is_unsaved={@is_unsaved}/>
   <Totals parade={@parade}/>
   <div class="desk">
-    <Sortable
-      items={@parade.lineup}
-      id={entry => entry.id}
-      name={entry => entry.section.name}
-      label="Starting order"
-      on.move={Server.directing.move(value.id, value.before)}
-    >
+    <sortable.Column board={@board} index={0} label="Starting order">
       view row(entry) { <OrderRow parade={@parade} entry={entry}/> }
-    </Sortable>
+    </sortable.Column>
     <aside class="card stack">
       <h2>"The drummers' stop"</h2>
       <StopChoice parade={@parade}/>
