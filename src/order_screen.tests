@@ -63,6 +63,17 @@ test "a move that would strand the drummers goes back, and says why" {
   })
 }
 
+test "the drummers' place stays in the select during a move that will be refused" {
+  play(() => {
+    School { director, baianas, .. } = small_school()
+    tab = director.open_tab("/order")
+    tab.type("The drummers rejoin", "Behind Baianas")
+    tab.set_network(:late_request(5s))
+    move_up(tab, "Baianas", 1)
+    expect tab.count(css("option[value='{baianas}']")) == 1
+  })
+}
+
 test "the screen says what's missing, and turns a leader away" {
   play(() => {
     (tab, (ana, _)) = (signed_in("director").open_tab("/order"), invited("ana"))
