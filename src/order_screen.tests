@@ -170,7 +170,10 @@ fn act_out(happening: Happening, school: School, tab: BrowserTab) {
       is_offered = tab.texts(css("option")).has("Behind Eagle")
       tab.type("The drummers rejoin", if is_offered { "Behind Eagle" } else { "At the very end" })
     }
-    :removal => if saved_order(school.ana).contains("Eagle") { remove_as(school.bia, school.eagle) }
+    :removal => {
+      if saved_order(school.ana).contains("Eagle") { remove_as(school.bia, school.eagle) }
+      wait(300ms)  // The tab hears of it before its own request is answered.
+    }
     :pause => wait(settling_time)
   }
 }
@@ -179,6 +182,10 @@ fn hold_up(tab: BrowserTab, name: Str) {
   tab.press("escape")
   tab.click("Move {name}")
   tab.press("up")
+}
+
+fn shows_a_choice(tab: BrowserTab) -> Bool {
+  tab.count(css("option[value='{tab.value("The drummers rejoin")}']")) == 1
 }
 
 // This goes by where the rows are drawn, since a held one keeps its place in the markup.
@@ -199,7 +206,10 @@ test "only the order and the stop that are on the screen are approved" {
     school.director.send(Server.directing.set_rejoin(:behind(school.baianas)))
     tab = school.director.open_tab("/order")
     tab.set_reduced_motion(true)
-    for happening in happenings { act_out(happening, school, tab) }
+    for happening in happenings {
+      act_out(happening, school, tab)
+      expect shows_a_choice(tab)
+    }
 
     (order, stop) = (order_on_screen(tab), tab.value("The drummers rejoin"))
     press_approve(tab)
