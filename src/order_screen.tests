@@ -71,6 +71,8 @@ test "the drummers' place stays in the select during a move that will be refused
     tab.set_network(:late_request(5s))
     move_up(tab, "Baianas", 1)
     expect tab.count(css("option[value='{baianas}']")) == 1
+    wait(10s)
+    expect tab.value("The drummers rejoin") == baianas
   })
 }
 

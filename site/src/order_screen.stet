@@ -122,6 +122,11 @@ view StopChoice(parade: Parade) {
           <option value={entry.id}>"Behind {entry.section.name}"</option>
         }
         <option value="last">"At the very end"</option>
+
+        // This is only for as long as a move or a choice is waiting to be refused.
+        if parade.rejoin is :behind(id) and parade.stop() is none {
+          <option value={id} disabled>"Behind a section that doesn't follow them"</option>
+        }
       </select>
     </label>
     if parade.procession().stop_times() is some(times) {
