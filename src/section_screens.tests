@@ -1,8 +1,9 @@
 import test_tabs { BrowserTab, css }
 import server/scenarios { becomes_true, wait }
+import ../share/course { Course }
 import ../share/sections { dancers, drummers, float }
 import ./account { joined }
-import ./directing { School, saved_order, small_school }
+import ./directing { School, change_course, saved_order, small_school }
 import ./lineup { change_to, remove_as, saved_section, saved_sections }
 import ./main { play }
 import ./people { invited }
@@ -81,6 +82,20 @@ test "each section is told what the drummers' stop asks of it" {
     expect tab.is_visible("From 22:26 to 22:34, speed up to 25.0 m/min to close the drummers' gap.")
     tab.visit("/sections/{veterans}")
     expect tab.count(css(".advice")) == 0
+  })
+}
+
+test "the drummers' stop is told to the second" {
+  play(() => {
+    School { director, ana, bateria, eagle, .. } = small_school()
+    director.send(Server.directing.set_rejoin(:behind(eagle)))
+
+    // They get there after 538 m, and 160 m go by. Each meter takes 3 seconds.
+    change_course(director, Course { limit_minutes: 50, bay_meters: 518 })
+    tab = ana.open_tab("/sections/{bateria}")
+    expect tab.is_visible("Step into the bay at 22:26:54, and rejoin behind Eagle at 22:34:54.")
+    tab.visit("/sections/{eagle}")
+    expect tab.has_text(css(".advice"), "From 22:26:54 to 22:34:54, speed up to 25.0 m/min")
   })
 }
 
