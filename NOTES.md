@@ -29,7 +29,7 @@ The approval:
 ## Other rules
 - The clock runs from the first row's step over the start line until the last row is over the finish line. So the school walks the avenue and then its own length.
 - The avenue starts out as 700 m, with the bay at 500 m, 80 minutes from 22:00 and no time to spare. These aren't taken from any year's regulations.
-- Times are worked out from the exact pace. The pace that's shown is rounded up to 0.1 m/min, and a clock time is the minute that a watch would show.
+- Times are worked out from the exact pace. The pace that's shown is rounded up to 0.1 m/min, and a clock time is the minute that a watch would show. A section's cues for the drummers' stop have their seconds too.
 - A pace above the comfortable one gets a warning, but can still be approved.
 - Whoever adds a section leads it, and it goes last until a director moves it.
 - A change that leaves a section as long as it was, such as a new name or filling its last row, keeps the approval, unless it changes who the drummers are. So does handing it over. Neither stops an approval from a screen that doesn't show it yet.

@@ -45,6 +45,13 @@ pub fn clock(start: TimeOfDay, second: Int) -> Text {
   "{then.hour.zero_pad(2)}:{then.minute.zero_pad(2)}"
 }
 
+// The same with its seconds, if there are any. This is for a cue that others' places depend on,
+// since the school walks some 20 m in a minute.
+pub fn exact_clock(start: TimeOfDay, second: Int) -> Text {
+  (minute, past) = (clock(start, second), start.plus(1s * second).second)
+  if past == 0 { minute } else { "{minute}:{past.zero_pad(2)}" }
+}
+
 // What the avenue's stopwatch shows.
 pub fn elapsed(second: Int) -> Text {
   if second % 60 == 0 { "{second / 60} min" } else { "{second / 60} min {second % 60} s" }

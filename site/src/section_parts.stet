@@ -1,7 +1,7 @@
 // The small ways in which a section is shown on several screens.
 import ../../share/parade { Parade }
 import ../../share/sections { Section }
-import ../../share/wording { clock, elapsed, meters, pace }
+import ../../share/wording { clock, elapsed, exact_clock, meters, pace }
 
 pub view Swatch(section: Section, index: Int) {
   <span class="swatch color-{section.color.name}" class.float={section.formation is :float(_)}>
@@ -47,9 +47,9 @@ fn stop_advice(parade: Parade, index: Size) -> Text? {
   start = parade.course.start
   if index == stop.drummers {
     behind = parade.lineup[stop.behind].section.name
-    return "Step into the bay at {clock(start, times.steps_in)}, and rejoin behind {behind} at {clock(start, times.rejoins)}."
+    return "Step into the bay at {exact_clock(start, times.steps_in)}, and rejoin behind {behind} at {exact_clock(start, times.rejoins)}."
   }
 
   if not stop.is_passed_by(index) { return none }
-  "From {clock(start, times.steps_in)} to {clock(start, times.gap_closed)}, speed up to {pace(times.closing_pace)} to close the drummers' gap."
+  "From {exact_clock(start, times.steps_in)} to {exact_clock(start, times.gap_closed)}, speed up to {pace(times.closing_pace)} to close the drummers' gap."
 }
