@@ -1,15 +1,15 @@
 import calls { Edit }
 import tasks
-import test_tabs { css }
+import test_tabs { BrowserTab, css }
 import server/scenarios { TestClient, becomes_true, kill, start }
 import ../share/course { Course }
-import ../share/sections { dancers, float }
+import ../share/sections { Meters, Section, dancers, drummers, float }
 import ./account { signed_in }
 import ./directing { School, change_course, small_school }
 import ./lineup { change_to, remove_as, saved_section }
 import ./main { play }
 import ./overview
-import ./people { id_of }
+import ./people { id_of, invited }
 
 with scenarios
 
@@ -124,4 +124,33 @@ test "a leader is warned, and the director has to look again before approving" w
     office.click("Withdraw approval")
     expect not is_approved(bia)
   })
+}
+
+test "making a wing the drummers is warned of and explained, though it's as long" with test_tabs {
+  play(() => {
+    (director, (ana, _)) = (signed_in("director"), invited("ana"))
+    id = ana.send(Server.lineup.add(dancers("Ritmo", 100)))
+    approve_as(director)
+    tab = ana.open_tab("/sections/{id}")
+    fill_in(tab, drummers("Ritmo", 100))
+    expect tab.is_visible("Saving it clears the director's approval.")
+    tab.click("Save")
+    expect latest_change(ana) == "changed Ritmo, which is still 20 m, and made it the drummers"
+  })
+}
+
+fn fill_in(tab: BrowserTab, section: Section) {
+  rows = section.formation.rows() else {
+    tab.type("Kind", "Float")
+    return tab.type("Float length (m)", "{Meters.units(section.length())}")
+  }
+
+  tab.type("Kind", if section.is_drummers() { "Drummers" } else { "Dancers" })
+  tab.type("Headcount", "{rows.headcount}")
+  tab.type("People in a row", "{rows.width}")
+  tab.type("Row spacing (m)", "{rows.spacing}")
+}
+
+fn latest_change(client: TestClient) -> Text {
+  client.send(Server.history.list(none)).events[0].words
 }
