@@ -139,6 +139,31 @@ test "making a wing the drummers is warned of and explained, though it's as long
   })
 }
 
+test "the form and the history agree with what a change does to the approval" with test_tabs {
+  // All but two are 20 m long.
+  shapes = [
+    dancers("Ritmo", 91), dancers("Ritmo", 100), dancers("Ritmo", 101),
+    drummers("Ritmo", 100), drummers("Ritmo", 101), float("Ritmo", 20),
+  ]
+  (was, now) = (each(shapes), each(shapes))
+
+  play(() => {
+    (director, (ana, _)) = (signed_in("director"), invited("ana"))
+    id = ana.send(Server.lineup.add(was))
+    approve_as(director)
+    tab = ana.open_tab("/sections/{id}")
+    fill_in(tab, now)
+    is_warned = tab.has_text(css("form"), "clears the director's approval")
+    tab.click("Save")
+    expect saved_section(ana, id) == now
+
+    words = latest_change(ana)
+    gives_a_reason = words.contains(" m to ") or words.contains("drummers")
+    expect is_warned == not is_approved(ana)
+    expect gives_a_reason == not is_approved(ana)
+  })
+}
+
 fn fill_in(tab: BrowserTab, section: Section) {
   rows = section.formation.rows() else {
     tab.type("Kind", "Float")
