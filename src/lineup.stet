@@ -85,10 +85,16 @@ fn describe_change(saved: Section, edited: Section) -> Text {
     "{saved.name} (now {edited.name})"
   }
 
+  drumming: Str = match (saved.is_drummers(), edited.is_drummers()) {
+    (false, true) => ", and made it the drummers"
+    (true, false) => ", and made it no longer the drummers"
+    else => ""
+  }
+
   (was, now) = (meters(saved.length()), meters(edited.length()))
   if was == now {
-    "changed {name}, which is still {now}"
+    "changed {name}, which is still {now}{drumming}"
   } else {
-    "changed {name} from {was} to {now}"
+    "changed {name} from {was} to {now}{drumming}"
   }
 }

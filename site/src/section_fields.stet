@@ -47,7 +47,7 @@ pub view SectionFields(edit draft: Draft<Section>, parade: Parade, id: Str, chil
       if @draft.formation.value() is some(formation) {
         section = Section { name: "Preview", color: @draft.color.value() else :pink, formation }
         <FormationDrawing section={section}/>
-        <Effect saved={parade} changed={parade.with_section(id, section)}/>
+        <Effect saved={parade} id={id} section={section}/>
       } else {
         <p class="empty">"Fill in the numbers to see how long the section is."</p>
       }
@@ -63,16 +63,20 @@ view RowFields(edit rows: Draft<Rows>) {
   </div>
 }
 
-view Effect(saved: Parade, changed: Parade) {
+view Effect(saved: Parade, id: Str, section: Section) {
+  changed = saved.with_section(id, section)
   growth = changed.length() - saved.length()
+  marches_as_before =
+    saved.lineup.any(entry => entry.id == id and entry.section.marches_like(section))
+  clears_approval = saved.approved is not none and not marches_as_before
 
-  if growth != 0 {
-    direction = if growth > 0 { "longer" } else { "shorter" }
+  if growth != 0 or clears_approval {
     <p class="advice effect" role="status">
-      "This makes the parade {meters(growth.abs())} {direction}, for a pace of {pace(changed.procession().pace())}."
-      if saved.approved is not none {
-        <strong>" Saving it clears the director's approval."</strong>
+      if growth != 0 {
+        direction = if growth > 0 { "longer" } else { "shorter" }
+        "This makes the parade {meters(growth.abs())} {direction}, for a pace of {pace(changed.procession().pace())}. "
       }
+      if clears_approval { <strong>"Saving it clears the director's approval."</strong> }
     </p>
   }
 }
