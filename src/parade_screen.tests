@@ -109,3 +109,11 @@ test "only a director can load the sample, and only into an empty parade" {
     expect director.send(Server.sample.load()) fails e and e.message.contains("parade is empty")
   })
 }
+
+test "the player's controls aren't printed" {
+  play(() => {
+    tab = small_school().ana.open_tab("/")
+    tab.set_printing(true)
+    expect not tab.is_visible("Play") and tab.is_visible("Timetable")
+  })
+}
