@@ -4,6 +4,7 @@ import server/scenarios { becomes_true }
 import ../share/course { Course }
 import ../share/sections { dancers }
 import ./account { signed_in }
+import ./approval { approve_as }
 import ./directing { School, change_course, small_school }
 import ./lineup { change_to }
 import ./main { play }
@@ -115,5 +116,17 @@ test "the player's controls aren't printed" {
     tab = small_school().ana.open_tab("/")
     tab.set_printing(true)
     expect not tab.is_visible("Play") and tab.is_visible("Timetable")
+  })
+}
+
+test "nothing that's only for the screen is printed" {
+  play(() => {
+    School { director, ana, eagle, .. } = small_school()
+    director.send(Server.directing.set_rejoin(:behind(eagle)))
+    if each(false, true) { approve_as(director) }
+    tab = each(director, ana).open_tab("/")
+    expect tab.is_visible(css(".screen-only"))
+    tab.set_printing(true)
+    expect not tab.is_visible(css(".screen-only"))
   })
 }
