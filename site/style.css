@@ -10,7 +10,8 @@
 .cards { display: grid; grid-template-columns: repeat(auto-fit, minmax(min(28rem, 100%), 1fr)); gap: 1rem; align-items: start }
 .two-lines { display: grid; line-height: 1.3 }
 .two-lines small { color: var(--muted-foreground); font-weight: 400 }
-@media print { .screen-only { display: none } }
+/* A view's own style sheet would otherwise outrank this. */
+@media print { .screen-only { display: none !important } }
 .roomy { max-width: none }
 .roomy .columns { --gap: 2rem; --column-width: 20rem }
 .roomy .stack { --gap: 1rem; align-content: start }
