@@ -31,7 +31,9 @@ view OrderScreen() at "/order" in Shell {
   <header>
     <hgroup>
       <h1>"The order"</h1>
-      <p>"Drag a section to move it, or press its handle, use the arrow keys and then press Enter."</p>
+      <p>
+        "Drag a section to move it, or press its handle, use the arrow keys and then press Enter."
+      </p>
     </hgroup>
     if not @parade.lineup.is_empty() { <StartOver parade={@parade}/> }
     <a class="button" href="/new-section">"Add a section"</a>
