@@ -11,6 +11,9 @@ export query get(user: User, db: State) -> Parade {
   claim succeeds == (user.role >= Role.leader.rank())
   claim if succeeds { shows(result, db) }
 
+  // A leader is given the times of their own sections, and not of someone else's.
+  claim if succeeds { marks_own(result, db, user.id) }
+
   parade_for(db, access.insider(user))
 }
 
@@ -22,6 +25,12 @@ pub spec fn shows(parade: Parade, db: State) -> Bool {
     and parade.rejoin == db.plan.rejoin
     and parade.revision == db.revision
     and (parade.approved is none) == (db.approval is none)
+}
+
+spec fn marks_own(parade: Parade, db: State, user_id: Text) -> Bool {
+  every entry in parade.lineup {
+    entry.is_mine == (db.sections.row(entry.id)?.owner == user_id)
+  }
 }
 
 // Any parade that the server sends can be made into a procession. If the director has chosen a
@@ -42,7 +51,7 @@ pub proof fn chosen_stop_is_kept(db: State, parade: Parade) {
 }
 
 pub fn parade_for(db: State, insider: Insider) -> Parade {
-  claim shows(result, db)
+  claim shows(result, db) and marks_own(result, db, insider.id)
 
   Parade {
     lineup: db.starting_order().map(id => entry(db, insider, id)),
