@@ -18,6 +18,9 @@ export mutation approve(_: Staff, edit db: State, edit tx: Tx, revision: Seen<In
 }
 
 export mutation withdraw(_: Staff, edit db: State, edit tx: Tx, revision: Seen<Int>) {
+  claim succeeds == (revision.value == old db.revision)
+  claim if succeeds { db.approval is none }
+
   revision.check_unchanged(db.revision, message: changed)
   if db.approval is not none {
     history.record_and_reopen(edit db, edit tx, "withdrew the approval")

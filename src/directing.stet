@@ -85,6 +85,9 @@ export mutation hand_over(staff: Staff, edit db: State, edit tx: Tx, id: Text, l
 // Removes every section, as after trying the sample, or for next year. The avenue and the clock
 // stay.
 export mutation clear(_: Staff, edit db: State, edit tx: Tx, revision: Seen<Int>) {
+  claim succeeds == (revision.value == old db.revision)
+  claim if succeeds { db.approval is none }
+
   revision.check_unchanged(db.revision)
   for id in db.sections.all().keys() { db.sections.remove(id) }
   db.plan = Plan { course: db.plan.course }

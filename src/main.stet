@@ -14,6 +14,7 @@ import server/http
 import server/private_rows
 import server/saved_state
 import ./access
+import ./approval
 import ./people
 import ./privacy
 import ./routes
@@ -26,8 +27,11 @@ claim never uses private_rows.read_as except [
   state.State.invariants,
 ]
 
-// What someone saw always comes from their own screen.
+// What someone saw should come from their own screen. The server has to be able to read a Seen from
+// a request, so it could still make one up that way. Hence approvals are only given by the one
+// mutation whose claims say when it succeeds.
 claim never uses calls.Seen.of
+claim never uses state.State.approve except [approval.approve]
 
 fn main() {
   system.private_file_modes()  // so that this machine's other users can't read what it saves

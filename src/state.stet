@@ -46,8 +46,8 @@ pub fn State.reopen(edit self) {
   @revision += 1
 }
 
-// This is the only way to give an approval. `seen` is from the director's screen, since main.stet
-// stops the server from making one up.
+// This is the only way to give an approval, and main.stet says who may call it. `seen` is from the
+// director's screen.
 pub fn State.approve(edit self, seen: Seen<Int>, approval: Approval) {
   proved require seen.value == @revision
 
