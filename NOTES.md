@@ -7,6 +7,10 @@ The brief leaves these open. Each line says what the app does today.
 - **May the director change a leader's section?** Yes, since a section may have no leader yet, or one who can't be reached.
 - **Does only a change in length clear the approval?** A change to the order, the drummers' stop, the avenue or the timing clears it too, since the director approved those as well.
 - **Is a section's length its rows times its spacing, or one spacing less?** Rows times spacing, so the last row has room before the next section. Nothing else is added between sections.
+- **Is there a pace too fast to approve?** No, it only gets a warning. With one short section passing the drummers, or the bay near the finish, closing the gap can take hundreds of meters a minute, and the finishing times count on it.
+- **Should a change that keeps a section's length clear the approval?** It doesn't, unless it changes who the drummers are. So a leader can rename an approved wing, or swap it for a float that's as long.
+- **May people choose any name?** Yes, and the history shows their current one. So a leader can appear there as "Director", and a text-direction mark in a name can make the rest of a line read backward.
+- **Is the history ever trimmed?** No, and nothing limits how fast a leader adds to it. A director can disable them.
 
 ## Rules that always hold
 Who may see and do what:
@@ -24,7 +28,7 @@ The parade:
 
 The approval:
 - Any change in a section's length clears the approval, and so does adding or removing a section.
-- A director never approves a parade that has changed since they saw it.
+- A director never approves lengths, an order, a stop or a course other than those on their screen.
 
 ## Other rules
 - The clock runs from the first row's step over the start line until the last row is over the finish line. So the school walks the avenue and then its own length.
