@@ -5,9 +5,9 @@ import locale
 import ../../share/parade { Parade }
 import ../../src/approval
 
-// `is_unsaved` means that the parade shows a choice which the server may yet refuse. Its revision
-// is still the saved parade's, so an approval would be of something other than what's on the
-// screen.
+// `is_unsaved` means that the screen shows a choice which hasn't been sent, or which the server may
+// yet refuse. The revision is still the saved parade's, so an approval would be of something other
+// than what's on the screen.
 pub view ApprovalBar(parade: Parade, may_approve: Bool, is_unsaved: Bool = false) {
   live decision = calls.deciding_on(parade.revision)
 
