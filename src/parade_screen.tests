@@ -98,6 +98,37 @@ test "there's a warning only when someone has to go faster than is comfortable" 
   })
 }
 
+test "a warning about the school's pace doesn't hide the one about the drummers' gap" {
+  school: Text = "At a comfortable 18.0 m/min, the last row would still be 27.8 m from the finish when the planned time ends."
+  (bay_meters, comfortable_pace, warnings) = each(
+    (
+      699,
+      18,
+      "{school} | Closing the drummers' gap takes 840.4 m/min, which is more than a comfortable 18.0 m/min.",
+    ),
+    (
+      650,
+      18,
+      "{school} | Closing the drummers' gap takes 34.8 m/min, which is more than a comfortable 18.0 m/min.",
+    ),
+    (
+      650,
+      30,
+      "Closing the drummers' gap takes 34.8 m/min, which is more than a comfortable 30.0 m/min.",
+    ),
+    (650, 35, ""),
+  )
+
+  play(() => {
+    director = signed_in("director")
+    director.send(Server.sample.load())
+    change_course(director, Course { bay_meters, comfortable_pace })
+    for address in ["/", "/order", "/avenue"] {
+      expect shown(director.open_tab(address), ".too-fast") == warnings
+    }
+  })
+}
+
 test "only a director can load the sample, and only into an empty parade" {
   play(() => {
     (director, (ana, _)) = (signed_in("director"), invited("ana"))
