@@ -1,7 +1,7 @@
 import test_tabs { BrowserTab, css }
 import time { TimeOfDay }
 import server/scenarios { becomes_true }
-import ../share/course { Course }
+import ../share/course { Course, LimitMinutes, MetersAMinute }
 import ../share/sections { dancers }
 import ./account { signed_in }
 import ./approval { approve_as }
@@ -126,6 +126,35 @@ test "a warning about the school's pace doesn't hide the one about the drummers'
     for address in ["/", "/order", "/avenue"] {
       expect shown(director.open_tab(address), ".too-fast") == warnings
     }
+  })
+}
+
+type Bay = Int where 1 <= it < 700
+
+test "each pace that's above the comfortable one has its own warning" (
+  comfortable_pace: MetersAMinute,
+  limit_minutes: LimitMinutes,
+  bay_meters: Bay,
+  has_stop: Bool,
+) {
+  set_time_limit(2m)
+
+  // The school walks 1,000 m. The 160 m that pass the drummers gain 40 m on it, before they've gone
+  // by or the avenue ends.
+  stretch = min(160, 700 - bay_meters)
+  var expected = List<Text>()
+  if 1_000 > comfortable_pace * limit_minutes { expected.push("At a comfortable") }
+  if has_stop and 1_000 * (stretch + 40) > comfortable_pace * limit_minutes * stretch {
+    expected.push("Closing the drummers' gap")
+  }
+
+  play(() => {
+    School { director, ana, eagle, .. } = small_school()
+    if has_stop { director.send(Server.directing.set_rejoin(:behind(eagle))) }
+    change_course(director, Course { comfortable_pace, limit_minutes, bay_meters })
+    warnings = ana.open_tab("/").texts(css(".too-fast"))
+    expect warnings.size == expected.size
+    for index, warning in warnings { expect warning.starts_with(expected[index]) }
   })
 }
 
