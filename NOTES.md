@@ -28,7 +28,7 @@ The approval:
 - The sections that pass the bay walk faster until the drummers' gap is closed, and are told when and how fast.
 - The avenue starts out as 700 m, with the bay at 500 m, 80 minutes from 22:00 and no time to spare. These aren't taken from any year's regulations.
 - Times are worked out from the exact pace. The pace that's shown is rounded up to 0.1 m/min, and a clock time is the minute that a watch would show. A section's cues for the drummers' stop have their seconds too.
-- A pace above the comfortable one gets a warning, but can still be approved if it's 100 m/min or less.
+- The school's pace and the pace for closing the gap each get a warning if they're above the comfortable one, the school's first. A warning doesn't stop an approval.
 - If the school's pace or the pace for closing the gap is above 100 m/min, the server refuses to approve, and Approve is disabled. Words beside it give each pace that's too fast, and the most that's allowed. Such a parade can still be saved, drawn and changed, and an approval that it had before this rule stays until it's cleared or withdrawn.
 - Whoever adds a section leads it, and it goes last until a director moves it. A director may change any section.
 - A change to the order, the drummers' stop, the avenue or the timing clears the approval.

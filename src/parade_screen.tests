@@ -81,7 +81,7 @@ test "there's a warning only when someone has to go faster than is comfortable" 
   (comfortable_pace, warning) = each(
     (
       19,
-      "At a comfortable 19.0 m/min, the last row would still be 50 m from the finish when the planned time ends.",
+      "At a comfortable 19.0 m/min, the last row would still be 50 m from the finish when the planned time ends. | Closing the drummers' gap takes 25.0 m/min, which is more than a comfortable 19.0 m/min.",
     ),
     (
       20,

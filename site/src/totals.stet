@@ -38,17 +38,20 @@ pub view Totals(parade: Parade) {
       <dd>"Time runs out at {clock(course.start, course.limit_minutes * 60)}"</dd>
     </div>
   </dl>
-  if pace_warning(@procession) is some(warning) { <p class="alert warning too-fast">{warning}</p> }
+  for warning in pace_warnings(@procession) { <p class="alert warning too-fast">{warning}</p> }
 }
 
-fn pace_warning(procession: Procession) -> Text? {
+fn pace_warnings(procession: Procession) -> List<Text> {
+  var warnings = List<Text>()
   comfortable = procession.course.comfortable_pace * 100
   excess = procession.distance() - comfortable * procession.course.seconds() / 60
   if excess > 0 {
-    return "At a comfortable {pace(comfortable)}, the last row would still be {meters(excess)} from the finish when the planned time ends."
+    warnings.push("At a comfortable {pace(comfortable)}, the last row would still be {meters(excess)} from the finish when the planned time ends.")
   }
 
-  closing_pace = try procession.stop_times()?.closing_pace
-  if closing_pace <= comfortable { return none }
-  "Closing the drummers' gap takes {pace(closing_pace)}, which is more than a comfortable {pace(comfortable)}."
+  if procession.stop_times() is some(times) and times.closing_pace > comfortable {
+    warnings.push("Closing the drummers' gap takes {pace(times.closing_pace)}, which is more than a comfortable {pace(comfortable)}.")
+  }
+
+  warnings
 }
