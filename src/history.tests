@@ -1,7 +1,8 @@
+import calls { Edit }
 import test_tabs { css }
 import server/scenarios
 import ../share/sections { dancers, float }
-import ./account { joined }
+import ./account { joined, signed_in }
 import ./approval { approve_as }
 import ./directing { School, small_school }
 import ./lineup { change_to, remove_as }
@@ -46,5 +47,32 @@ test "older changes start where the first page ends" {
     expect tab.texts(css(".list p")).last() == "ana added Float 2 (10 m)."
     tab.click("Older changes")
     expect tab.texts(css(".list p")) == ["ana added Float 1 (10 m)."]
+  })
+}
+
+test "a leader who calls herself Director doesn't pass for one" {
+  play(() => {
+    (director, (ana, _), (bia, _)) = (signed_in("director"), invited("ana"), invited("bia"))
+    id = ana.send(Server.lineup.add(float("Carro", 18)))
+    approve_as(director)
+    _ = ana.send(Server.account.rename(Edit.of("ana", "Director")))
+    change_to(ana, id, float("Carro", 51))
+
+    expect director.open_tab("/changes").texts(css(".list p")) == [
+      "Director (ana@example.com) changed Carro from 18 m to 51 m.",
+      "Director (director@example.com) approved the parade.",
+      "Director (ana@example.com) added Carro (18 m).",
+    ]
+
+    tab = bia.open_tab("/changes")
+    expect tab.texts(css(".list p")) == [
+      "Director changed Carro from 18 m to 51 m.",
+      "Director approved the parade.",
+      "Director added Carro (18 m).",
+    ]
+    expect tab.received_text().contains("added Carro")
+    for address in ["ana@example.com", "director@example.com"] {
+      expect not tab.received_text().contains(address)
+    }
   })
 }
