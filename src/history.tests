@@ -1,6 +1,6 @@
 import calls { Edit }
 import test_tabs { css }
-import server/scenarios
+import server/scenarios { TestClient }
 import ../share/sections { dancers, float }
 import ./account { joined, signed_in }
 import ./approval { approve_as }
@@ -75,4 +75,53 @@ test "a leader who calls herself Director doesn't pass for one" {
       expect not tab.received_text().contains(address)
     }
   })
+}
+
+type Author = director | eva | ana | bia
+type Deed = add_float(Author) | take_name(Author, of: Author) | take_address(Author, of: Author)
+type Deeds = List<Deed> where it.size <= 40
+
+test "a director can tell who wrote every line, whatever people call themselves" (deeds: Deeds) {
+  set_time_limit(2m)
+  play(() => {
+    (eva, ana, bia) = (invited("eva", :director), invited("ana"), invited("bia"))
+    clients = [signed_in("director"), eva.0, ana.0, bia.0]
+    var names: List<Text> = ["Director", "eva", "ana", "bia"], authors = List<Author>()
+
+    // These come first, so that the lines run onto a second page.
+    for deed in List.filled(page_size, Deed.add_float(:ana)) + deeds {
+      (who, name) = match deed {
+        :add_float(author) => {
+          _ = clients[Int(author)].send(Server.lineup.add(float("Float", 10)))
+          authors.push(author)
+          continue
+        }
+        :take_name(author, other) => (Int(author), copy names[Int(other)])
+        :take_address(author, other) => (Int(author), "Director ({other.name}@example.com)")
+      }
+
+      names[who] = clients[who].send(Server.account.rename(Edit.of(names[who], name)))
+    }
+
+    // Someone's lines keep their address after they've been demoted or disabled.
+    clients[0].send(Server.people.set_role(eva.1, :leader))
+    clients[0].send(Server.people.set_disabled(ana.1, true))
+    expect all_lines(clients[0]) == authors.reversed().map(author => {
+      "{names[Int(author)]} ({author.name}@example.com) added Float (10 m)."
+    })
+
+    expect all_lines(eva.0)
+      == authors.reversed().map(author => "{names[Int(author)]} added Float (10 m).")
+  })
+}
+
+fn all_lines(client: TestClient) -> List<Text> {
+  tab = client.open_tab("/changes")
+  var lines = tab.texts(css(".list p"))
+  while tab.is_visible("Older changes") {
+    tab.click("Older changes")
+    lines += tab.texts(css(".list p"))
+  }
+
+  lines
 }
