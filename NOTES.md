@@ -8,7 +8,8 @@ Who may see and do what:
 - A visitor, or someone who has joined and is waiting to be let in, sees nothing of the parade and changes nothing in it.
 - A leader sees the whole parade, and adds, changes and removes only their own sections.
 - Only a director orders the sections, chooses where the drummers rejoin, sets the avenue and the timing, hands a section to another leader, and approves.
-- Only a director lets people in, gives roles and sees email addresses.
+- Only a director lets people in and gives roles.
+- Only a director is shown, or sent, anyone else's email address.
 
 The parade:
 - A partly filled row is as long as a full one.
@@ -39,4 +40,5 @@ The approval:
 - Drummers who are set to rejoin at the very end, and are already last, don't stop.
 - A section stays in the parade when its leader leaves.
 - The sample can only be loaded into an empty parade. Starting over removes every section, and keeps the avenue, the clock and the history.
+- People may choose any name, and two may share one. Changes shows each author's current name, and a director sees their email address beside it.
 - The history is never trimmed, and changes aren't limited in rate. A director can disable whoever abuses that.

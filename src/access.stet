@@ -2,7 +2,7 @@
 // test the user themselves.
 import calls
 import server/backend { Staff, User }
-import server/members { Member }
+import server/members { Member, Members }
 import server/private_rows { Private }
 import ../share/sections { Section }
 import ./roles { Role }
@@ -26,6 +26,11 @@ pub fn director(staff: Staff) -> Insider { Insider { id: staff.id, is_director: 
 // The parade is a secret from other schools, but everyone inside this one may read all of it.
 pub fn Insider.read<T: Copy + Owned>(self, stored: Private<T>) -> T {
   stored.read(private_rows.read_as(stored.owner)) else never
+}
+
+// Only a director is told anyone's email address.
+pub fn Insider.email_of(self, accounts: Members, user_id: Str) -> Text? {
+  if @is_director { accounts.get(user_id)?.name } else { none }
 }
 
 pub fn Insider.may_change(self, stored: Private<Section>) -> Bool {

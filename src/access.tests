@@ -1,7 +1,7 @@
 import calls { Edit }
 import server/access_test { Customer }
 import server/request_search
-import server/scenarios { TestClient, anonymous, checkpoint }
+import server/scenarios { Reply, TestClient, anonymous, checkpoint }
 import server/two_worlds
 import ../share/sections { dancers, drummers }
 import ./account { joined, mailed_code, signed_in }
@@ -39,6 +39,34 @@ test "only a director can tell what someone's email address is" with scenarios {
 
     try_other_writes(director, [bo, anonymous()])
   })
+}
+
+// Signing in is left out, since the outsiders try every word in the scene, including Ann's
+// password.
+test "a leader can't tell the email address of someone who's in the history" with scenarios {
+  set_time_limit(5m)
+  two_worlds.run(
+    play,
+    worlds => {
+      (director, (bo, _)) = (signed_in("director"), invited("bo"))
+      _ = worlds.secretly_either(
+        owner: director,
+        outsiders: [bo, anonymous()],
+        () => add_as_ann(director, mailbox: "ann"),
+        () => add_as_ann(director, mailbox: "amy"),
+      )
+
+      try_other_writes(director, [bo, anonymous()])
+    },
+    except: ["POST /_calls/account/sign_in"],
+  )
+}
+
+fn add_as_ann(director: TestClient, mailbox: Str) -> Reply {
+  since = checkpoint()
+  director.send(Server.people.invite("Ann", "{mailbox}@example.com", :leader))
+  anonymous().send(Server.reset.set_password(mailed_code(mailbox, since), "a-password"))
+  signed_in(mailbox).post_call(Server.lineup.add(dancers("Baianas", 80)))
 }
 
 // Signing in is left out, since the outsiders try every word in the scene. That includes the

@@ -1,6 +1,6 @@
 import calls { Edit }
 import test_tabs { css }
-import server/scenarios { TestClient }
+import server/scenarios { TestClient, becomes_true }
 import ../share/sections { dancers, float }
 import ./account { joined, signed_in }
 import ./approval { approve_as }
@@ -47,6 +47,15 @@ test "older changes start where the first page ends" {
     expect tab.texts(css(".list p")).last() == "ana added Float 2 (10 m)."
     tab.click("Older changes")
     expect tab.texts(css(".list p")) == ["ana added Float 1 (10 m)."]
+  })
+}
+
+test "a change appears for a director who has the history open" {
+  play(() => {
+    (ana, _) = invited("ana")
+    tab = signed_in("director").open_tab("/changes")
+    _ = ana.send(Server.lineup.add(float("Carro", 18)))
+    expect becomes_true(15s, () => tab.is_visible("ana (ana@example.com) added Carro (18 m)."))
   })
 }
 

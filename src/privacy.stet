@@ -60,7 +60,7 @@ fn reply_to(user: User, call: Call, edit db: State, edit tx: Tx) -> Reply {
     :me => :me(account.me(user, db))
     :rename(name) => :text(account.rename(user, edit db, name))
     :overview => :parade(overview.get(user, db))
-    :history(before) => :events(history.list(user, db, before))
+    :history(before) => :events(history.page_for(user, db, tx.members, before))
     :add(section) => :text(lineup.add(user, edit db, edit tx, section))
     :change(id, section) => :section(lineup.change(user, edit db, edit tx, id, section))
     :remove(id, seen) => {

@@ -17,7 +17,11 @@ view HistoryScreen(before: Text? = none) at "/changes" in Shell {
       <li>
         <Avatar name={change.author}/>
         <div>
-          <p><strong>{change.author}</strong>" {change.words}."</p>
+          <p>
+            <strong>{change.author}</strong>
+            if change.author_email is some(email) { <span class="muted">" ({email})"</span> }
+            " {change.words}."
+          </p>
           <small><RelativeTime at={change.at} is_past={true}/></small>
         </div>
         if change.cleared_approval { <span class="badge warning">"Cleared the approval"</span> }
