@@ -1,0 +1,34 @@
+// Scenes that start on the files in earlier_data/, which an earlier release saved. Everyone's
+// password is the usual one.
+//
+// Ana, whose name ends in U+202E, added an 18 m float called "Carro" and U+202E, made it 51 m and
+// removed it. The director then loaded the sample, put the bay at 699 m and approved.
+import test_tabs { css }
+import server/scenarios
+import ./account { signed_in }
+import ./main { play_on }
+
+with scenarios, test_tabs
+
+const state_0: [u8] = embed "earlier_data/state.0"
+const state_1: [u8] = embed "earlier_data/state.1"
+const state_end: [u8] = embed "earlier_data/state.end"
+
+fn play_on_earlier_data(scene: fn()) {
+  play_on(
+    [("data/state.0", state_0), ("data/state.1", state_1), ("data/state.end", state_end)],
+    scene,
+  )
+}
+
+test "a mark that was saved in a name doesn't turn the history's figures around" {
+  play_on_earlier_data(() => {
+    expect signed_in("ana").open_tab("/changes").texts(css(".list p"))[3..] == [
+      "Ana removed Carro (51 m).",
+      "Ana changed Carro from 18 m to 51 m.",
+      "Ana added Carro (18 m).",
+    ]
+    expect signed_in("director").open_tab("/changes").texts(css(".list p")).last()
+      == "Ana (ana@example.com) added Carro (18 m)."
+  })
+}

@@ -1,0 +1,2 @@
+
+1643829106 15260 20 2 5059
