@@ -1,0 +1,85 @@
+import calls { Edit }
+import test_tabs { BrowserTab }
+import server/scenarios { TestClient }
+import ../share/sections { drummers, float }
+import ./account { signed_in }
+import ./approval { approve_as }
+import ./lineup { change_to, remove_as }
+import ./main { play }
+import ./people { invited }
+import ./directing
+
+with scenarios, test_tabs
+
+const marks: List<Text> = [
+  "\u{61c}", "\u{200e}", "\u{200f}",
+  "\u{202a}", "\u{202b}", "\u{202c}", "\u{202d}", "\u{202e}",
+  "\u{2066}", "\u{2067}", "\u{2068}", "\u{2069}",
+]
+
+test "every screen reads the same whether or not the names have direction marks" {
+  set_time_limit(2m)
+  mark = each(marks)
+  (marked, plain) = (screens_with(mark), screens_with(""))
+  expect marked.size == plain.size
+  for index, screen in marked { expect screen == plain[index] }
+}
+
+fn rename_to(client: TestClient, name: Str) {
+  _ = client.send(Server.account.rename(Edit.of(client.send(Server.account.me()).name, name)))
+}
+
+// The tab's title and all that it shows, apart from its address.
+fn reading(tab: BrowserTab) -> Text { "{tab.title()}\n{tab.screen().cut('\n').1 else ""}" }
+
+// Puts the mark before, inside and after every name, and reads each place where one is shown.
+fn screens_with(mark: Str) -> List<Text> {
+  var screens = List<Text>()
+  play(() => {
+    (director, (ana, ana_id)) = (signed_in("director"), invited("ana"))
+    rename_to(director, "{mark}Do{mark}ra{mark}")
+    rename_to(ana, "{mark}An{mark}a{mark}")
+    director.send(Server.people.invite("{mark}Ci{mark}da{mark}", "cida@example.com", :leader))
+    bateria = ana.send(Server.lineup.add(drummers("{mark}Bate{mark}ria{mark}", 200)))
+    carro = director.send(Server.lineup.add(float("{mark}Car{mark}ro{mark}", 18)))
+    lua = ana.send(Server.lineup.add(float("{mark}Lu{mark}a{mark}", 10)))
+    director.send(Server.directing.move(lua, carro))
+    director.send(Server.directing.hand_over(carro, ana_id))
+    director.send(Server.directing.set_rejoin(:behind(carro)))
+    change_to(ana, lua, float("{mark}So{mark}l{mark}", 12))
+    remove_as(ana, lua)
+    approve_as(director)
+
+    for client in [director, ana] {
+      tab = client.open_tab("/")
+      screens.push(reading(tab))
+      for address in ["/order", "/avenue", "/people", "/changes", "/sections/{bateria}"] {
+        tab.visit(address)
+        screens.push(reading(tab))
+      }
+
+      tab.click("Remove section")
+      screens.push(reading(tab))
+    }
+
+    office = director.open_tab("/sections/{carro}")
+    office.type("New leader", "example")
+    screens.push(reading(office))
+
+    // A form quotes a name that someone else has saved meanwhile.
+    office.type("Name", "Mine")
+    change_to(ana, carro, float("{mark}The{mark}irs{mark}", 18))
+    office.click("Save")
+    expect office.is_visible("Keep mine")
+    screens.push(reading(office))
+
+    office.visit("/account")
+    office.type("Your name", "Mine")
+    rename_to(director, "{mark}The{mark}irs{mark}")
+    office.click("Change name")
+    expect office.is_visible("Keep mine")
+    screens.push(reading(office))
+  })
+
+  screens
+}
