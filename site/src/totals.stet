@@ -46,11 +46,15 @@ fn pace_warnings(procession: Procession) -> List<Text> {
   comfortable = procession.course.comfortable_pace * 100
   excess = procession.distance() - comfortable * procession.course.seconds() / 60
   if excess > 0 {
-    warnings.push("At a comfortable {pace(comfortable)}, the last row would still be {meters(excess)} from the finish when the planned time ends.")
+    warnings.push(
+      "At a comfortable {pace(comfortable)}, the last row would still be {meters(excess)} from the finish when the planned time ends."
+    )
   }
 
   if procession.stop_times() is some(times) and times.closing_pace > comfortable {
-    warnings.push("Closing the drummers' gap takes {pace(times.closing_pace)}, which is more than a comfortable {pace(comfortable)}.")
+    warnings.push(
+      "Closing the drummers' gap takes {pace(times.closing_pace)}, which is more than a comfortable {pace(comfortable)}."
+    )
   }
 
   warnings
