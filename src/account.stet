@@ -3,12 +3,15 @@ import calls { Edit }
 import server/backend { Password, Session, User }
 import ../share/joining { anyone_may_join }
 import ./account_mail
+import ./names
 import ./roles { Role }
 import ./state { database, State }
 
 pub type UserName = state.UserName
 
-pub fn name_of(db: State, user_id: Str) -> Text { db.names.get(user_id) else "" }
+pub fn name_of(db: State, user_id: Str) -> Text {
+  db.names.get(user_id).map(name => names.shown(name)) else ""
+}
 
 pub data Me { name: Text, role: Role }
 
@@ -17,9 +20,10 @@ export query me(user: User, db: State) -> Me {
 }
 
 export mutation rename(user: User, edit db: State, name: Edit<UserName>) -> UserName {
-  edited = name.over(db.names.get(user.id) else panic("every account has a name"))
+  saved = db.names.get(user.id) else panic("every account has a name")
+  edited = name.over(names.shown(saved))
   db.names.put(user.id, edited)
-  edited
+  names.shown(edited)
 }
 
 // The page calls this twice: the first call mails a code, and the second brings it. Without that, a

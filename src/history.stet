@@ -4,6 +4,7 @@ import server/members { Members }
 import server/private_rows { Private }
 import ./access
 import ./account
+import ./names
 import ./roles { Role }
 import ./state { database, Event, State }
 
@@ -54,7 +55,7 @@ pub fn page_for(user: User, db: State, accounts: Members, before: Text?) -> Even
       at,
       author: account.name_of(db, stored.owner),
       author_email: insider.email_of(accounts, stored.owner),
-      words,
+      words: names.without_marks(words),
       cleared_approval,
     }
   })

@@ -6,6 +6,7 @@ import ../share/sections { Section }
 import ../share/wording { meters }
 import ./access
 import ./history
+import ./names { shown_section }
 import ./roles { Role }
 import ./state { State }
 
@@ -38,18 +39,19 @@ export mutation change(
   claim succeeds
     == (is_theirs_to_change(old db, user, id)
       and old db.section(id) is some(was)
-      and section.over(was) returns _)
+      and section.over(shown_section(was)) returns _)
   claim if succeeds and old db.section(id) is some(was) {
-    db.section(id) == section.over(was)
+    db.section(id) == section.over(shown_section(was))
       and db.sections.row(id)?.owner == old db.sections.row(id)?.owner
       and db.sections.differs_only_at(old db.sections, id)
   }
 
   insider = access.insider(user)
   stored = insider.section_to_change(db, id)
-  saved = insider.read(stored)
-  edited = section.over(saved)
-  db.sections.put(id, Private(stored.owner, edited))
+  saved = shown_section(insider.read(stored))
+  typed = section.over(saved)
+  db.sections.put(id, Private(stored.owner, typed))
+  edited = shown_section(typed)
   if not edited.marches_like(saved) {
     history.record_and_reopen(edit db, edit tx, describe_change(saved, edited))
   } else if edited != saved {
@@ -61,13 +63,15 @@ export mutation change(
 
 // allow(mass-assignment): `seen` is only compared.
 export mutation remove(user: User, edit db: State, edit tx: Tx, id: Text, seen: Seen<Section>) {
-  claim succeeds == (is_theirs_to_change(old db, user, id) and old db.section(id) == seen.value)
+  claim succeeds
+    == (is_theirs_to_change(old db, user, id)
+      and old db.section(id).map(shown_section) == seen.value)
   claim if succeeds {
     db.section(id) is none and db.sections.differs_only_at(old db.sections, id)
   }
 
   insider = access.insider(user)
-  saved = insider.read(insider.section_to_change(db, id))
+  saved = shown_section(insider.read(insider.section_to_change(db, id)))
   seen.check_unchanged(saved)
   db.sections.remove(id)
   history.record_and_reopen(edit db, edit tx, "removed {saved.name} ({meters(saved.length())})")

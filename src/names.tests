@@ -1,13 +1,14 @@
 import calls { Edit }
-import test_tabs { BrowserTab }
+import test_tabs { BrowserTab, css }
 import server/scenarios { TestClient }
 import ../share/sections { drummers, float }
 import ./account { signed_in }
 import ./approval { approve_as }
-import ./lineup { change_to, remove_as }
+import ./lineup { change_to, remove_as, saved_sections }
 import ./main { play }
 import ./people { invited }
 import ./directing
+import ./history
 
 with scenarios, test_tabs
 
@@ -19,8 +20,7 @@ const marks: List<Text> = [
 
 test "every screen reads the same whether or not the names have direction marks" {
   set_time_limit(2m)
-  mark = each(marks)
-  (marked, plain) = (screens_with(mark), screens_with(""))
+  (marked, plain) = (screens_with(marks.join("")), screens_with(""))
   expect marked.size == plain.size
   for index, screen in marked { expect screen == plain[index] }
 }
@@ -32,7 +32,7 @@ fn rename_to(client: TestClient, name: Str) {
 // The tab's title and all that it shows, apart from its address.
 fn reading(tab: BrowserTab) -> Text { "{tab.title()}\n{tab.screen().cut('\n').1 else ""}" }
 
-// Puts the mark before, inside and after every name, and reads each place where one is shown.
+// Puts `mark` before, inside and after every name, and reads each place where one is shown.
 fn screens_with(mark: Str) -> List<Text> {
   var screens = List<Text>()
   play(() => {
@@ -55,7 +55,7 @@ fn screens_with(mark: Str) -> List<Text> {
       screens.push(reading(tab))
       for address in ["/order", "/avenue", "/people", "/changes", "/sections/{bateria}"] {
         tab.visit(address)
-        screens.push(reading(tab))
+        screens.push(reading(tab).replace(carro, "its id"))  // A select has that as its value.
       }
 
       tab.click("Remove section")
@@ -82,4 +82,46 @@ fn screens_with(mark: Str) -> List<Text> {
   })
 
   screens
+}
+
+test "a name keeps every character but the marks" (pieces: List<(Char, u8)>) {
+  var marked = "", plain = ""
+  for (c, choice) in pieces {
+    marked.add("{c}{marks[choice % marks.size]}")
+    if not marks.has("{c}") { plain.push_char(c) }
+  }
+
+  expect without_marks(marked) == plain
+}
+
+// These are the marks' neighbors, and the joiner that some emoji need.
+expect without_marks("\u{61b}\u{61d}\u{200d}\u{2010}\u{2029}\u{202f}\u{2065}\u{206a}").char_count()
+  == 8
+
+test "a name that's typed with marks, or with nothing else, can be saved, changed and removed" {
+  (typed, name) = each(("Carro\u{202e}", "Carro"), ("\u{202e} \u{200f}", "Unnamed"))
+  play(() => {
+    (ana, _) = invited("ana")
+    tab = ana.open_tab("/account")
+    for _ in 0..2 {
+      tab.type("Your name", typed)
+      tab.click("Change name")
+      expect tab.value("Your name") == name and tab.count(css(".field-error, .form-error")) == 0
+    }
+
+    id = ana.send(Server.lineup.add(float(typed, 18)))
+    tab.visit("/sections/{id}")
+    expect tab.texts(css("h1")) == [name] and tab.has_text(css("hgroup"), "led by {name}.")
+    for length in ["51", "52"] {
+      tab.type("Name", typed)
+      tab.type("Float length (m)", length)
+      tab.click("Save")
+    }
+
+    expect saved_sections(ana) == [float(name, 52)]
+    expect ana.send(Server.history.list(none)).events[0].words == "changed {name} from 51 m to 52 m"
+    tab.click("Remove section")
+    tab.click("Remove")
+    expect saved_sections(ana).is_empty()
+  })
 }

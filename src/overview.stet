@@ -1,9 +1,11 @@
 // The whole parade, which is what most screens draw from.
 import server/backend { User }
 import ../share/parade { Approved, Entry, Leader, Parade }
-import ../share/sections { max_sections }
+import ../share/sections { Section, max_sections }
 import ./access { Insider }
 import ./account
+import ./names
+import ./names { shown_section }
 import ./roles { Role }
 import ./state { State }
 
@@ -20,11 +22,18 @@ export query get(user: User, db: State) -> Parade {
 // The parade has the saved sections in their starting order, and what the director has decided.
 pub spec fn shows(parade: Parade, db: State) -> Bool {
   parade.lineup.map(entry => entry.id) == db.starting_order()
-    and (every entry in parade.lineup { db.section(entry.id) == entry.section })
+    and (every entry in parade.lineup { is_sent_as(db.section(entry.id), entry.section) })
     and parade.course == db.plan.course
     and parade.rejoin == db.plan.rejoin
     and parade.revision == db.revision
     and (parade.approved is none) == (db.approval is none)
+}
+
+spec fn is_sent_as(saved: Section?, sent: Section) -> Bool {
+  saved is some(section)
+    and sent.formation == section.formation
+    and sent.color == section.color
+    and sent.name == names.shown(section.name)
 }
 
 spec fn marks_own(parade: Parade, db: State, user_id: Text) -> Bool {
@@ -70,8 +79,9 @@ fn entry(db: State, insider: Insider, id: Text) -> Entry {
   stored = db.sections.get(id) else panic("the starting order has only saved sections")
   Entry {
     id,
-    section: insider.read(stored),
-    leader: db.names.get(stored.owner).map(name => Leader { id: stored.owner, name }),
+    section: shown_section(insider.read(stored)),
+    leader: db.names.get(stored.owner)
+      .map(name => Leader { id: stored.owner, name: names.shown(name) }),
     is_mine: stored.owner == insider.id,
     may_change: insider.may_change(stored),
   }
