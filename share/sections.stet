@@ -79,7 +79,21 @@ pub fn Section.length(self) -> Length {
 pub fn Section.headcount(self) -> Int { @formation.rows()?.headcount else 0 }
 pub fn Section.is_drummers(self) -> Bool { @formation is :drummers(_) }
 
-// Whether swapping one section for the other would leave every place and time as it is.
+pub type Kind = dancers | drummers | float
+
+pub fn Section.kind(self) -> Kind {
+  // The rules tell kinds apart by this, so they'd share a slip in it.
+  claim (result == :drummers) == (@formation is :drummers(_))
+  claim (result == :float) == (@formation is :float(_))
+
+  match @formation {
+    :dancers(_) => :dancers
+    :drummers(_) => :drummers
+    :float(_) => :float
+  }
+}
+
+// Whether an approval that was given to one section stands for the other too.
 pub fn Section.marches_like(self, other: Section) -> Bool {
-  @length() == other.length() and @is_drummers() == other.is_drummers()
+  @length() == other.length() and @kind() == other.kind()
 }

@@ -45,7 +45,7 @@ test "each change to a length or to the plan clears the approval" {
   })
 }
 
-test "the approval lasts through whatever leaves the lengths and the plan alone" {
+test "the approval lasts through whatever leaves the lengths, the kinds and the plan alone" {
   play(() => {
     School { director, ana, eagle, veterans, .. } = small_school()
     approve_as(director)
@@ -139,6 +139,27 @@ test "making a wing the drummers is warned of and explained, though it's as long
   })
 }
 
+test "swapping a wing for a float that's as long clears the approval, and so does swapping back"
+    with test_tabs {
+  play(() => {
+    (director, (ana, _)) = (signed_in("director"), invited("ana"))
+    id = ana.send(Server.lineup.add(dancers("Ritmo", 400)))
+    wing = Section { ..dancers("Onda", 320, width: 8), color: :blue }
+    expect not clears_approval(director, () => change_to(ana, id, wing))
+
+    (seen, tab) = (seen_revision(director), ana.open_tab("/sections/{id}"))
+    fill_in(tab, float("Onda", 80))
+    expect tab.is_visible("Saving it clears the director's approval.")
+    tab.click("Save")
+    expect not is_approved(ana)
+    expect latest_change(ana) == "changed Onda, which is still 80 m, and made it a float"
+    expect director.send(Server.approval.approve(seen)) fails e and e.message == changed
+
+    expect clears_approval(director, () => change_to(ana, id, wing))
+    expect latest_change(ana) == "changed Onda, which is still 80 m, and made it a wing of dancers"
+  })
+}
+
 test "the form and the history agree with what a change does to the approval" with test_tabs {
   // All but two are 20 m long.
   shapes = [
@@ -158,7 +179,8 @@ test "the form and the history agree with what a change does to the approval" wi
     expect saved_section(ana, id) == now
 
     words = latest_change(ana)
-    gives_a_reason = words.contains(" m to ") or words.contains("drummers")
+    gives_a_reason = words.contains(" m to ") or words.contains("made it")
+    if was.kind() != now.kind() { expect words.ends_with(now.kind().name) }
     expect is_warned == not is_approved(ana)
     expect gives_a_reason == not is_approved(ana)
   })

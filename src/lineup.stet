@@ -2,7 +2,7 @@
 import calls { Edit, Seen }
 import server/backend { Tx, User }
 import server/private_rows { Private }
-import ../share/sections { Section }
+import ../share/sections { Kind, Section }
 import ../share/wording { meters }
 import ./access
 import ./history
@@ -89,16 +89,20 @@ fn describe_change(saved: Section, edited: Section) -> Text {
     "{saved.name} (now {edited.name})"
   }
 
-  drumming: Str = match (saved.is_drummers(), edited.is_drummers()) {
-    (false, true) => ", and made it the drummers"
-    (true, false) => ", and made it no longer the drummers"
-    else => ""
-  }
-
+  new_kind = describe_new_kind(saved.kind(), edited.kind())
   (was, now) = (meters(saved.length()), meters(edited.length()))
   if was == now {
-    "changed {name}, which is still {now}{drumming}"
+    "changed {name}, which is still {now}{new_kind}"
   } else {
-    "changed {name} from {was} to {now}{drumming}"
+    "changed {name} from {was} to {now}{new_kind}"
   }
+}
+
+table describe_new_kind(was: Kind, now: Kind) -> Str {
+  :float             | :dancers  => ", and made it a wing of dancers"
+  :dancers           | :float    => ", and made it a float"
+  :dancers or :float | :drummers => ", and made it the drummers"
+  :drummers          | :dancers  => ", and made it no longer the drummers but a wing of dancers"
+  :drummers          | :float    => ", and made it no longer the drummers but a float"
+  _                  | _         => ""
 }

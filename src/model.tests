@@ -16,12 +16,13 @@ import ./people { id_of, invited }
 type Who = director | ana | bia
 type Place = Int where 0 <= it <= 4
 
-// The first two are the same length.
-table Shape  | meters: Int {
-  part_row   | 20
-  full_row   | 20
-  long_float | 30
-  bateria    | 20
+// The first two are the same length and kind.
+table Shape   | meters: Int | kind: Str {
+  part_row    | 20          | "dancers"
+  full_row    | 20          | "dancers"
+  short_float | 20          | "float"
+  long_float  | 30          | "float"
+  bateria     | 20          | "drummers"
 }
 
 type Step =
@@ -52,6 +53,7 @@ fn Shape.section(self) -> Section {
   match self {
     :part_row => dancers("Wing", 91)
     :full_row => dancers("Wing", 100)
+    :short_float => float("Eagle", 20)
     :long_float => float("Eagle", 30)
     :bateria => drummers("Bateria", 100)
   }
@@ -65,8 +67,8 @@ fn Model.is_possible(self) -> Bool {
 }
 
 // What the director approves.
-fn Model.layout(self) -> (List<(Text, Int, Bool)>, Text?, Int) {
-  (@lineup.map(it => (it.id, it.shape.meters, it.shape == :bateria)), @behind, @limit_minutes)
+fn Model.layout(self) -> (List<(Text, Int, Text)>, Text?, Int) {
+  (@lineup.map(it => (it.id, it.shape.meters, Text(it.shape.kind))), @behind, @limit_minutes)
 }
 
 fn Model.id_at(self, place: Place) -> Text { @lineup.get(place)?.id else "removed" }

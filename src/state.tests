@@ -1,6 +1,6 @@
 // These tests break each rule on purpose. The mutations never do, so nothing else would notice if a
 // rule were weakened or removed.
-import ../share/sections { dancers, drummers }
+import ../share/sections { dancers, drummers, float }
 
 // Ana leads the Baianas, who are 20 m long, and Dora has approved that.
 fn sample_state() -> State {
@@ -70,10 +70,10 @@ test "there's at most one section of drummers" {
   expect not is_allowed("dora", :director, db => add_drummers(edit db, ["one", "two"]))
 }
 
-test "an approval can't outlast a change to a length, the drummers or the plan" {
+test "an approval can't outlast a change to a length, a kind or the plan" {
   (same, longer) = (dancers("Stars", 100), dancers("Baianas", 101))
   expect passes_rules("ana", :leader, db => db.sections.put("baianas", Private("ana", same)))
-  for section in [longer, dancers("Baianas", 90), drummers("Baianas", 95)] {
+  for section in [longer, dancers("Baianas", 90), drummers("Baianas", 95), float("Baianas", 20)] {
     expect not passes_rules(
       "ana",
       :leader,
