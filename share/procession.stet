@@ -191,3 +191,17 @@ pub fn Procession.stop_times(self) -> StopTimes? {
     closing_pace: (@distance() * 60 * walked).ceil_div(@course.seconds() * stretch),
   }
 }
+
+// No parade is approved in which anyone has to walk faster than this.
+pub const max_pace: Pace = 10_000
+
+pub fn Procession.is_walkable(self) -> Bool {
+  claim never panics
+
+  // That's 100 m/min, which is itself allowed.
+  claim result
+    == (@pace() <= 100 * 100
+      and (@stop_times() is not some(times) or times.closing_pace <= 100 * 100))
+
+  @pace() <= max_pace and (@stop_times()?.closing_pace else 0) <= max_pace
+}

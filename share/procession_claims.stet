@@ -220,12 +220,65 @@ pub proof fn nobody_walks_backward(
   place_around_stop(procession, index)
 }
 
+// In a parade that can be approved, nobody is ever drawn walking faster than 100 m/min, give or
+// take the centimeter that places are rounded to.
+pub proof fn nobody_has_to_run(procession: Procession, index: Size, earlier: Size, later: Size) {
+  require procession.is_walkable() and index < procession.lengths.size and earlier <= later
+
+  // The walk takes `time / distance` minutes.
+  spec walked = procession.front(index, later) - procession.front(index, earlier)
+  spec time =
+    (later - earlier) * (procession.course.limit_minutes - procession.course.spare_minutes)
+  claim (walked - 1) * procession.distance() <= 100 * 100 * time
+
+  most = 100 * 100 * (procession.course.limit_minutes - procession.course.spare_minutes)
+  if (procession.stop, procession.stop_times()) is (some(stop), some(times))
+      and stop.is_passed_by(index) {
+    closing_pace_matches_the_drawing(procession, stop, times, index, 0)
+    place_around_stop(procession, index)
+    (gap, stretch) = (procession.lengths[stop.drummers], procession.closing_stretch(stop))
+    arrival = procession.bay_arrival(stop)
+    (from, to) = (max(0, earlier - arrival), max(0, later - arrival))
+    gains_evenly(gap, stretch, min(from, stretch), min(to, stretch), later - earlier)
+    prove procession.gap_closed(stop, from) == gap * min(from, stretch) / stretch
+    prove procession.gap_closed(stop, to) == gap * min(to, stretch) / stretch
+    prove (walked - 1) * stretch <= (later - earlier) * (stretch + gap)
+    prove times.closing_pace <= 100 * 100
+    prove procession.distance() * 60 * (stretch + gap)
+      <= 100 * 100 * (procession.course.seconds() * stretch)
+    prove procession.distance() * (stretch + gap) <= most * stretch
+    keeps_under(walked - 1, later - earlier, stretch + gap, stretch, procession.distance(), most)
+  } else {
+    prove walked <= later - earlier
+    prove procession.distance() <= most
+    keeps_under(walked - 1, later - earlier, 1, 1, procession.distance(), most)
+  }
+}
+
 // ## Lemmas
 
 proof fn walks_evenly(gap: Size, stretch: Size, done: Size) {
   require stretch > 0
   claim done + gap * done / stretch == (stretch + gap) * done / stretch
   claim gap * stretch / stretch == gap
+}
+
+proof fn gains_evenly(gap: Size, stretch: Size, from: Size, to: Size, progress: Size) {
+  require stretch > 0 and from <= to <= from + progress
+  claim (gap * to / stretch - gap * from / stretch - 1) * stretch <= gap * progress
+}
+
+// Someone who walks at most `fast / steady` times as far as the school's progress.
+proof fn keeps_under(
+  walked: Int,
+  progress: Size,
+  fast: Size,
+  steady: Size,
+  distance: Size,
+  most: Size,
+) {
+  require steady > 0 and walked * steady <= progress * fast and distance * fast <= most * steady
+  claim walked * distance <= most * progress
 }
 
 // How much progress it takes to cover `way` at the closing pace.

@@ -1,6 +1,6 @@
 // How figures are written for people.
 import time { TimeOfDay }
-import ./procession { Pace, Procession }
+import ./procession { Pace, Procession, max_pace }
 import ./sections { Centimeters, Formation }
 
 // Leaves out the zeros at the end of a fraction, and never rounds.
@@ -37,6 +37,20 @@ pub proof fn shown_pace_is_fast_enough(procession: Procession) {
 
   shown = procession.pace().ceil_div(10)
   prove reads_as(pace(procession.pace()), shown)
+}
+
+// Why a parade that isn't walkable can't be approved.
+pub fn too_fast(procession: Procession) -> Text {
+  var reasons = List<Text>()
+  if procession.pace() > max_pace {
+    reasons.push("the school's pace is {pace(procession.pace())}")
+  }
+
+  if procession.stop_times() is some(times) and times.closing_pace > max_pace {
+    reasons.push("closing the drummers' gap takes {pace(times.closing_pace)}")
+  }
+
+  "Too fast to approve: {reasons.join(", and ")}. The most is {max_pace / 100} m/min."
 }
 
 // What a watch shows this many seconds after the start.

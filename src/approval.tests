@@ -10,6 +10,7 @@ import ./lineup { change_to, remove_as, saved_section }
 import ./main { play }
 import ./overview
 import ./people { id_of, invited }
+import ./sample
 
 with scenarios
 
@@ -67,6 +68,59 @@ test "a leader can't approve or withdraw, and nobody can approve an empty parade
     expect approve_as(ana) fails e and e.kind is :forbidden
     approve_as(director)
     expect ana.send(Server.approval.withdraw(seen_revision(ana))) fails e and e.kind is :forbidden
+  })
+}
+
+// Returns why the server refused, having checked that the refusal changed nothing.
+pub fn refusal_to_approve(director: TestClient) -> Text? {
+  before = (director.send(Server.overview.get()), director.send(Server.history.list(none)))
+  approve_as(director) catch refusal {
+    expect (director.send(Server.overview.get()), director.send(Server.history.list(none)))
+      == before
+    return refusal.message
+  }
+
+  expect is_approved(director)
+  none
+}
+
+test "a school's pace of exactly 100 m/min can be approved, and anything faster only saved" {
+  play(() => {
+    (director, (ana, _)) = (signed_in("director"), invited("ana"))
+    change_course(director, Course { limit_minutes: 8 })
+    id = ana.send(Server.lineup.add(float("Carro", 100)))
+    expect clears_approval(director, () => change_to(ana, id, float("Carro", 100.01)))
+    expect saved_section(ana, id) == float("Carro", 100.01)
+    expect refusal_to_approve(director)
+      == "Too fast to approve: the school's pace is 100.1 m/min. The most is 100 m/min."
+  })
+}
+
+test "the same goes for the pace that closes the drummers' gap" {
+  play(() => {
+    director = signed_in("director")
+    change_course(director, Course { limit_minutes: 40 })
+    _ = director.send(Server.lineup.add(drummers("Bateria", 200)))
+    short = director.send(Server.lineup.add(float("Lua", 10)))
+    long = director.send(Server.lineup.add(float("Sol", 50)))
+    director.send(Server.directing.set_rejoin(:behind(short)))
+    expect refusal_to_approve(director) is none
+
+    change_to(director, short, float("Lua", 9.99))
+    change_to(director, long, float("Sol", 50.01))
+    expect refusal_to_approve(director)
+      == "Too fast to approve: closing the drummers' gap takes 100.1 m/min. The most is 100 m/min."
+    director.send(Server.directing.set_rejoin(:no_stop))
+    expect refusal_to_approve(director) is none
+  })
+}
+
+test "a parade with two warnings can be approved, if neither pace is above 100 m/min" {
+  play(() => {
+    director = signed_in("director")
+    director.send(Server.sample.load())
+    change_course(director, Course { bay_meters: 650, comfortable_pace: 18 })
+    expect refusal_to_approve(director) is none
   })
 }
 

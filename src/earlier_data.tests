@@ -4,9 +4,15 @@
 // Ana, whose name ends in U+202E, added an 18 m float called "Carro" and U+202E, made it 51 m and
 // removed it. The director then loaded the sample, put the bay at 699 m and approved.
 import test_tabs { css }
-import server/scenarios
+import server/scenarios { wait }
+import ../share/course { Course }
+import ../share/sections { Section }
 import ./account { signed_in }
+import ./approval { refusal_to_approve }
+import ./directing { change_course }
+import ./lineup { change_to }
 import ./main { play_on }
+import ./overview
 
 with scenarios, test_tabs
 
@@ -17,7 +23,10 @@ const state_end: [u8] = embed "earlier_data/state.end"
 fn play_on_earlier_data(scene: fn()) {
   play_on(
     [("data/state.0", state_0), ("data/state.1", state_1), ("data/state.end", state_end)],
-    scene,
+    () => {
+      wait(48h)  // Scenes number their requests alike, so these could pass for repeats of those.
+      scene()
+    },
   )
 }
 
@@ -30,5 +39,25 @@ test "a mark that was saved in a name doesn't turn the history's figures around"
     ]
     expect signed_in("director").open_tab("/changes").texts(css(".list p")).last()
       == "Ana (ana@example.com) added Carro (18 m)."
+  })
+}
+
+test "an approval from before the limit on pace stays until it's withdrawn" {
+  play_on_earlier_data(() => {
+    director = signed_in("director")
+    first = director.send(Server.overview.get()).lineup[0]
+    change_to(director, first.id, Section { ..first.section, name: "Abertura" })
+    expect refusal_to_approve(director) is some(reason) and reason.contains("840.4 m/min")
+    tab = director.open_tab("/")
+    expect tab.is_visible("Approved")
+
+    tab.click("Withdraw approval")
+    expect tab.is_visible("Not approved")
+    expect refusal_to_approve(director) is some(again) and again.contains("840.4 m/min")
+    change_course(director, Course { bay_meters: 690 })
+    expect refusal_to_approve(director) is some(nearly) and nearly.contains("100.6 m/min")
+    change_course(director, Course { bay_meters: 689 })
+    expect refusal_to_approve(director) is none
+    expect director.open_tab("/").has_text(css(".too-fast"), "93.1 m/min")
   })
 }

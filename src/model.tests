@@ -25,6 +25,14 @@ table Shape   | meters: Int | kind: Str {
   bateria     | 20          | "drummers"
 }
 
+// In the last two, whether the parade can be walked depends on its stop, or on its length.
+table Limit | minutes: LimitMinutes {
+  usual     | 80
+  shorter   | 70
+  hurried   | 14
+  running   | 8
+}
+
 type Step =
   | add(Who, Shape)
   | change(Who, Place, Shape)
@@ -32,7 +40,7 @@ type Step =
   | move(Place, ahead_of: Place?)
   | rejoin(behind: Place?)
   | hand_over(Place, Who)
-  | set_limit(is_short: Bool)
+  | set_limit(Limit)
   | look
   | approve
   | restart
@@ -64,6 +72,17 @@ fn Model.is_possible(self) -> Bool {
   behind = @behind else return true
   place = @lineup.find_where(it => it.id == behind) else return false
   @lineup[..place].any(it => it.shape == :bateria)
+}
+
+// Whether anyone has to walk more than 100 m in a minute.
+fn Model.is_too_fast(self) -> Bool {
+  (distance, most) = (700 + @lineup.sum(it => it.shape.meters), 100 * @limit_minutes)
+  last = @lineup.find_where(it => it.id == @behind) else return distance > most
+  bateria = @lineup.find_where(it => it.shape == :bateria) else panic("a stop has drummers")
+
+  // Those who pass gain the drummers' length while they go by, or in the 200 m after the bay.
+  stretch = min(200, @lineup[bateria + 1..last + 1].sum(it => it.shape.meters))
+  distance * (stretch + Shape.bateria.meters) > most * stretch
 }
 
 // What the director approves.
@@ -106,10 +125,10 @@ fn Model.after(self, step: Step, new_id: Str) -> Model? {
       if place >= @lineup.size { return none }
       next.lineup[place].leader = who
     }
-    :set_limit(is_short) => next.limit_minutes = if is_short { 70 } else { 80 }
+    :set_limit(limit) => next.limit_minutes = limit.minutes
     :look => next.has_changed_since_look = false
     :approve => {
-      if @has_changed_since_look or @lineup.is_empty() { return none }
+      if @has_changed_since_look or @lineup.is_empty() or @is_too_fast() { return none }
       next.is_approved = true
     }
     :restart => {}
@@ -143,9 +162,7 @@ fn send_step(step: Step, model: Model, clients: [TestClient], edit seen: Seen<In
     :hand_over(place, who) => {
       director.send(Server.directing.hand_over(model.id_at(place), id_of(director, who.name)))
     }
-    :set_limit(is_short) => {
-      change_course(director, Course { limit_minutes: if is_short { 70 } else { 80 } })
-    }
+    :set_limit(limit) => change_course(director, Course { limit_minutes: limit.minutes })
     :look => seen = seen_revision(director)
     :approve => director.send(Server.approval.approve(seen))
     :restart => {
@@ -170,6 +187,27 @@ fn check_parade(parade: Parade, model: Model) {
 
 test "the server agrees with a plain list of sections" (steps: Steps) with scenarios {
   set_time_limit(2m)
+  compare(steps)
+}
+
+// Drawn steps seldom get as far as approving a parade that's near the limit on pace.
+test "they agree on which parades are too fast to approve" with scenarios {
+  (limit, behind) = (each(Limit.all), each<Place?>(none, 2, 3))
+  compare([
+    :set_limit(limit),
+    :rejoin(behind),
+    :look,
+    :approve,
+    :add(:ana, :part_row),
+    :look,
+    :approve,
+    :change(:ana, 2, :short_float),
+    :look,
+    :approve,
+  ])
+}
+
+fn compare(steps: [Step]) {
   play(() => {
     clients = [signed_in("director"), invited("ana").0, invited("bia").0]
     var model = Model { lineup: [] }, seen = seen_revision(clients[0])
