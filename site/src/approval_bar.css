@@ -4,3 +4,4 @@
 }
 .given { background: color-mix(in srgb, #3ed17c 20%, transparent) }
 p { flex: 1 1 14rem; max-width: none; margin: 0 }
+.refusal { font-weight: 600 }

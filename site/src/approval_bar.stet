@@ -3,6 +3,7 @@ import calls
 import icons { Icon }
 import locale
 import ../../share/parade { Parade }
+import ../../share/wording
 import ../../src/approval
 
 // `is_unsaved` means that the screen shows a choice which hasn't been sent, or which the server may
@@ -10,6 +11,7 @@ import ../../src/approval
 // than what's on the screen.
 pub view ApprovalBar(parade: Parade, may_approve: Bool, is_unsaved: Bool = false) {
   live decision = calls.deciding_on(parade.revision)
+  live procession = parade.procession()
 
   <div class="approval" class.given={parade.approved is not none}>
     if parade.approved is some(approved) {
@@ -30,9 +32,16 @@ pub view ApprovalBar(parade: Parade, may_approve: Bool, is_unsaved: Bool = false
         <a class="screen-only" href="/changes">"See what has changed"</a>
       </p>
       if may_approve {
+        is_too_fast = not @procession.is_walkable()
+        if is_too_fast {
+          <p id="too-fast-to-approve" class="refusal screen-only" role="status">
+            {wording.too_fast(@procession)}
+          </p>
+        }
         <button
           class="primary screen-only"
-          disabled={is_unsaved}
+          disabled={is_unsaved or is_too_fast}
+          aria-describedby={if is_too_fast { "too-fast-to-approve" }}
           on.click={await Server.approval.approve(@decision.seen)}
         >
           "Approve the parade"
