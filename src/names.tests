@@ -125,3 +125,14 @@ test "a name that's typed with marks, or with nothing else, can be saved, change
     expect saved_sections(ana).is_empty()
   })
 }
+
+// Addresses are shown beside names, just as they're saved.
+test "an email address can't have a mark" {
+  play(() => {
+    director = signed_in("director")
+    for mark in marks {
+      expect director.send(Server.people.invite("Ana", "an{mark}a@example.com", :leader)) fails e
+        and e.kind is :invalid
+    }
+  })
+}

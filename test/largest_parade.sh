@@ -17,7 +17,9 @@ call() {
     -d "$2" "$URL/_calls/$1"
 }
 
-longest='{"section":{"name":"Wing","formation":{"dancers":{"headcount":2000,"width":1,"spacing":20}}}}'
+# Its name has 60 characters, and all but "Wing" are direction marks.
+name="Wing$(printf '\\u202e%.0s' $(seq 56))"
+longest='{"section":{"name":"'$name'","formation":{"dancers":{"headcount":2000,"width":1,"spacing":20}}}}'
 
 start
 call account/sign_in '{"email":"director@example.com","password":"a-password"}' >/dev/null
@@ -28,3 +30,6 @@ kill "$server"
 wait
 start
 test "$(call overview/get '{}' | grep -o '"headcount":2000' | wc -l)" -eq 100
+call approval/approve '{"revision":100}' | grep "the school's pace is 50,008.8 m/min"
+line='"author_email":"director@example.com","words":"added Wing (40,000 m)"'
+test "$(call history/list '{}' | grep -o "$line" | wc -l)" -eq 30
