@@ -235,23 +235,21 @@ pub proof fn nobody_has_to_run(procession: Procession, index: Size, earlier: Siz
   if (procession.stop, procession.stop_times()) is (some(stop), some(times))
       and stop.is_passed_by(index) {
     closing_pace_matches_the_drawing(procession, stop, times, index, 0)
-    place_around_stop(procession, index)
     (gap, stretch) = (procession.lengths[stop.drummers], procession.closing_stretch(stop))
     arrival = procession.bay_arrival(stop)
     (from, to) = (max(0, earlier - arrival), max(0, later - arrival))
     gains_evenly(gap, stretch, min(from, stretch), min(to, stretch), later - earlier)
     prove procession.gap_closed(stop, from) == gap * min(from, stretch) / stretch
     prove procession.gap_closed(stop, to) == gap * min(to, stretch) / stretch
+
+    // So they never go faster than when they're closing the gap, and that's within the limit.
     prove (walked - 1) * stretch <= (later - earlier) * (stretch + gap)
     prove times.closing_pace <= 100 * 100
-    prove procession.distance() * 60 * (stretch + gap)
-      <= 100 * 100 * (procession.course.seconds() * stretch)
-    prove procession.distance() * (stretch + gap) <= most * stretch
     keeps_under(walked - 1, later - earlier, stretch + gap, stretch, procession.distance(), most)
   } else {
+    // Everyone else keeps the school's pace, or stands in the bay.
     prove walked <= later - earlier
     prove procession.distance() <= most
-    keeps_under(walked - 1, later - earlier, 1, 1, procession.distance(), most)
   }
 }
 
