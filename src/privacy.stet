@@ -13,7 +13,8 @@ import ./roles { Role }
 import ./state { State }
 import ../share/parade { Parade }
 
-// Each export that takes a `User` and the saved data. Add a case for each new one.
+// Each export that takes a `User` and the saved data. Add a case for each new one. The history's
+// export fetches that data itself, so its case calls the function that the export passes it to.
 pub type Call =
   | me
   | rename(Edit<UserName>)
