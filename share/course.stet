@@ -8,6 +8,11 @@ pub type AvenueMeters = Int where 100 <= it <= 5_000, "Enter from 100 to 5,000 m
 pub type BayMeters = Int
   where 1 <= it < 5_000, "The bay has to be between the start and the finish."
 
+pub const max_booths = 6
+
+pub type BoothMeters = Int
+  where 1 <= it < 5_000, "A booth has to be between the start and the finish."
+
 pub type LimitMinutes = Int where 5 <= it <= 240, "Enter from 5 to 240 minutes."
 pub type SpareMinutes = Int where 0 <= it <= 60, "Enter from 0 to 60 minutes."
 pub type MetersAMinute = Int where 5 <= it <= 100, "Enter from 5 to 100 meters a minute."
@@ -20,9 +25,15 @@ pub data Course {
   limit_minutes: LimitMinutes = 80,
   spare_minutes: SpareMinutes = 0,       // The school plans to finish this long before the limit.
   comfortable_pace: MetersAMinute = 30,  // Anything faster gets a warning.
+  booths: List<BoothMeters> = [],        // where the judges sit, from the start line
 }
   where bay_meters < avenue_meters, "The bay has to be between the start and the finish.",
-    spare_minutes < limit_minutes, "The time to spare has to be less than the time limit."
+    spare_minutes < limit_minutes, "The time to spare has to be less than the time limit.",
+    booths.size <= max_booths, "There can be up to 6 booths.",
+    booths.all(booth => booth < avenue_meters),
+    "A booth has to be between the start and the finish.",
+    booths.all(booth => booths.count(other => other == booth) == 1),
+    "Two booths can't share a place."
 
 pub Course is Json
 
@@ -31,3 +42,11 @@ pub fn Course.bay(self) -> Centimeters { @bay_meters * 100 }
 
 // How long the school plans to take.
 pub fn Course.seconds(self) -> Int { (@limit_minutes - @spare_minutes) * 60 }
+
+// Booths are entered in any order, and saved like this, so that the order alone is never a change.
+pub fn Course.with_booths_in_order(self) -> Course {
+  claim is_permutation(result.booths, @booths) and result.booths.is_sorted()
+  claim result == Course { ..self, booths: result.booths }
+
+  Course { ..self, booths: @booths.sorted() }
+}

@@ -1,5 +1,6 @@
 // How figures are written for people.
 import time { TimeOfDay }
+import ./course { Course }
 import ./procession { Pace, Procession, max_pace }
 import ./sections { Centimeters, Formation }
 
@@ -80,4 +81,11 @@ pub fn makeup(formation: Formation) -> Text {
   }
 
   "{people} in {rows.count().with_noun("row", "rows")} of {rows.width}"
+}
+
+// Such as "200 m, 450 m and 600 m".
+pub fn booth_places(course: Course) -> Text {
+  var places = course.booths.sorted().map(booth => meters(booth * 100))
+  last = places.pop() else return ""
+  if places.is_empty() { last } else { "{places.join(", ")} and {last}" }
 }

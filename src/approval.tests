@@ -22,7 +22,7 @@ pub fn approve_as(client: TestClient) {
   client.send(Server.approval.approve(seen_revision(client)))
 }
 
-fn is_approved(client: TestClient) -> Bool {
+pub fn is_approved(client: TestClient) -> Bool {
   client.send(Server.overview.get()).approved is not none
 }
 
@@ -288,6 +288,6 @@ fn fill_in(tab: BrowserTab, section: Section) {
   tab.type("Row spacing (m)", "{rows.spacing}")
 }
 
-fn latest_change(client: TestClient) -> Text {
+pub fn latest_change(client: TestClient) -> Text {
   client.send(Server.history.list(none)).events[0].words
 }

@@ -4,6 +4,7 @@ import server/backend { Staff, Tx }
 import server/private_rows { Private }
 import ../share/course { Course }
 import ../share/parade { Parade, Rejoin, moved }
+import ../share/wording
 import ./access
 import ./account
 import ./history
@@ -61,16 +62,31 @@ fn describe_stop(planned: Parade) -> Text {
 export mutation set_course(_: Staff, edit db: State, edit tx: Tx, course: Edit<Course>) -> Course {
   claim succeeds == (course.over(old db.plan.course) returns _)
   claim if succeeds {
-    result == course.over(old db.plan.course) and db.plan == Plan { ..old db.plan, course: result }
+    result == course.over(old db.plan.course).with_booths_in_order()
+      and db.plan == Plan { ..old db.plan, course: result }
   }
 
-  edited = course.over(db.plan.course)
+  edited = course.over(db.plan.course).with_booths_in_order()
   if edited != db.plan.course {
+    words = describe_course(db.plan.course, edited)
     db.plan.course = edited
-    history.record_and_reopen(edit db, edit tx, "changed the avenue or the clock")
+    history.record_and_reopen(edit db, edit tx, words)
   }
 
   edited
+}
+
+fn describe_course(saved: Course, edited: Course) -> Text {
+  the_rest = "changed the avenue or the clock"
+  if edited.booths == saved.booths { return the_rest }
+  booths: Text = if edited.booths.is_empty() {
+    "took out the judges' booths"
+  } else {
+    "put the judges at {wording.booth_places(edited)}"
+  }
+
+  if Course { ..edited, booths: [] } == Course { ..saved, booths: [] } { return booths }
+  "{the_rest}, and {booths}"
 }
 
 export mutation hand_over(staff: Staff, edit db: State, edit tx: Tx, id: Text, leader_id: Text) {
@@ -82,8 +98,8 @@ export mutation hand_over(staff: Staff, edit db: State, edit tx: Tx, id: Text, l
   history.record(edit db, edit tx, words)
 }
 
-// Removes every section, as after trying the sample, or for next year. The avenue and the clock
-// stay.
+// Removes every section, as after trying the sample, or for next year. The avenue, the booths and
+// the clock stay.
 export mutation clear(_: Staff, edit db: State, edit tx: Tx, revision: Seen<Int>) {
   claim succeeds == (revision.value == old db.revision)
   claim if succeeds { db.approval is none }

@@ -1,6 +1,8 @@
-// Where the director sets the avenue and the clock.
+// Where the director sets the avenue, its booths and the clock.
 import editing { Draft }
+import icons { Icon }
 import widgets/toasts
+import ../../share/course { Course, max_booths }
 import ../../share/parade { Parade }
 import ../../src/directing
 import ./layout { Field }
@@ -73,6 +75,7 @@ view CourseScreen() at "/avenue" in Shell {
         required
       />
     </div>
+    <BoothFields course={edit @draft}/>
     if @parade.approved is not none {
       <p class="advice">"Saving a change here clears the approval."</p>
     }
@@ -83,4 +86,41 @@ view CourseScreen() at "/avenue" in Shell {
       <h2>"What that asks of the school"</h2><Totals parade={Parade { ..@parade, course }}/>
     </section>
   }
+}
+
+view BoothFields(edit course: Draft<Course>) {
+  <fieldset class="booths">
+    <legend>"Judges' booths"</legend>
+    <p class="muted">
+      "Up to {max_booths}, in whole meters from the start line, in any order. The school halts at each for every section that performs."
+    </p>
+    <div class="places">
+      for index, _ in @course.booths key index {
+        <div class="place">
+          <Field
+            label="Booth {index + 1} (m)"
+            type="number"
+            value={edit @course.booths[index]}
+            required
+          />
+          <button
+            type="button"
+            class="ghost icon"
+            aria-label="Remove booth {index + 1}"
+            // The next booth slides under the pointer, so a double click would take that too.
+            on.click={if event.click_count <= 1 { _ = @course.booths.remove(index) }}
+          >
+            <Icon name={icons.x}/>
+          </button>
+        </div>
+      }
+    </div>
+    <button
+      type="button"
+      disabled={@course.booths.size >= max_booths}
+      on.click={_ = @course.booths.add()}
+    >
+      <Icon name={icons.plus}/>"Add a booth"
+    </button>
+  </fieldset>
 }
