@@ -17,6 +17,7 @@ pub type Headcount = Int where 1 <= it <= 2_000, "Enter from 1 to 2,000 people."
 pub type RowWidth = Int where 1 <= it <= 40, "A row holds from 1 to 40 people."
 pub type Spacing = Meters where 0.5 <= it <= 20, "Enter from 0.5 to 20 meters."
 pub type FloatLength = Meters where 1 <= it <= 200, "Enter from 1 to 200 meters."
+pub type PerformanceSeconds = Int where 0 <= it <= 300, "Enter from 0 to 300 seconds."
 
 // The lengths that those limits allow.
 pub const max_length = 4_000_000
@@ -61,7 +62,12 @@ pub type Color = pink | red | orange | gold | green | turquoise | blue | violet 
 
 // This is all that a leader enters, so the page gets and sends it whole. Who leads a section, and
 // its place in the order, are saved apart from it.
-pub data Section { name: Name, color: Color = :pink, formation: Formation }
+pub data Section {
+  name: Name,
+  color: Color = :pink,
+  formation: Formation,
+  performance: PerformanceSeconds = 0,  // at each booth, where 0 means that it doesn't perform
+}
 
 pub Section is Json
 
@@ -95,5 +101,5 @@ pub fn Section.kind(self) -> Kind {
 
 // Whether an approval that was given to one section stands for the other too.
 pub fn Section.marches_like(self, other: Section) -> Bool {
-  @length() == other.length() and @kind() == other.kind()
+  @length() == other.length() and @kind() == other.kind() and @performance == other.performance
 }

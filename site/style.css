@@ -10,6 +10,7 @@
 .cards { display: grid; grid-template-columns: repeat(auto-fit, minmax(min(28rem, 100%), 1fr)); gap: 1rem; align-items: start }
 .two-lines { display: grid; line-height: 1.3 }
 .two-lines small { color: var(--muted-foreground); font-weight: 400 }
+.two-lines .performs { color: inherit; font-weight: 600 }
 /* A view's own style sheet would otherwise outrank this. */
 @media print { .screen-only { display: none !important } }
 .roomy { max-width: none }

@@ -253,8 +253,13 @@ test "swapping a wing for a float that's as long clears the approval, and so doe
 test "the form and the history agree with what a change does to the approval" with test_tabs {
   // All but two are 20 m long.
   shapes = [
-    dancers("Ritmo", 91), dancers("Ritmo", 100), dancers("Ritmo", 101),
-    drummers("Ritmo", 100), drummers("Ritmo", 101), float("Ritmo", 20),
+    dancers("Ritmo", 91),
+    dancers("Ritmo", 100),
+    dancers("Ritmo", 101),
+    drummers("Ritmo", 100),
+    drummers("Ritmo", 101),
+    float("Ritmo", 20),
+    Section { ..dancers("Ritmo", 100), performance: 30 },
   ]
   (was, now) = (each(shapes), each(shapes))
 
@@ -269,14 +274,23 @@ test "the form and the history agree with what a change does to the approval" wi
     expect saved_section(ana, id) == now
 
     words = latest_change(ana)
-    gives_a_reason = words.contains(" m to ") or words.contains("made it")
-    if was.kind() != now.kind() { expect words.ends_with(now.kind().name) }
+    gives_a_reason =
+      words.contains(" m to ") or words.contains("made it") or words.contains(" s to ")
+    (of_formation, of_performance) = words.cut_text(", and changed its performance ")
+    if was.kind() != now.kind() { expect of_formation.ends_with(now.kind().name) }
+    if was.performance == now.performance {
+      expect of_performance is none
+    } else {
+      expect of_performance == "from {was.performance} s to {now.performance} s"
+    }
+
     expect is_warned == not is_approved(ana)
     expect gives_a_reason == not is_approved(ana)
   })
 }
 
 fn fill_in(tab: BrowserTab, section: Section) {
+  tab.type("Performance (s)", "{section.performance}")
   rows = section.formation.rows() else {
     tab.type("Kind", "Float")
     return tab.type("Float length (m)", "{Meters.units(section.length())}")

@@ -3,14 +3,14 @@
 //
 // Ana, whose name ends in U+202E, added an 18 m float called "Carro" and U+202E, made it 51 m and
 // removed it. The director then loaded the sample, put the bay at 699 m and approved.
-import test_tabs { css }
+import test_tabs { BrowserTab, css }
 import server/scenarios { wait }
 import ../share/course { Course }
 import ../share/sections { Section }
 import ./account { signed_in }
-import ./approval { refusal_to_approve }
+import ./approval { is_approved, refusal_to_approve }
 import ./directing { change_course }
-import ./lineup { change_to }
+import ./lineup { change_to, set_performance }
 import ./main { play_on }
 import ./overview
 
@@ -59,5 +59,37 @@ test "an approval from before the limit on pace stays until it's withdrawn" {
     change_course(director, Course { bay_meters: 689 })
     expect refusal_to_approve(director) is none
     expect director.open_tab("/").has_text(css(".too-fast"), "93.1 m/min")
+  })
+}
+
+// The release before booths showed these for the same files.
+fn expect_earlier_times(tab: BrowserTab) {
+  for figure in ["18.4 m/min", "1,467.8 m to walk in 80 min", "22:51–23:12"] {
+    expect tab.is_visible(figure)
+  }
+
+  expect tab.texts(css("td .enters")) == [
+    "22:00", "22:01", "22:02", "22:05", "22:08", "22:10", "22:13", "22:15", "22:17", "22:19",
+    "22:22", "22:24", "22:26", "22:28", "22:31", "22:34", "22:36", "22:39", "22:40",
+  ]
+  expect tab.texts(css(".finishes + small")) == [
+    "39 min 48 s", "40 min 53 s", "43 min 53 s", "46 min 23 s", "48 min 41 s", "51 min 37 s",
+    "75 min 6 s", "53 min 24 s", "55 min 18 s", "57 min 55 s", "60 min 39 s", "61 min 59 s",
+    "64 min 10 s", "66 min 53 s", "69 min 43 s", "72 min 40 s", "77 min 33 s", "78 min 39 s",
+    "80 min",
+  ]
+}
+
+test "a parade from before booths opens as it was, and a performance clears its approval" {
+  play_on_earlier_data(() => {
+    director = signed_in("director")
+    parade = director.send(Server.overview.get())
+    expect parade.approved is not none and parade.course.booths.is_empty()
+    expect parade.lineup.all(entry => entry.section.performance == 0)
+    expect_earlier_times(director.open_tab("/"))
+
+    set_performance(director, parade.lineup[0].id, 30)
+    expect not is_approved(director)
+    expect_earlier_times(director.open_tab("/"))
   })
 }

@@ -24,7 +24,7 @@ export mutation add(user: User, edit db: State, edit tx: Tx, section: Section) -
   insider = access.insider(user)
   id = tx.new_id()
   db.sections.insert(id, Private(insider.id, section))
-  history.record_and_reopen(edit db, edit tx, "added {section.name} ({meters(section.length())})")
+  history.record_and_reopen(edit db, edit tx, describe_new(section))
   id
 }
 
@@ -82,6 +82,15 @@ spec fn is_theirs_to_change(db: State, user: User, id: Text) -> Bool {
     or (user.role >= Role.leader.rank() and db.sections.row(id)?.owner == user.id)
 }
 
+fn describe_new(section: Section) -> Text {
+  added: Text = "added {section.name} ({meters(section.length())})"
+  if section.performance == 0 {
+    added
+  } else {
+    "{added}, which performs for {section.performance} s"
+  }
+}
+
 fn describe_change(saved: Section, edited: Section) -> Text {
   name: Text = if edited.name == saved.name {
     saved.name
@@ -90,11 +99,17 @@ fn describe_change(saved: Section, edited: Section) -> Text {
   }
 
   new_kind = describe_new_kind(saved.kind(), edited.kind())
+  new_performance: Text = if edited.performance == saved.performance {
+    ""
+  } else {
+    ", and changed its performance from {saved.performance} s to {edited.performance} s"
+  }
+
   (was, now) = (meters(saved.length()), meters(edited.length()))
   if was == now {
-    "changed {name}, which is still {now}{new_kind}"
+    "changed {name}, which is still {now}{new_kind}{new_performance}"
   } else {
-    "changed {name} from {was} to {now}{new_kind}"
+    "changed {name} from {was} to {now}{new_kind}{new_performance}"
   }
 }
 

@@ -1,5 +1,6 @@
+import json
 import server/scenarios { TestClient, anonymous, kill, start }
-import ../share/sections { dancers, float }
+import ../share/sections { PerformanceSeconds, dancers, float }
 import ./account { joined, signed_in }
 import ./main { play }
 import ./overview
@@ -18,6 +19,10 @@ pub fn saved_section(client: TestClient, id: Str) -> Section {
 
 pub fn change_to(client: TestClient, id: Str, section: Section) {
   _ = client.send(Server.lineup.change(id, Edit.of(saved_section(client, id), section)))
+}
+
+pub fn set_performance(client: TestClient, id: Str, performance: PerformanceSeconds) {
+  change_to(client, id, Section { ..saved_section(client, id), performance })
 }
 
 pub fn remove_as(client: TestClient, id: Str) {
@@ -90,5 +95,17 @@ test "a parade has up to 100 sections" {
 
     expect ana.send(Server.lineup.add(float("Eagle", 20))) fails e
       and e.message == "A parade can have up to 100 sections."
+  })
+}
+
+test "the server takes a performance of 0 to 300 whole seconds" {
+  (seconds, status) = each(("-1", 400), ("1.5", 400), ("301", 400), ("0", 200), ("300", 200))
+  play(() => {
+    (ana, _) = invited("ana")
+    section =
+      json.encode(Section { ..float("Eagle", 20), performance: 123 }).replace("123", seconds)
+    expect ana.post("/_calls/lineup/add", "\{\"section\":{section}}").status() == status
+    expect saved_sections(ana).map(it => "{it.performance}")
+      == if status == 200 { [seconds] } else { [] }
   })
 }

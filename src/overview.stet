@@ -32,6 +32,7 @@ pub spec fn shows(parade: Parade, db: State) -> Bool {
 spec fn is_sent_as(saved: Section?, sent: Section) -> Bool {
   saved is some(section)
     and sent.formation == section.formation
+    and sent.performance == section.performance
     and sent.color == section.color
     and sent.name == names.shown(section.name)
 }

@@ -2,9 +2,9 @@ import test_tabs { BrowserTab, css }
 import time { TimeOfDay }
 import server/scenarios { becomes_true }
 import ../share/course { Course, LimitMinutes, MetersAMinute }
-import ../share/sections { dancers }
+import ../share/sections { Section, dancers }
 import ./account { signed_in }
-import ./approval { approve_as }
+import ./approval { approve_as, latest_change }
 import ./directing { School, change_course, small_school }
 import ./lineup { change_to }
 import ./main { play }
@@ -188,5 +188,17 @@ test "nothing that's only for the screen is printed" {
     expect tab.is_visible(css(".screen-only"))
     tab.set_printing(true)
     expect not tab.is_visible(css(".screen-only"))
+  })
+}
+
+test "the timetable and the order show who performs, and for how long" {
+  play(() => {
+    director = signed_in("director")
+    director.send(Server.sample.load())
+    _ = director.send(Server.lineup.add(Section { ..dancers("Coda", 80), performance: 300 }))
+    expect latest_change(director) == "added Coda (16 m), which performs for 300 s"
+    tab = director.open_tab(each("/", "/order"))
+    expect shown(tab, ".section-label:has(.performs) .swatch") == "1 | 2 | 20"
+    expect shown(tab, ".performs") == "Performs for 75 s | Performs for 45 s | Performs for 300 s"
   })
 }

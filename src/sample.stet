@@ -25,8 +25,8 @@ const rejoin_behind = "Filhos de Iemanjá"
 fn sample_sections() -> List<Section> {
   bateria = Rows { headcount: 274, width: 10, spacing: 1.6 }
   [
-    wing("Comissão de Frente", :gold, 15, 3, 6),
-    wing("Mestre-sala e Porta-bandeira", :white, 2, 2, 20),
+    Section { ..wing("Comissão de Frente", :gold, 15, 3, 6), performance: 75 },
+    Section { ..wing("Mestre-sala e Porta-bandeira", :white, 2, 2, 20), performance: 45 },
     float("Abre-alas: A Nascente", :turquoise, 55),
     wing("Gotas de Orvalho", :blue, 180, 8, 2),
     wing("Ala das Baianas", :white, 82, 6, 3),

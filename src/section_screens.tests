@@ -139,3 +139,25 @@ test "the director hands a section over, and its new leader can change it" {
     expect becomes_true(15s, () => anas.is_visible("Save")) and not anas.is_visible("Hand over")
   })
 }
+
+test "the form takes a performance of 0 to 300 whole seconds" {
+  play(() => {
+    School { bia, eagle, .. } = small_school()
+    tab = bia.open_tab("/sections/{eagle}")
+    expect tab.value("Performance (s)") == "0"
+    for (typed, message) in [
+      ("-1", "from 0 to 300 seconds"),
+      ("1.5", "whole number"),
+      ("301", "from 0 to 300 seconds"),
+    ] {
+      tab.type("Performance (s)", typed)
+      tab.click("Save")
+      expect tab.has_text(css(".field-error"), message)
+        and saved_section(bia, eagle).performance == 0
+    }
+
+    tab.type("Performance (s)", "300")
+    tab.click("Save")
+    expect saved_section(bia, eagle).performance == 300
+  })
+}

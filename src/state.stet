@@ -119,20 +119,21 @@ pub State is saved_state.Stored {
     proved require kept_plan
 
     is_reopened = approval is none and revision > before.revision
-    same_lengths_and_kinds = sections.all_changes(before.sections, (_, old_row, new_row) => {
+    all_march_as_before = sections.all_changes(before.sections, (_, old_row, new_row) => {
       (some(was), some(now)) = (old_row, new_row) else return false
       contents(was).length() == contents(now).length()
         and contents(was).kind() == contents(now).kind()
+        and contents(was).performance == contents(now).performance
     })
 
     kept_clearing = tx.keeps_rule(
-      "any change to a length, a kind or the plan clears the approval",
-      (same_lengths_and_kinds and plan == before.plan) or is_reopened,
+      "any change to a length, a kind, a performance or the plan clears the approval",
+      (all_march_as_before and plan == before.plan) or is_reopened,
     )
     proved require kept_clearing
 
-    // With the rule above, this means that a revision always stands for the same lengths, kinds and
-    // plan.
+    // With the rule above, this means that a revision always stands for the same lengths, kinds,
+    // performances and plan.
     kept_revision = tx.keeps_rule("the revision never goes back", revision >= before.revision)
     proved require kept_revision
 

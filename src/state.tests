@@ -54,6 +54,7 @@ test "only a director changes the plan" {
     Plan { order: ["baianas"] },
     Plan { rejoin: :last },
     Plan { course: Course { limit_minutes: 70 } },
+    Plan { course: Course { booths: [200] } },
   )
   expect is_allowed("dora", :director, db => { db.plan = plan })
   expect not is_allowed("ana", :leader, db => { db.plan = plan })
@@ -70,10 +71,17 @@ test "there's at most one section of drummers" {
   expect not is_allowed("dora", :director, db => add_drummers(edit db, ["one", "two"]))
 }
 
-test "an approval can't outlast a change to a length, a kind or the plan" {
+test "an approval can't outlast a change to a length, a kind, a performance or the plan" {
   (same, longer) = (dancers("Stars", 100), dancers("Baianas", 101))
   expect passes_rules("ana", :leader, db => db.sections.put("baianas", Private("ana", same)))
-  for section in [longer, dancers("Baianas", 90), drummers("Baianas", 95), float("Baianas", 20)] {
+  performing = Section { ..dancers("Baianas", 95), performance: 1 }
+  for section in [
+    longer,
+    dancers("Baianas", 90),
+    drummers("Baianas", 95),
+    float("Baianas", 20),
+    performing,
+  ] {
     expect not passes_rules(
       "ana",
       :leader,

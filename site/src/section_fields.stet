@@ -41,13 +41,22 @@ pub view SectionFields(edit draft: Draft<Section>, parade: Parade, id: Str, chil
       } else {
         <RowFields rows={edit @draft.formation.dancers}/>
       }
+      <Field
+        label="Performance (s)"
+        hint="The whole school stands still this long at each judges' booth. Enter 0 for none."
+        type="number"
+        value={edit @draft.performance}
+        required
+      />
       <div class="row">children()</div>
     </div>
     <div class="stack">
       if @draft.formation.value() is some(formation) {
         section = Section { name: "Preview", color: @draft.color.value() else :pink, formation }
         <FormationDrawing section={section}/>
-        <Effect saved={parade} id={id} section={section}/>
+        if @draft.performance.value() is some(performance) {
+          <Effect saved={parade} id={id} section={Section { ..section, performance }}/>
+        }
       } else {
         <p class="empty">"Fill in the numbers to see how long the section is."</p>
       }

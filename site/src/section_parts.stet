@@ -13,7 +13,13 @@ pub view Swatch(section: Section, index: Int) {
 pub view SectionLabel(section: Section, index: Int, children: view()) {
   <div class="section-label">
     <Swatch section={section} index={index}/>
-    <div class="two-lines">children()<small>{wording.makeup(section.formation)}</small></div>
+    <div class="two-lines">
+      children()
+      <small>{wording.makeup(section.formation)}</small>
+      if section.performance > 0 {
+        <small class="performs">"Performs for {section.performance} s"</small>
+      }
+    </div>
   </div>
 }
 
