@@ -43,6 +43,18 @@ pub fn Course.bay(self) -> Centimeters { @bay_meters * 100 }
 // How long the school plans to take.
 pub fn Course.seconds(self) -> Int { (@limit_minutes - @spare_minutes) * 60 }
 
+// How long the school stands still, if its sections' performances add up to `performing` seconds.
+pub fn Course.standing_seconds(self, performing: Int) -> Int { @booths.size * performing }
+
+pub const min_walking_seconds = 60
+
+pub fn Course.leaves_time_to_walk(self, performing: Int) -> Bool {
+  // The server's checks and their claims all go by this, so they'd share a slip in it.
+  claim result == ((@limit_minutes - @spare_minutes) * 60 - @booths.size * performing >= 60)
+
+  @seconds() - @standing_seconds(performing) >= min_walking_seconds
+}
+
 // Booths are entered in any order, and saved like this, so that the order alone is never a change.
 pub fn Course.with_booths_in_order(self) -> Course {
   claim is_permutation(result.booths, @booths) and result.booths.is_sorted()

@@ -25,6 +25,12 @@ pub data Parade {
 pub fn Parade.length(self) -> Centimeters { @lineup.sum(entry => entry.section.length()) }
 pub fn Parade.index_of(self, id: Str) -> Size? { @lineup.find_where(entry => entry.id == id) }
 
+// How long the sections perform at each booth.
+pub fn Parade.performing_seconds(self) -> Int { @lineup.sum(entry => entry.section.performance) }
+
+// A saved parade always has, but one that's being typed may not.
+pub fn Parade.has_time_to_walk(self) -> Bool { @course.leaves_time_to_walk(@performing_seconds()) }
+
 pub fn Parade.drummers_index(self) -> Size? {
   @lineup.find_where(entry => entry.section.is_drummers())
 }

@@ -10,6 +10,10 @@ pub fn float(name: Str, length: FloatLength) -> Section {
   Section { name, formation: :float(length) }
 }
 
+pub fn performing(section: Section, performance: PerformanceSeconds) -> Section {
+  Section { ..section, performance }
+}
+
 test "a partly filled row is as long as a full one" {
   expect dancers("Baianas", 80, width: 8, spacing: 1.75).length() == 1_750
   expect dancers("Baianas", each(81, 88), width: 8, spacing: 1.75).length() == 1_925

@@ -20,7 +20,7 @@
 .times { grid-template-columns: repeat(3, 1fr); column-gap: 1rem }
 .list > li { align-items: center; column-gap: 0.75rem }
 .totals dt + dd { font-size: clamp(1.5rem, 2.6vw, 1.9rem) }
-.too-fast { max-width: none }
+.too-fast, .no-time { max-width: none }
 .hand-over { max-width: 32rem }
 .hand-over input { width: 100% }
 .half { max-width: 38rem }

@@ -10,6 +10,7 @@ import ./account
 import ./history
 import ./overview
 import ./state { Plan, State }
+import ./walking_time
 
 // The director's screens await this, so that anyone else is turned away from them.
 export query get_parade(staff: Staff, db: State) -> Parade {
@@ -59,8 +60,15 @@ fn describe_stop(planned: Parade) -> Text {
 }
 
 // allow(mass-assignment): the director enters all of a Course.
-export mutation set_course(_: Staff, edit db: State, edit tx: Tx, course: Edit<Course>) -> Course {
-  claim succeeds == (course.over(old db.plan.course) returns _)
+export mutation set_course(
+  staff: Staff,
+  edit db: State,
+  edit tx: Tx,
+  course: Edit<Course>,
+) -> Course {
+  claim succeeds
+    == (course.over(old db.plan.course) returns typed
+      and typed.leaves_time_to_walk(old db.performing_seconds()))
   claim if succeeds {
     result == course.over(old db.plan.course).with_booths_in_order()
       and db.plan == Plan { ..old db.plan, course: result }
@@ -73,6 +81,7 @@ export mutation set_course(_: Staff, edit db: State, edit tx: Tx, course: Edit<C
     history.record_and_reopen(edit db, edit tx, words)
   }
 
+  walking_time.check_enough_is_left(db, access.director(staff))
   edited
 }
 

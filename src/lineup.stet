@@ -9,11 +9,12 @@ import ./history
 import ./names { shown_section }
 import ./roles { Role }
 import ./state { State }
+import ./walking_time
 
 // Whoever adds a section leads it.
 // allow(mass-assignment): a Section has only what its leader enters.
 export mutation add(user: User, edit db: State, edit tx: Tx, section: Section) -> Text {
-  claim succeeds == (user.role >= Role.leader.rank())
+  claim succeeds == (user.role >= Role.leader.rank() and has_time_for(old db, section.performance))
   claim if succeeds {
     old db.section(result) is none
       and db.section(result) == section
@@ -24,6 +25,7 @@ export mutation add(user: User, edit db: State, edit tx: Tx, section: Section) -
   insider = access.insider(user)
   id = tx.new_id()
   db.sections.insert(id, Private(insider.id, section))
+  walking_time.check_enough_is_left(db, insider)
   history.record_and_reopen(edit db, edit tx, describe_new(section))
   id
 }
@@ -39,7 +41,8 @@ export mutation change(
   claim succeeds
     == (is_theirs_to_change(old db, user, id)
       and old db.section(id) is some(was)
-      and section.over(shown_section(was)) returns _)
+      and section.over(shown_section(was)) returns typed
+      and has_time_for(old db, typed.performance - was.performance))
   claim if succeeds and old db.section(id) is some(was) {
     db.section(id) == section.over(shown_section(was))
       and db.sections.row(id)?.owner == old db.sections.row(id)?.owner
@@ -51,6 +54,7 @@ export mutation change(
   saved = shown_section(insider.read(stored))
   typed = section.over(saved)
   db.sections.put(id, Private(stored.owner, typed))
+  walking_time.check_enough_is_left(db, insider)
   edited = shown_section(typed)
   if not edited.marches_like(saved) {
     history.record_and_reopen(edit db, edit tx, describe_change(saved, edited))
@@ -80,6 +84,12 @@ export mutation remove(user: User, edit db: State, edit tx: Tx, id: Text, seen: 
 spec fn is_theirs_to_change(db: State, user: User, id: Text) -> Bool {
   user.role >= Role.director.rank()
     or (user.role >= Role.leader.rank() and db.sections.row(id)?.owner == user.id)
+}
+
+// Whether there's still time to walk with this much more performing at each booth.
+spec fn has_time_for(db: State, more_seconds: Int) -> Bool {
+  db.plan.course.booths.size * (db.performing_seconds() + more_seconds) + 60
+    <= db.plan.course.seconds()
 }
 
 fn describe_new(section: Section) -> Text {

@@ -3,8 +3,10 @@ import calls
 import server/backend { Staff, Tx }
 import server/private_rows { Private }
 import ../share/sections { Color, FloatLength, Headcount, Name, RowWidth, Rows, Section, Spacing }
+import ./access
 import ./history
 import ./state { State }
+import ./walking_time
 
 export mutation load(staff: Staff, edit db: State, edit tx: Tx) {
   if db.sections.size() > 0 {
@@ -17,6 +19,7 @@ export mutation load(staff: Staff, edit db: State, edit tx: Tx) {
     if section.name == rejoin_behind { db.plan.rejoin = :behind(id) }
   }
 
+  walking_time.check_enough_is_left(db, access.director(staff))
   history.record_and_reopen(edit db, edit tx, "loaded the sample parade")
 }
 

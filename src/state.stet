@@ -178,6 +178,11 @@ pub State is saved_state.Stored {
       after.can_rejoin(),
       message: "The drummers have to start ahead of the section that they rejoin behind. The director can choose another place for them to rejoin first.",
     )
+    checks.guard_rule(
+      "the halts leave time to walk",
+      after.plan.course.leaves_time_to_walk(after.total_performances()),
+      message: "The halts have to leave at least 60 seconds for walking.",
+    )
   }
 }
 
@@ -196,6 +201,12 @@ pub spec fn State.passes_checks(self) -> Bool {
     and @drummers().size <= 1
     and @can_rejoin() returns _
     and @can_rejoin()
+    and @plan.course.leaves_time_to_walk(@performing_seconds())
+}
+
+// How long the sections perform at each booth.
+pub spec fn State.performing_seconds(self) -> Int {
+  @sections.sum(row => contents(row).performance)
 }
 
 pub spec fn State.are_drummers(self, id: Text) -> Bool {
@@ -216,6 +227,12 @@ fn State.drummers(self) -> List<Text> {
   claim every id: Text { result.has(id) == @are_drummers(id) }
 
   @sections.all().to_list().filter(((_, row)) => contents(row).is_drummers()).map(((id, _)) => id)
+}
+
+fn State.total_performances(self) -> Int {
+  claim result == @performing_seconds()
+
+  @sections.all().values().sum(row => contents(row).performance)
 }
 
 fn State.can_rejoin(self) -> Bool {

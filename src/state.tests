@@ -1,6 +1,6 @@
 // These tests break each rule on purpose. The mutations never do, so nothing else would notice if a
 // rule were weakened or removed.
-import ../share/sections { dancers, drummers, float }
+import ../share/sections { dancers, drummers, float, performing }
 
 // Ana leads the Baianas, who are 20 m long, and Dora has approved that.
 fn sample_state() -> State {
@@ -71,16 +71,25 @@ test "there's at most one section of drummers" {
   expect not is_allowed("dora", :director, db => add_drummers(edit db, ["one", "two"]))
 }
 
+test "the halts leave at least 60 seconds for walking" {
+  seconds = each(270, 271)
+  is_saved = is_allowed("dora", :director, db => {
+    db.plan.course = Course { limit_minutes: 12, spare_minutes: 2, booths: [350, 400] }
+    db.sections.put("eagle", Private("dora", performing(float("Eagle", 100), seconds)))
+  })
+
+  expect is_saved == (seconds == 270)
+}
+
 test "an approval can't outlast a change to a length, a kind, a performance or the plan" {
   (same, longer) = (dancers("Stars", 100), dancers("Baianas", 101))
   expect passes_rules("ana", :leader, db => db.sections.put("baianas", Private("ana", same)))
-  performing = Section { ..dancers("Baianas", 95), performance: 1 }
   for section in [
     longer,
     dancers("Baianas", 90),
     drummers("Baianas", 95),
     float("Baianas", 20),
-    performing,
+    performing(dancers("Baianas", 95), 1),
   ] {
     expect not passes_rules(
       "ana",

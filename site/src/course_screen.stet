@@ -7,7 +7,7 @@ import ../../share/parade { Parade }
 import ../../src/directing
 import ./layout { Field }
 import ./shell { Shell }
-import ./totals { Totals }
+import ./totals { NoTimeToWalk, Totals }
 
 view CourseScreen() at "/avenue" in Shell {
   live parade = await Server.directing.get_parade()
@@ -82,8 +82,14 @@ view CourseScreen() at "/avenue" in Shell {
     <button class="primary">"Save"</button>
   </form>
   if @draft.value() is some(course) and not @parade.lineup.is_empty() {
+    typed = Parade { ..@parade, course }
     <section class="stack">
-      <h2>"What that asks of the school"</h2><Totals parade={Parade { ..@parade, course }}/>
+      <h2>"What that asks of the school"</h2>
+      if typed.has_time_to_walk() {
+        <Totals parade={typed}/>
+      } else {
+        <NoTimeToWalk parade={typed}/>
+      }
     </section>
   }
 }

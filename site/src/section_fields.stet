@@ -5,6 +5,7 @@ import ../../share/sections { Color, Rows, Section }
 import ../../share/wording { meters, pace }
 import ./formation_drawing { FormationDrawing }
 import ./layout { Field }
+import ./totals { NoTimeToWalk }
 
 // `id` is "" for a new section, and the children are the form's buttons.
 pub view SectionFields(edit draft: Draft<Section>, parade: Parade, id: Str, children: view()) {
@@ -79,7 +80,9 @@ view Effect(saved: Parade, id: Str, section: Section) {
     saved.lineup.any(entry => entry.id == id and entry.section.marches_like(section))
   clears_approval = saved.approved is not none and not marches_as_before
 
-  if growth != 0 or clears_approval {
+  if not changed.has_time_to_walk() {
+    <NoTimeToWalk parade={changed}/>
+  } else if growth != 0 or clears_approval {
     <p class="advice effect" role="status">
       if growth != 0 {
         direction = if growth > 0 { "longer" } else { "shorter" }

@@ -41,6 +41,11 @@ pub view Totals(parade: Parade) {
   for warning in pace_warnings(@procession) { <p class="alert warning too-fast">{warning}</p> }
 }
 
+// A form shows this in place of its figures.
+pub view NoTimeToWalk(parade: Parade) {
+  <p class="alert danger no-time" role="status">{wording.no_time_to_walk(parade)}</p>
+}
+
 fn pace_warnings(procession: Procession) -> List<Text> {
   var warnings = List<Text>()
   comfortable = procession.course.comfortable_pace * 100

@@ -1,0 +1,15 @@
+// Keeps the halts from using up the planned time.
+import calls
+import ../share/wording
+import ./access { Insider }
+import ./overview
+import ./state { State }
+
+// A mutation calls this once it has made its edits, and a refusal undoes them. `State.invariants`
+// would refuse them too, but its messages can't have figures in them.
+pub fn check_enough_is_left(db: State, insider: Insider) {
+  claim succeeds == db.plan.course.leaves_time_to_walk(db.performing_seconds())
+
+  parade = overview.parade_for(db, insider)
+  if not parade.has_time_to_walk() { fail calls.invalid(wording.no_time_to_walk(parade)) }
+}
