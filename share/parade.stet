@@ -48,9 +48,10 @@ pub fn Parade.stop(self) -> Stop? {
 }
 
 pub fn Parade.procession(self) -> Procession {
-  require @lineup.size <= max_sections
+  require @lineup.size <= max_sections and @has_time_to_walk()
   claim never panics
   claim result.lengths == @lineup.map(entry => entry.section.length())
+  claim result.performances == @lineup.map(entry => entry.section.performance)
   claim result.course == @course
 
   // It has the stop that the director chose, and no other.
@@ -64,6 +65,7 @@ pub fn Parade.procession(self) -> Procession {
   Procession {
     course: @course,
     lengths: @lineup.map(entry => entry.section.length()),
+    performances: @lineup.map(entry => entry.section.performance),
     stop: @stop(),
   }
 }

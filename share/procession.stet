@@ -2,21 +2,29 @@
 //
 // The clock starts with the head of the parade on the start line, and the school keeps the one pace
 // that takes its tail over the finish line as the planned time ends. *Progress* is how far that
-// pace has carried it so far.
+// pace has carried it so far. It doesn't grow during a *halt*, in which the whole school stands
+// still while a section performs at a booth. So halts change the times, and never the places.
 //
 // At the bay, the drummers step aside and stand still. The sections that pass them walk faster
 // until they've closed the gap that the drummers left. That opens a gap of the same length behind
 // them, which the drummers step into, so the parade ends as long as it began.
 part procession_claims
 
-import ./course { Course }
-import ./sections { Centimeters, Length, max_length, max_sections }
+import ./course { BoothMeters, Course }
+import ./sections { Centimeters, Length, PerformanceSeconds, max_length, max_sections }
 
 // The drummers wait in the bay until the section `behind` has gone by, and rejoin behind it.
 pub data Stop { drummers: Size, behind: Size } where drummers < behind
 
-pub data Procession { course: Course, lengths: List<Length>, stop: Stop? }
-  where lengths.size <= max_sections and (stop is not some(chosen) or chosen.behind < lengths.size)
+pub data Procession {
+  course: Course,
+  lengths: List<Length>,
+  performances: List<PerformanceSeconds>,
+  stop: Stop?,
+}
+  where performances.size == lengths.size <= max_sections
+    and (stop is not some(chosen) or chosen.behind < lengths.size)
+    and course.leaves_time_to_walk(performances.sum())
 
 pub fn Procession.length(self) -> Centimeters {
   claim never panics
@@ -31,6 +39,22 @@ pub fn Procession.distance(self) -> Centimeters {
   claim result == @course.avenue_meters * 100 + @lengths.sum()
 
   @course.finish_line() + @length()
+}
+
+pub fn Procession.standing_seconds(self) -> Int {
+  claim never panics
+
+  @course.standing_seconds(@performances.sum())
+}
+
+pub fn Procession.walking_seconds(self) -> Int {
+  claim never panics
+  claim result
+    == (@course.limit_minutes - @course.spare_minutes) * 60
+      - @course.booths.size * @performances.sum()
+  claim 60 <= result <= @course.seconds()
+
+  @course.seconds() - @standing_seconds()
 }
 
 // ## Places
@@ -114,6 +138,62 @@ fn Procession.gap_closed(self, stop: Stop, since_stop: Centimeters) -> Centimete
   if since_stop >= stretch { gap } else { gap * since_stop / stretch }
 }
 
+// The progress at which a section's front first gets this far past the start line.
+fn Procession.progress_to(self, index: Size, place: Centimeters) -> Centimeters {
+  require index < @lengths.size and 0 <= place < @course.finish_line()
+  claim never panics
+
+  steady = @start_offset(index) + place
+  stop = @stop else return steady
+  arrival = @bay_arrival(stop)
+  if steady <= arrival { return steady }
+  if index == stop.drummers { return steady + @passing_length(stop) }
+  if not stop.is_passed_by(index) { return steady }
+
+  // They begin to close the gap before they get there, and may have closed it by then.
+  (gap, stretch) = (@lengths[stop.drummers], @closing_stretch(stop))
+  hurried = ((steady - arrival) * stretch).ceil_div(stretch + gap)
+  max(arrival + hurried, steady - gap)
+}
+
+// ## Halts
+
+// A performance at one booth, and the progress at which it falls due.
+data Turn { section: Size, booth: BoothMeters, progress: Centimeters, seconds: PerformanceSeconds }
+
+// These aren't in order of time.
+fn Procession.turns(self) -> List<Turn> {
+  claim never panics
+
+  var turns = List<Turn>()
+  for section, seconds in @performances {
+    if seconds == 0 { continue }
+    for booth in @course.booths {
+      turns.push(Turn { section, booth, progress: @progress_to(section, booth * 100), seconds })
+    }
+  }
+
+  turns
+}
+
+// The school stands at `progress` from the second `begins`, and walks on at `ends`.
+pub data Halt { section: Size, booth: BoothMeters, progress: Centimeters, begins: Int, ends: Int }
+
+// In order of time. Sections that reach booths together take turns, in starting order.
+pub fn Procession.halts(self) -> List<Halt> {
+  claim never panics
+
+  var halts = List<Halt>(), stood = 0
+  for turn in @turns().sorted_by(turn => (turn.progress, turn.section, turn.booth)) {
+    Turn { section, booth, progress, seconds } = turn
+    begins = @seconds_walked(progress) + stood
+    halts.push(Halt { section, booth, progress, begins, ends: begins + seconds })
+    stood += seconds
+  }
+
+  halts
+}
+
 // ## Times
 // These are in seconds from the start.
 
@@ -121,19 +201,32 @@ pub fn Procession.progress_at(self, second: Int) -> Centimeters {
   require 0 <= second <= @course.limit_minutes * 60
   claim never panics
 
-  // It grows evenly, and is the whole distance as the planned time ends.
-  spec planned = (@course.limit_minutes - @course.spare_minutes) * 60
-  claim result * planned <= second * @distance() < (result + 1) * planned
+  var stood = 0
+  for halt in @halts() {
+    if second < halt.begins { break }
+    if second < halt.ends { return halt.progress }
+    stood += halt.ends - halt.begins
+  }
 
-  second * @distance() / @course.seconds()
+  (second - stood) * @distance() / @walking_seconds()
 }
 
-// The first second by which the school has made this much progress.
+// How long the school has to walk to make this much progress.
+fn Procession.seconds_walked(self, progress: Centimeters) -> Int {
+  require 0 <= progress <= @distance()
+  claim never panics
+
+  (progress * @walking_seconds()).ceil_div(@distance())
+}
+
+// The first second by which the school has made this much progress. A halt that begins just then
+// doesn't delay it.
 fn Procession.second_at(self, progress: Centimeters) -> Int {
   require 0 <= progress <= @distance()
   claim never panics
 
-  (progress * @course.seconds()).ceil_div(@distance())
+  @seconds_walked(progress)
+    + @turns().sum(turn => if turn.progress < progress { turn.seconds } else { 0 })
 }
 
 // When a section's first row reaches the start line.
@@ -141,15 +234,15 @@ pub fn Procession.entry_second(self, index: Size) -> Int {
   require index < @lengths.size
   claim never panics
 
-  offset = @start_offset(index)
-  if @stop is some(stop) and stop.is_passed_by(index) and offset > @bay_arrival(stop) {
-    // They begin to close the gap before they enter, and may have closed it by then.
-    (gap, stretch) = (@lengths[stop.drummers], @closing_stretch(stop))
-    hurried = ((offset - @bay_arrival(stop)) * stretch).ceil_div(stretch + gap)
-    return @second_at(max(@bay_arrival(stop) + hurried, offset - gap))
-  }
+  @second_at(@progress_to(index, 0))
+}
 
-  @second_at(offset)
+// When it first reaches a booth.
+pub fn Procession.booth_second(self, index: Size, booth: BoothMeters) -> Int {
+  require index < @lengths.size and booth < @course.avenue_meters
+  claim never panics
+
+  @second_at(@progress_to(index, booth * 100))
 }
 
 // When a section's last row is over the finish line.
@@ -162,20 +255,23 @@ pub fn Procession.finish_second(self, index: Size) -> Int {
 
 // ## Paces
 
-// In centimeters a minute. It's rounded up, so a school that keeps it is never late.
+// In centimeters a minute of walking. It's rounded up, so a school that keeps it is never late.
 pub type Pace = Int
 
 pub fn Procession.pace(self) -> Pace {
   claim never panics
 
-  // It's the slowest pace that covers the avenue and each section, once, in the planned time.
-  spec minutes = @course.limit_minutes - @course.spare_minutes
-  claim (result - 1) * minutes < @course.avenue_meters * 100 + @lengths.sum() <= result * minutes
+  // It's the slowest pace that covers the avenue and each section, once, in the walking time.
+  spec seconds = @walking_seconds()
+  claim (result - 1) * seconds
+    < (@course.avenue_meters * 100 + @lengths.sum()) * 60
+    <= result * seconds
 
-  (@distance() * 60).ceil_div(@course.seconds())
+  (@distance() * 60).ceil_div(@walking_seconds())
 }
 
-// From `steps_in` until `gap_closed`, the sections that pass the drummers walk at `closing_pace`.
+// From `steps_in` until `gap_closed`, the sections that pass the drummers walk at `closing_pace`,
+// apart from any halts.
 pub data StopTimes { steps_in: Int, gap_closed: Int, rejoins: Int, closing_pace: Pace }
 
 pub fn Procession.stop_times(self) -> StopTimes? {
@@ -188,7 +284,7 @@ pub fn Procession.stop_times(self) -> StopTimes? {
     steps_in: @second_at(arrival),
     gap_closed: @second_at(arrival + stretch),
     rejoins: @second_at(arrival + @passing_length(stop)),
-    closing_pace: (@distance() * 60 * walked).ceil_div(@course.seconds() * stretch),
+    closing_pace: (@distance() * 60 * walked).ceil_div(@walking_seconds() * stretch),
   }
 }
 

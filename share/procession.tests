@@ -4,6 +4,7 @@ fn rejoining(behind: Size?) -> Procession {
   Procession {
     course: Course { limit_minutes: 52, spare_minutes: 2 },
     lengths: [2_000, 4_000, 10_000, 6_000, 8_000],
+    performances: [0, 0, 0, 0, 0],
     stop: behind.map(index => Stop { drummers: 1, behind: index }),
   }
 }
@@ -44,6 +45,7 @@ test "the largest parade doesn't overflow" {
       limit_minutes: each(5, 240),
     },
     lengths: List.filled(100, 4_000_000),
+    performances: List.filled(100, 0),
     stop: Stop { drummers: 0, behind: 99 },
   }
 
@@ -74,7 +76,9 @@ test "every time agrees with where the sections are at that second" (
   lengths.truncate(max_sections)
   (a, b) = (Int(first) % lengths.size, Int(second) % lengths.size)
   stop = if a == b { none } else { some(Stop { drummers: min(a, b), behind: max(a, b) }) }
-  check_times(Procession { course: Course { bay_meters, limit_minutes: 13 }, lengths, stop })
+  (course, performances) =
+    (Course { bay_meters, limit_minutes: 13 }, lengths.map(_ => PerformanceSeconds(0)))
+  check_times(Procession { course, lengths, performances, stop })
 }
 
 fn check_times(procession: Procession) {
@@ -98,4 +102,122 @@ fn first_second(procession: Procession, has_happened: fn(Centimeters) -> Bool) -
   var second = 0
   while not has_happened(procession.progress_at(second)) { second += 1 }
   second
+}
+
+// ## Halts
+
+fn performing(
+  performances: List<PerformanceSeconds>,
+  booths: List<BoothMeters>,
+  behind: Size?,
+) -> Procession {
+  Procession { ..rejoining(behind), course: Course { limit_minutes: 53, booths }, performances }
+}
+
+// Each is a section, a booth, and the seconds at which it begins and ends.
+fn listed(halts: [Halt]) -> List<(Int, Int, Int, Int)> {
+  halts.map(halt => (Int(halt.section), Int(halt.booth), halt.begins, halt.ends))
+}
+
+test "drummers whose bay is at a booth perform there once, as they step in" {
+  procession = performing([0, 60, 30, 0, 0], [600, 500], 3)
+  expect procession.pace() == 2_000
+  expect listed(procession.halts()) == [
+    (1, 500, 1_560, 1_620), (2, 500, 1_716, 1_746), (2, 600, 1_986, 2_016), (1, 600, 2_460, 2_520),
+  ]
+  expect procession.stop_times()
+    == StopTimes { steps_in: 26 * 60, gap_closed: 36 * 60, rejoins: 36 * 60, closing_pace: 2_500 }
+  expect finish_minutes(procession) == [38.0, 49.0, 44.0, 47.0, 53.0]
+}
+
+test "sections that reach booths together take turns, and whatever else happens then is timed then" {
+  procession = performing([60, 30, 0, 0, 0], [200, 220], none)
+  expect listed(procession.halts())
+    == [(0, 200, 600, 660), (0, 220, 720, 780), (1, 200, 780, 810), (1, 220, 870, 900)]
+  expect procession.booth_second(1, 200) == 12 * 60 and procession.entry_second(4) == 12 * 60
+}
+
+test "the largest parade doesn't overflow with 600 halts" {
+  procession = Procession {
+    course: Course {
+      avenue_meters: 5_000,
+      bay_meters: each(1, 4_999),
+      limit_minutes: 231,
+      booths: [4_999, 1, 2, 2_500, 2_501, 4_998],
+    },
+    lengths: List.filled(100, 4_000_000),
+    performances: List.filled(100, 23),
+    stop: Stop { drummers: 0, behind: 99 },
+  }
+
+  halts = procession.halts()
+  expect halts.size == 600 and procession.walking_seconds() == 60
+  expect procession.finish_second(0) == 231 * 60
+  expect procession.progress_at(231 * 60) == procession.distance()
+  for halt in halts {
+    expect procession.progress_at(halt.ends - 1) == halt.progress
+  }
+}
+
+// Whole tens of meters, so that sections often reach booths, the bay and the lines together.
+type Tens = Int where 1 <= it <= 9
+type Seconds = Int where 0 <= it <= 20
+type Marching = List<(Tens, Seconds)> where 2 <= it.size <= 6
+type Places = List<Tens> where it.size <= 6
+
+test "the halts and the times agree with a school that's walked a centimeter at a time" (
+  marching: Marching,
+  places: Places,
+  bay: Tens,
+  first: u8,
+  second: u8,
+  is_ragged: Bool,
+) {
+  set_time_limit(2m)
+  (a, b) = (Int(first) % marching.size, Int(second) % marching.size)
+  var booths = List<BoothMeters>()
+  for tens in places {
+    if not booths.has(tens * 10) { booths.push(tens * 10) }
+  }
+
+  procession = Procession {
+    course: Course { avenue_meters: 100, bay_meters: bay * 10, limit_minutes: 13, booths },
+    lengths: marching.map(((tens, _)) => Length(tens * if is_ragged { 137 } else { 1_000 })),
+    performances: marching.map(((_, seconds)) => PerformanceSeconds(seconds)),
+    stop: if a == b { none } else { some(Stop { drummers: min(a, b), behind: max(a, b) }) },
+  }
+
+  check_by_walking(procession)
+  check_times(procession)
+  for halt in procession.halts() {
+    for during in halt.begins..halt.ends { expect procession.progress_at(during) == halt.progress }
+  }
+}
+
+// This follows the ticket's words, and takes only the places from the procession.
+fn check_by_walking(procession: Procession) {
+  Procession { course, lengths, performances, .. } = procession
+  distance = course.avenue_meters * 100 + lengths.sum()
+  walking = course.limit_minutes * 60 - performances.sum() * course.booths.size
+  var halts = List<(Int, Int, Int, Int)>(), stood = 0
+  var booths_ahead = lengths.map(_ => course.booths.sorted())
+  for progress in 0..=distance {
+    walked = (progress * walking).ceil_div(distance)
+    now = walked + stood
+    for index, seconds in performances {
+      while booths_ahead[index].first() is some(next)
+          and procession.front(index, progress) >= next * 100 {
+        booth = booths_ahead[index].remove(0)
+        expect procession.booth_second(index, booth) == now
+        if seconds > 0 {
+          halts.push((index, booth, walked + stood, walked + stood + seconds))
+        }
+
+        stood += seconds
+      }
+    }
+  }
+
+  expect walking + stood == course.limit_minutes * 60
+  expect listed(procession.halts()) == halts
 }

@@ -5,6 +5,7 @@ import server/scenarios { TestClient }
 import ../share/course { Course }
 import ./approval { approve_as, is_approved, latest_change }
 import ./directing { School, change_course, small_school }
+import ./lineup { set_performance }
 import ./main { play }
 import ./overview
 
@@ -23,6 +24,7 @@ test "the director tries a shorter avenue and less time, and then saves them" {
     tab.type("Time to spare (min)", "5")
     expected: List<Text> = [
       "300 m", "919 people in 5 sections", "30.0 m/min", "900 m to walk in 30 min",
+      "0 min", "There are no booths", "30 min", "Of the 30 min planned",
       "23:55–00:03", "Rejoin behind Veterans", "00:15", "Time runs out at 00:20",
     ]
 
@@ -86,6 +88,26 @@ test "booths are entered in any order, and only a real change clears the approva
     expect saved_booths(ana) == [1, 601, 699]
     change_course(director, Course {})
     expect latest_change(ana) == "changed the avenue or the clock, and took out the judges' booths"
+  })
+}
+
+test "the figures follow the booths as they're typed" {
+  play(() => {
+    School { director, opening, .. } = small_school()
+    set_performance(director, opening, 300)
+    tab = director.open_tab("/avenue")
+    add_booths(tab, ["600"])
+    expect tab.texts(css(".totals dd"))[2..7]
+      == ["22.3 m/min", "1,000 m to walk in 45 min", "5 min", "Judges at 600 m", "45 min"]
+    add_booths(tab, ["200"])
+    expect tab.texts(css(".totals dd"))[2..7] == [
+      "25.0 m/min",
+      "1,000 m to walk in 40 min",
+      "10 min",
+      "Judges at 200 m and 600 m",
+      "40 min",
+    ]
+    expect saved_booths(director).is_empty()
   })
 }
 

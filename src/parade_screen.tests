@@ -22,6 +22,7 @@ test "the totals and the timetable count the drummers once, where they rejoin" {
     tab = ana.open_tab("/")
     expect tab.texts(css(".totals dd")) == [
       "300 m", "919 people in 5 sections", "20.0 m/min", "1,000 m to walk in 50 min",
+      "0 min", "There are no booths", "50 min", "Of the 50 min planned",
       "22:26–22:34", "Rejoin behind Eagle", "22:50", "Time runs out at 22:52",
     ]
     expect shown(tab, "td a") == "Opening | Bateria | Baianas | Eagle | Veterans"

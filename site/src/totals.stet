@@ -1,7 +1,7 @@
 // The figures for the whole school.
 import ../../share/parade { Parade }
 import ../../share/procession { Procession }
-import ../../share/wording { clock, meters, pace }
+import ../../share/wording { clock, elapsed, meters, pace }
 
 pub view Totals(parade: Parade) {
   live procession = parade.procession()
@@ -20,7 +20,23 @@ pub view Totals(parade: Parade) {
     <div>
       <dt>"Pace needed"</dt>
       <dd>{pace(@procession.pace())}</dd>
-      <dd>"{meters(@procession.distance())} to walk in {wording.elapsed(course.seconds())}"</dd>
+      <dd>
+        "{meters(@procession.distance())} to walk in {elapsed(@procession.walking_seconds())}"
+      </dd>
+    </div>
+    <div>
+      <dt>"Standing time"</dt>
+      <dd>{elapsed(@procession.standing_seconds())}</dd>
+      if course.booths.is_empty() {
+        <dd>"There are no booths"</dd>
+      } else {
+        <dd>"Judges at {wording.booth_places(course)}"</dd>
+      }
+    </div>
+    <div>
+      <dt>"Walking time"</dt>
+      <dd>{elapsed(@procession.walking_seconds())}</dd>
+      <dd>"Of the {elapsed(course.seconds())} planned"</dd>
     </div>
     <div>
       <dt>"Drummers in the bay"</dt>
@@ -49,7 +65,7 @@ pub view NoTimeToWalk(parade: Parade) {
 fn pace_warnings(procession: Procession) -> List<Text> {
   var warnings = List<Text>()
   comfortable = procession.course.comfortable_pace * 100
-  excess = procession.distance() - comfortable * procession.course.seconds() / 60
+  excess = procession.distance() - comfortable * procession.walking_seconds() / 60
   if excess > 0 {
     warnings.push(
       "At a comfortable {pace(comfortable)}, the last row would still be {meters(excess)} from the finish when the planned time ends."
