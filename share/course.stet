@@ -40,6 +40,11 @@ pub Course is Json
 pub fn Course.finish_line(self) -> Centimeters { @avenue_meters * 100 }
 pub fn Course.bay(self) -> Centimeters { @bay_meters * 100 }
 
+// Booths are numbered from the start line.
+pub fn Course.booth_number(self, booth: BoothMeters) -> Int {
+  @booths.count(other => other <= booth)
+}
+
 // How long the school plans to take.
 pub fn Course.seconds(self) -> Int { (@limit_minutes - @spare_minutes) * 60 }
 

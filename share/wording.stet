@@ -1,8 +1,8 @@
 // How figures are written for people.
 import time { TimeOfDay }
-import ./course { Course, min_walking_seconds }
+import ./course { BoothMeters, Course, min_walking_seconds }
 import ./parade { Parade }
-import ./procession { Pace, Procession, max_pace }
+import ./procession { Halt, Pace, Procession, max_pace }
 import ./sections { Centimeters, Formation }
 
 // Leaves out the zeros at the end of a fraction, and never rounds.
@@ -74,6 +74,10 @@ pub fn exact_clock(start: TimeOfDay, second: Int) -> Text {
   if past == 0 { minute } else { "{minute}:{past.zero_pad(2)}" }
 }
 
+pub fn from_and_to(start: TimeOfDay, halt: Halt) -> Text {
+  "{exact_clock(start, halt.begins)} to {exact_clock(start, halt.ends)}"
+}
+
 // What the avenue's stopwatch shows.
 pub fn elapsed(second: Int) -> Text {
   if second % 60 == 0 { "{second / 60} min" } else { "{second / 60} min {second % 60} s" }
@@ -88,6 +92,11 @@ pub fn makeup(formation: Formation) -> Text {
   }
 
   "{people} in {rows.count().with_noun("row", "rows")} of {rows.width}"
+}
+
+// This follows the word "booth", as in "booth 1 (200 m)".
+pub fn which_booth(course: Course, booth: BoothMeters) -> Text {
+  "{course.booth_number(booth)} ({meters(booth * 100)})"
 }
 
 // Such as "200 m, 450 m and 600 m".

@@ -19,6 +19,7 @@
 .section-label { display: flex; align-items: center; gap: 0.75rem; min-width: 0; text-align: start }
 .times { grid-template-columns: repeat(3, 1fr); column-gap: 1rem }
 .list > li { align-items: center; column-gap: 0.75rem }
+@media (min-width: 40rem) { .totals { grid-template-columns: repeat(3, 1fr) } }
 .totals dt + dd { font-size: clamp(1.5rem, 2.6vw, 1.9rem) }
 .too-fast, .no-time { max-width: none }
 .hand-over { max-width: 32rem }

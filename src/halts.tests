@@ -1,6 +1,6 @@
 // What the screens say about halts, compared with answers that were worked out by hand.
 import test_tabs { BrowserTab, css }
-import server/scenarios
+import server/scenarios { wait }
 import ../share/course { Course }
 import ../share/sections { float }
 import ./account { signed_in }
@@ -8,6 +8,9 @@ import ./approval { refusal_to_approve }
 import ./directing { School, change_course, small_school }
 import ./lineup { set_performance }
 import ./main { play }
+import ./player { drawn, places }
+import ./sample
+import ./overview
 
 with scenarios, test_tabs
 
@@ -55,5 +58,156 @@ test "the limit for an approval goes by the walking time" {
     change_course(director, Course { limit_minutes: 10, booths: [350, 400] })
     set_performance(director, id, 270)
     expect director.open_tab("/").is_visible("800.0 m/min")
+  })
+}
+
+fn listed(tab: BrowserTab) -> List<Text> {
+  (times, names) = (tab.texts(css(".halts strong")), tab.texts(css(".halts strong + span")))
+  List.filled_by(times.size, row => "{times[row]}: {names[row]}")
+}
+
+test "the halts are listed on the screen and on paper" {
+  play(() => {
+    tab = school_with_opening().ana.open_tab("/")
+    expect listed(tab) == [
+      "22:10 to 22:11:30: Opening at booth 1 (200 m)",
+      "22:31:30 to 22:33: Opening at booth 2 (600 m)",
+    ]
+    tab.set_printing(true)
+    expect tab.is_visible("22:31:30 to 22:33") and tab.is_visible("Opening at booth 2 (600 m)")
+  })
+}
+
+test "the drawing marks the booths, and nobody in it moves during a halt" {
+  play(() => {
+    tab = school_with_opening().ana.open_tab("/")
+    expect shown(tab, ".booth-number") == "B1 | B2"
+    x = tab.attribute(css(".booth-number", text: "B2"), "x")?.to_float() else never
+    expect ((x - 100.0) * 0.7).to_fixed(0) == "600"
+    for minute in ["10", "11"] {
+      tab.type("Minute", minute)
+      expect drawn(tab) == "180..200, 140..180, 40..140, -20..40, -100..-20"
+      expect shown(tab, ".performer")
+        == "Standing still until 22:11:30: Opening performs at booth 1 (200 m)."
+      expect tab.attribute(css(".booth.judging"), "data-tip") == "Booth 1 (200 m)"
+    }
+
+    tab.type("Minute", "12")
+    expect drawn(tab) == "190..210, 150..190, 50..150, -10..50, -90..-10"
+    expect shown(tab, ".performer") == "" and tab.count(css(".judging")) == 0
+  })
+}
+
+test "one press on a halt brings its beginning into view, on a phone too" {
+  play(() => {
+    tab = school_with_opening().ana.open_tab("/")
+    tab.resize(390, 700)
+    tab.reload()
+    tab.click(css(".halts li:nth-child(2) button"))
+    expect tab.has_text(css(".now"), "after 31 min 30 s")
+      and places(tab).starts_with("Front at 600 m")
+    expect shown(tab, ".performer")
+      == "Standing still until 22:33: Opening performs at booth 2 (600 m)."
+    for selector in [".booth.judging", ".performer"] {
+      box = tab.bounding_box(css(selector))
+      expect 0.0 <= box.x and box.x + box.width <= 390.0 and 0.0 <= box.y < 600.0
+    }
+  })
+}
+
+test "on a wide screen, pressing a halt leaves the whole avenue in view" {
+  play(() => {
+    tab = school_with_opening().ana.open_tab("/")
+    before = tab.bounding_box(css(".road")).x
+    tab.click(css(".halts li:first-child button"))
+    wait(1s)
+    expect tab.bounding_box(css(".road")).x == before
+  })
+}
+
+// The drummers perform in the bay, and the Baianas twice while they close the gap.
+pub fn school_with_stop() -> School {
+  school = small_school()
+  change_course(school.director, Course { limit_minutes: 53, booths: [500, 600] })
+  school.director.send(Server.directing.set_rejoin(:behind(school.eagle)))
+  set_performance(school.bia, school.bateria, 60)
+  set_performance(school.ana, school.baianas, 30)
+  school
+}
+
+test "those who are closing the drummers' gap halt too, and then carry on" {
+  play(() => {
+    tab = school_with_stop().ana.open_tab("/")
+    expect listed(tab) == [
+      "22:26 to 22:27: Bateria at booth 1 (500 m)",
+      "22:28:36 to 22:29:06: Baianas at booth 1 (500 m)",
+      "22:33:06 to 22:33:36: Baianas at booth 2 (600 m)",
+      "22:41 to 22:42: Bateria at booth 2 (600 m)",
+    ]
+    expect tab.is_visible("20.0 m/min") and tab.is_visible("22:26–22:36")
+    expect tab.has_text(css(".own"), "From 22:26 to 22:36, speed up to 25.0 m/min")
+    expect shown(tab, ".finishes + small") == "38 min | 49 min | 44 min | 47 min | 53 min"
+    tab.type("Minute", "29")
+    expect places(tab)
+      == "Front at 552 m, In the bay, Front at 500 m, Front at 400 m, Front at 332 m"
+  })
+}
+
+// The Opening reaches the second booth just as the drummers reach the first.
+pub fn school_with_tie() -> School {
+  school = small_school()
+  change_course(school.director, Course { limit_minutes: 53, booths: [200, 220] })
+  set_performance(school.director, school.opening, 60)
+  set_performance(school.bia, school.bateria, 30)
+  school
+}
+
+test "sections that reach booths together take turns" {
+  play(() => {
+    tab = school_with_tie().ana.open_tab("/")
+    expect listed(tab) == [
+      "22:10 to 22:11: Opening at booth 1 (200 m)",
+      "22:12 to 22:13: Opening at booth 2 (220 m)",
+      "22:13 to 22:13:30: Bateria at booth 1 (200 m)",
+      "22:14:30 to 22:15: Bateria at booth 2 (220 m)",
+    ]
+    expect tab.is_visible("after 12 min")
+    tab.type("Minute", "13")
+    expect shown(tab, ".performer")
+      == "Standing still until 22:13:30: Bateria performs at booth 1 (200 m)."
+  })
+}
+
+test "the sample halts only once there are booths, which outlast starting over" {
+  play(() => {
+    director = signed_in("director")
+    director.send(Server.sample.load())
+    tab = director.open_tab("/")
+    expect tab.is_visible("18.4 m/min") and tab.count(css(".halts, .booth, .performer")) == 0
+    expect tab.texts(css(".finishes + small")).first() == "39 min 48 s"
+
+    course = Course { booths: [150, 300, 450, 600] }
+    change_course(director, course)
+    tab.reload()
+    expect tab.texts(css(".totals dd"))[2..5]
+      == ["20.4 m/min", "1,467.8 m to walk in 72 min", "8 min"]
+    (halts, finishes) = (tab.texts(css(".halts strong")), tab.texts(css(".finishes + small")))
+    expect halts.size == 8
+      and halts[0] == "22:07:22 to 22:08:37"
+      and halts[7] == "22:38:10 to 22:38:55"
+    expect finishes.first() == "43 min 49 s" and finishes.last() == "80 min"
+    tab.click("Bateria")
+    expect tab.is_visible(
+      "Step into the bay at 22:44:39, and rejoin behind Filhos de Iemanjá at 23:03:35."
+    )
+    tab.back()
+    tab.click("Passistas")
+    expect tab.has_text(css(".advice"), "From 22:44:39 to 22:54:28, speed up to 25.0 m/min")
+
+    tab.visit("/order")
+    tab.click("Start over")
+    tab.click("Remove them all")
+    cleared = director.send(Server.overview.get())
+    expect cleared.lineup.is_empty() and cleared.course == course
   })
 }

@@ -9,7 +9,7 @@ import ./main { play }
 with scenarios, test_tabs
 
 // Gives each section's tail and front in meters. The 700 m of avenue run from x = 100 to x = 1100.
-fn drawn(tab: BrowserTab) -> Text {
+pub fn drawn(tab: BrowserTab) -> Text {
   List
     .filled_by(tab.count(css(".block")), index => {
       block: Text = ".block:nth-of-type({index + 1})"
@@ -24,7 +24,7 @@ fn drawn(tab: BrowserTab) -> Text {
     .join(", ")
 }
 
-fn places(tab: BrowserTab) -> Text { tab.texts(css(".key small")).join(", ") }
+pub fn places(tab: BrowserTab) -> Text { tab.texts(css(".key small")).join(", ") }
 
 test "the drawing follows the drummers into the bay and out again" {
   play(() => {

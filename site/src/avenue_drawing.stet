@@ -1,9 +1,9 @@
 // The avenue from above, with the parade crossing it from left to right.
-import ../../share/course { Course }
+import ../../share/course { BoothMeters, Course }
 import ../../share/parade { Entry, Parade }
 import ../../share/procession { Procession }
 import ../../share/sections { Centimeters }
-import ../../share/wording { meters }
+import ../../share/wording { meters, which_booth }
 
 // However long the avenue is, it runs between these two points of the drawing.
 const start_x = 100.0
@@ -18,10 +18,15 @@ fn width_of(course: Course, length: Centimeters) -> F64 {
 
 fn x_of(course: Course, place: Centimeters) -> F64 { start_x + width_of(course, place) }
 
+// How far across the drawing a place is, from 0 to 1.
+pub fn fraction_across(course: Course, place: Centimeters) -> F64 { x_of(course, place) / 1200.0 }
+
+// `judging` is the booth at which someone is performing.
 pub view AvenueDrawing(
   parade: Parade,
   procession: Procession,
   progress: Centimeters,
+  judging: BoothMeters?,
   marks_own: Bool,
 ) {
   <svg viewBox="0 0 1200 310" role="img" aria-label="The parade on the avenue">
@@ -38,6 +43,9 @@ pub view AvenueDrawing(
     <Ruler course={parade.course}/>
     if parade.drummers_index() is some(index) {
       <Bay course={parade.course} length={parade.lineup[index].section.length()}/>
+    }
+    for booth in parade.course.booths {
+      <Booth course={parade.course} booth={booth} is_judging={judging == booth}/>
     }
     for index, entry in parade.lineup {
       <Block
@@ -83,6 +91,25 @@ view Ruler(course: Course) {
 view Line(x: F64, label: Str) {
   <line class="gate-line" x1={x} x2={x} y1="30" y2="282"/>
   <text class="landmark" x={x} y="22">{label}</text>
+}
+
+// Neighbors are in different rows of the stand, so that two which are close can both be read.
+view Booth(course: Course, booth: BoothMeters, is_judging: Bool) {
+  (x, number) = (x_of(course, booth * 100), course.booth_number(booth))
+  y = if number % 2 == 1 { 60 } else { 36 }
+
+  <line class="booth-line" class.judging={is_judging} x1={x} x2={x} y1={y + 21} y2="178"/>
+  <rect
+    class="booth"
+    class.judging={is_judging}
+    x={x - 15.0}
+    y={y}
+    width="30"
+    height="21"
+    rx="4"
+    data-tip="Booth {which_booth(course, booth)}"
+  />
+  <text class="booth-number" x={x} y={y + 15}>"B{number}"</text>
 }
 
 // The bay is drawn just long enough for the drummers.

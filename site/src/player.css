@@ -1,5 +1,6 @@
-.player { overflow: hidden; border-radius: calc(var(--radius) * 1.5); background: var(--night); color: #fff; print-color-adjust: exact }
+.player { scroll-margin-block: 4.5rem; overflow: hidden; border-radius: calc(var(--radius) * 1.5); background: var(--night); color: #fff; print-color-adjust: exact }
 .top { padding: 1rem 10rem 0.5rem 1.25rem }
+.performer { max-width: none; min-height: 1lh; margin: 0; padding: 0 10rem 0 1.25rem; color: #fbc93d; font-weight: 600 }
 .stage { aspect-ratio: 1200 / 310 }
 
 /* These would otherwise cover the finish line. */
@@ -21,6 +22,7 @@
 
 @media (max-width: 40rem) {
   .top { flex-wrap: wrap-reverse; padding-inline-end: 1.25rem }
+  .performer { min-height: 3lh; padding-inline-end: 8.5rem }
   .now strong { display: block; line-height: 1.1 }
   .stage { aspect-ratio: 1200 / 744 }
   .key { grid-template: auto auto / none; grid-auto-flow: column; grid-auto-columns: 11rem; overflow-x: auto }

@@ -2,10 +2,11 @@
 import icons { Icon }
 import extra/zoomable { Zoomable }
 import ../../share/parade { Parade }
-import ../../share/procession { Procession }
+import ../../share/procession { Halt, Procession }
 import ../../share/sections { Centimeters }
-import ../../share/wording { clock, elapsed }
-import ./avenue_drawing { AvenueDrawing }
+import ../../share/wording { clock, elapsed, exact_clock, which_booth }
+import ./avenue_drawing { AvenueDrawing, fraction_across }
+import ./halt_list { HaltList }
 import ./section_parts { Swatch }
 
 // Playing shows two minutes of the parade each second.
@@ -14,6 +15,7 @@ const seconds_a_frame = 3
 
 pub view Player(parade: Parade, marks_own: Bool) {
   live procession = parade.procession()
+  live halts = @procession.halts()
   live end = parade.course.seconds()
 
   var chosen = first_minute(parade.procession()) * 60
@@ -21,6 +23,7 @@ pub view Player(parade: Parade, marks_own: Bool) {
   var zoom = first_zoom()
   live second = min(@chosen, @end)
   live progress = @procession.progress_at(@second)
+  live halt = @halts.first_where(it => it.begins <= @second < it.ends)
 
   task play {
     run while @is_playing
@@ -39,7 +42,16 @@ pub view Player(parade: Parade, marks_own: Bool) {
     @chosen = moment
   }
 
-  <div class="player dark">
+  // The drawing may have been scrolled away, or zoomed in on another part of the avenue.
+  fn show_halt(pressed: Halt) {
+    show(pressed.begins)
+    half_in_view = 0.5 / @zoom.scale
+    x = fraction_across(parade.course, pressed.booth * 100).clamp(half_in_view, 1.0 - half_in_view)
+    @zoom = zoomable.Zoom.new(scale: @zoom.scale, x: x, y: @zoom.y)
+    Window.scroll_into_view("player")
+  }
+
+  <div id="player" class="player dark">
     <div class="row top">
       <p class="now">
         <strong>{clock(parade.course.start, @second)}</strong>" after {elapsed(@second)}"
@@ -51,12 +63,14 @@ pub view Player(parade: Parade, marks_own: Bool) {
         </div>
       }
     </div>
+    if not @halts.is_empty() { <Performer parade={parade} halt={@halt}/> }
     <div class="stage">
       <Zoomable label="The avenue" zoom={edit @zoom} fills={true}>
         <AvenueDrawing
           parade={parade}
           procession={@procession}
           progress={@progress}
+          judging={@halt?.booth}
           marks_own={marks_own}
         />
       </Zoomable>
@@ -80,6 +94,18 @@ pub view Player(parade: Parade, marks_own: Bool) {
     </div>
     <Key parade={parade} procession={@procession} progress={@progress}/>
   </div>
+  if not @halts.is_empty() {
+    <HaltList parade={parade} halts={@halts} on.show={show_halt(value)}/>
+  }
+}
+
+// This keeps its room between halts, so that the drawing doesn't jump as it plays.
+view Performer(parade: Parade, halt: Halt?) {
+  <p class="performer">
+    if halt is some(now) and parade.lineup.get(now.section) is some(entry) {
+      "Standing still until {exact_clock(parade.course.start, now.ends)}: {entry.section.name} performs at booth {which_booth(parade.course, now.booth)}."
+    }
+  </p>
 }
 
 // The whole avenue would be too small to read on a phone.
