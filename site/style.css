@@ -18,6 +18,11 @@
 .roomy .stack { --gap: 1rem; align-content: start }
 .section-label { display: flex; align-items: center; gap: 0.75rem; min-width: 0; text-align: start }
 .times { grid-template-columns: repeat(3, 1fr); column-gap: 1rem }
+.booth-times { display: grid; grid-template-columns: repeat(auto-fill, minmax(15rem, 1fr)); gap: 0.75rem 2rem }
+.booth-times > div { padding-top: 0.5rem; border-top: 1px solid var(--border); break-inside: avoid }
+.booth-times dt { font-weight: 600 }
+.booth-times dd { display: flex; justify-content: space-between; align-items: baseline; gap: 0.5rem; margin: 0; color: var(--muted-foreground) }
+.booth-times strong { color: var(--foreground); font-size: 1.125rem; font-variant-numeric: tabular-nums; white-space: nowrap }
 .list > li { align-items: center; column-gap: 0.75rem }
 @media (min-width: 40rem) { .totals { grid-template-columns: repeat(3, 1fr) } }
 .totals dt + dd { font-size: clamp(1.5rem, 2.6vw, 1.9rem) }

@@ -145,7 +145,10 @@ test "those who are closing the drummers' gap halt too, and then carry on" {
       "22:41 to 22:42: Bateria at booth 2 (600 m)",
     ]
     expect tab.is_visible("20.0 m/min") and tab.is_visible("22:26–22:36")
-    expect tab.has_text(css(".own"), "From 22:26 to 22:36, speed up to 25.0 m/min")
+    expect tab.has_text(
+      css(".own"),
+      "From 22:26 to 22:36, speed up to 25.0 m/min to close the drummers' gap. Stand still for each halt, and then carry on.",
+    )
     expect shown(tab, ".finishes + small") == "38 min | 49 min | 44 min | 47 min | 53 min"
     tab.type("Minute", "29")
     expect places(tab)
@@ -209,5 +212,40 @@ test "the sample halts only once there are booths, which outlast starting over" 
     tab.click("Remove them all")
     cleared = director.send(Server.overview.get())
     expect cleared.lineup.is_empty() and cleared.course == course
+  })
+}
+
+// ## What a leader is told
+
+fn at_booths(tab: BrowserTab) -> Text { shown(tab, ".booth-times dt, .booth-times strong") }
+
+test "a section's screen and its leader's card say when it reaches each booth" {
+  play(() => {
+    School { ana, veterans, .. } = school_with_opening()
+    tab = ana.open_tab("/sections/{veterans}")
+    expected = "Booth 1 (200 m) | 22:22:30 | Booth 2 (600 m) | 22:44"
+    expect at_booths(tab) == expected
+    tab.visit("/")
+    expect at_booths(tab) == "Booth 1 (200 m) | 22:14:30 | Booth 2 (600 m) | 22:36 | {expected}"
+  })
+}
+
+test "a section that waits for its turn is told when it arrives, and when it performs" {
+  play(() => {
+    School { bia, bateria, .. } = school_with_tie()
+    expect at_booths(bia.open_tab("/sections/{bateria}"))
+      == "Booth 1 (200 m) | 22:12 | 22:13 to 22:13:30 | Booth 2 (220 m) | 22:14:30 | 22:14:30 to 22:15"
+  })
+}
+
+test "the times at the booths fit on a phone" {
+  play(() => {
+    School { ana, baianas, .. } = school_with_stop()
+    tab = ana.open_tab(each("/", "/sections/{baianas}"))
+    tab.resize(320, 700)
+    expect at_booths(tab).starts_with("Booth 1 (500 m) | 22:28:36 | 22:28:36 to 22:29:06")
+    for box in tab.bounding_boxes(css(".booth-times dd, .booth-times strong")) {
+      expect 0.0 <= box.x and box.x + box.width <= 320.0 and box.height < 36.0
+    }
   })
 }

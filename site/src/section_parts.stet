@@ -1,7 +1,8 @@
 // The small ways in which a section is shown on several screens.
 import ../../share/parade { Parade }
+import ../../share/procession { Procession }
 import ../../share/sections { Section }
-import ../../share/wording { clock, elapsed, exact_clock, meters, pace }
+import ../../share/wording { clock, elapsed, exact_clock, from_and_to, meters, pace, which_booth }
 
 pub view Swatch(section: Section, index: Int) {
   <span class="swatch color-{section.color.name}" class.float={section.formation is :float(_)}>
@@ -38,7 +39,29 @@ pub view SectionTimes(parade: Parade, index: Size) {
     <TimeStat label="Enters" parade={parade} second={@procession.entry_second(index)}/>
     <TimeStat label="Finishes" parade={parade} second={@procession.finish_second(index)}/>
   </dl>
+  if not parade.course.booths.is_empty() { <BoothTimes procession={@procession} index={index}/> }
   if stop_advice(parade, index) is some(advice) { <p class="advice">{advice}</p> }
+}
+
+// A performance begins when the front gets there, unless another section has its turn first.
+view BoothTimes(procession: Procession, index: Size) {
+  course = procession.course
+  own_halts = procession.halts().filter(halt => halt.section == index)
+
+  <dl class="booth-times">
+    for booth in course.booths.sorted() {
+      <div>
+        <dt>"Booth {which_booth(course, booth)}"</dt>
+        <dd>
+          "Front arrives "
+          <strong>{exact_clock(course.start, procession.booth_second(index, booth))}</strong>
+        </dd>
+        if own_halts.first_where(halt => halt.booth == booth) is some(halt) {
+          <dd>"Performs " <strong>{from_and_to(course.start, halt)}</strong></dd>
+        }
+      </div>
+    }
+  </dl>
 }
 
 view TimeStat(label: Str, parade: Parade, second: Int) {
@@ -49,7 +72,8 @@ view TimeStat(label: Str, parade: Parade, second: Int) {
 
 // What the drummers' stop asks of this section, if anything.
 fn stop_advice(parade: Parade, index: Size) -> Text? {
-  (stop, times) = (try parade.stop(), try parade.procession().stop_times())
+  procession = parade.procession()
+  (stop, times) = (try parade.stop(), try procession.stop_times())
   start = parade.course.start
   if index == stop.drummers {
     behind = parade.lineup[stop.behind].section.name
@@ -57,5 +81,7 @@ fn stop_advice(parade: Parade, index: Size) -> Text? {
   }
 
   if not stop.is_passed_by(index) { return none }
-  "From {exact_clock(start, times.steps_in)} to {exact_clock(start, times.gap_closed)}, speed up to {pace(times.closing_pace)} to close the drummers' gap."
+  is_interrupted = procession.halts().any(halt => times.steps_in <= halt.begins < times.gap_closed)
+  of_halts = if is_interrupted { " Stand still for each halt, and then carry on." } else { "" }
+  "From {exact_clock(start, times.steps_in)} to {exact_clock(start, times.gap_closed)}, speed up to {pace(times.closing_pace)} to close the drummers' gap.{of_halts}"
 }

@@ -1,7 +1,7 @@
 import time { TimeOfDay }
 import ../../share/course { Course }
 import ../../share/parade { Entry }
-import ../../share/sections { dancers, drummers }
+import ../../share/sections { PerformanceSeconds, dancers, drummers, performing }
 
 type Bay = Int where 1 <= it < 700
 type Headcount = Int where 1 <= it <= 400
@@ -23,14 +23,22 @@ test "a leader who goes by the advice does what's drawn, at that second" (
   drumming: Headcount,
   passing: Headcount,
   bay_meters: Bay,
+  booth: Bay?,
+  performance: PerformanceSeconds,
 ) {
   marching = [dancers("Opening", ahead), drummers("Bateria", drumming), dancers("Baianas", passing)]
   parade = Parade {
     lineup: marching.map(section => {
-      Entry { id: section.name, section, leader: none, is_mine: false, may_change: false }
+      Entry {
+        id: section.name,
+        section: performing(section, performance),
+        leader: none,
+        is_mine: false,
+        may_change: false,
+      }
     }),
     rejoin: :last,
-    course: Course { bay_meters, start },
+    course: Course { bay_meters, start, booths: if booth is some(place) { [place] } else { [] } },
     approved: none,
     revision: 0,
   }
