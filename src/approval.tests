@@ -6,7 +6,8 @@ import ../share/course { Course }
 import ../share/sections { Meters, Section, dancers, drummers, float }
 import ./account { signed_in }
 import ./directing { School, change_course, small_school }
-import ./lineup { change_to, remove_as, saved_section }
+import ./halts { school_with_opening }
+import ./lineup { change_to, remove_as, saved_section, set_performance }
 import ./main { play }
 import ./overview
 import ./people { id_of, invited }
@@ -247,6 +248,42 @@ test "swapping a wing for a float that's as long clears the approval, and so doe
 
     expect clears_approval(director, () => change_to(ana, id, wing))
     expect latest_change(ana) == "changed Onda, which is still 80 m, and made it a wing of dancers"
+  })
+}
+
+test "a performance or a booth clears the approval, and stops one from an older screen"
+    with test_tabs {
+  play(() => {
+    School { director, ana, bia, baianas, .. } = school_with_opening()
+    course = Course { limit_minutes: 55, spare_minutes: 2, booths: [200, 600] }
+    moved = Course { ..course, booths: [200, 601] }
+    approve_as(director)
+    seen = seen_revision(director)
+    expect set_performance(bia, baianas, 30) fails e and e.kind is :forbidden
+    for leader in [ana, bia] {
+      expect change_course(leader, moved) fails e and e.kind is :forbidden
+    }
+
+    tab = ana.open_tab("/sections/{baianas}")
+    tab.type("Performance (s)", "30")
+    expect tab.texts(css(".effect")) == [
+      "This makes the halts 1 min longer, for a pace of 20.5 m/min. Saving it clears the director's approval.",
+    ]
+    expect is_approved(ana)
+    tab.click("Save")
+    expect not is_approved(ana)
+    expect latest_change(ana)
+      == "changed Baianas, which is still 100 m, and changed its performance from 0 s to 30 s"
+    expect director.send(Server.approval.approve(seen)) fails e and e.message == changed
+
+    expect not clears_approval(director, () => change_course(director, Course {
+      ..course,
+      booths: [600, 200],
+    }))
+
+    before_move = seen_revision(director)
+    expect clears_approval(director, () => change_course(director, moved))
+    expect director.send(Server.approval.approve(before_move)) fails e and e.message == changed
   })
 }
 

@@ -4,6 +4,7 @@ import ../share/course { Course }
 import ../share/sections { dancers, drummers, float }
 import ./account { joined }
 import ./directing { School, change_course, saved_order, small_school }
+import ./halts { school_with_opening }
 import ./lineup { change_to, remove_as, saved_section, saved_sections }
 import ./main { play }
 import ./people { invited }
@@ -159,5 +160,27 @@ test "the form takes a performance of 0 to 300 whole seconds" {
     tab.type("Performance (s)", "300")
     tab.click("Save")
     expect saved_section(bia, eagle).performance == 300
+  })
+}
+
+test "the form gives the pace that a changed performance would lead to" {
+  play(() => {
+    School { director, opening, .. } = school_with_opening()
+    tab = director.open_tab("/sections/{opening}")
+    tab.type("Performance (s)", "0")
+    expect tab.is_visible("This makes the halts 3 min shorter, for a pace of 18.9 m/min.")
+    tab.type("Performance (s)", "90")
+    expect tab.count(css(".effect")) == 0
+
+    tab.visit("/new-section")
+    tab.type("Performance (s)", "300")
+    expect tab.is_visible(
+      "This makes the parade 20 m longer and the halts 10 min longer, for a pace of 25.5 m/min."
+    )
+
+    change_course(director, Course { limit_minutes: 50 })
+    tab.visit("/sections/{opening}")
+    tab.type("Performance (s)", "10")
+    expect tab.is_visible("With no booths to perform at, the pace stays at 20.0 m/min.")
   })
 }

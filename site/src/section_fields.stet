@@ -2,7 +2,7 @@
 import editing { Draft }
 import ../../share/parade { Parade }
 import ../../share/sections { Color, Rows, Section }
-import ../../share/wording { meters, pace }
+import ../../share/wording { elapsed, meters, pace }
 import ./formation_drawing { FormationDrawing }
 import ./layout { Field }
 import ./totals { NoTimeToWalk }
@@ -75,20 +75,40 @@ view RowFields(edit rows: Draft<Rows>) {
 
 view Effect(saved: Parade, id: Str, section: Section) {
   changed = saved.with_section(id, section)
-  growth = changed.length() - saved.length()
+  if not changed.has_time_to_walk() {
+    <NoTimeToWalk parade={changed}/>
+    return
+  }
+
+  new_pace = describe_pace(saved, changed)
   marches_as_before =
     saved.lineup.any(entry => entry.id == id and entry.section.marches_like(section))
   clears_approval = saved.approved is not none and not marches_as_before
 
-  if not changed.has_time_to_walk() {
-    <NoTimeToWalk parade={changed}/>
-  } else if growth != 0 or clears_approval {
+  if new_pace is not none or clears_approval {
     <p class="advice effect" role="status">
-      if growth != 0 {
-        direction = if growth > 0 { "longer" } else { "shorter" }
-        "This makes the parade {meters(growth.abs())} {direction}, for a pace of {pace(changed.procession().pace())}. "
-      }
+      if new_pace is some(words) { "{words} " }
       if clears_approval { <strong>"Saving it clears the director's approval."</strong> }
     </p>
   }
 }
+
+// This is none if the length and the performance are as they were.
+fn describe_pace(saved: Parade, changed: Parade) -> Text? {
+  growth = changed.length() - saved.length()
+  more_performing = changed.performing_seconds() - saved.performing_seconds()
+  if growth == 0 and more_performing == 0 { return none }
+
+  more_standing = saved.course.standing_seconds(more_performing)
+  var effects = List<Text>()
+  if growth != 0 { effects.push("the parade {meters(growth.abs())} {direction(growth)}") }
+  if more_standing != 0 {
+    effects.push("the halts {elapsed(more_standing.abs())} {direction(more_standing)}")
+  }
+
+  new_pace = pace(changed.procession().pace())
+  if effects.is_empty() { return "With no booths to perform at, the pace stays at {new_pace}." }
+  "This makes {effects.join(" and ")}, for a pace of {new_pace}."
+}
+
+fn direction(growth: Int) -> Str { if growth > 0 { "longer" } else { "shorter" } }
