@@ -2,9 +2,9 @@
 // list follows NOTES.md, and calls none of the server's code.
 import calls { Edit, Seen }
 import server/scenarios { TestClient, kill, start }
-import ../share/course { Course, LimitMinutes }
+import ../share/course { BoothMeters, Course, LimitMinutes }
 import ../share/parade { Parade }
-import ../share/sections { Section, dancers, drummers, float }
+import ../share/sections { PerformanceSeconds, Section, dancers, drummers, float, performing }
 import ./account { signed_in }
 import ./approval { seen_revision }
 import ./directing { change_course }
@@ -16,13 +16,27 @@ import ./people { id_of, invited }
 type Who = director | ana | bia
 type Place = Int where 0 <= it <= 4
 
-// The first two are the same length and kind.
-table Shape   | meters: Int | kind: Str {
-  part_row    | 20          | "dancers"
-  full_row    | 20          | "dancers"
-  short_float | 20          | "float"
-  long_float  | 30          | "float"
-  bateria     | 20          | "drummers"
+// The first two are the same length and kind, and the last two differ from them only by performing.
+table Shape   | meters: Int | kind: Str  | seconds: PerformanceSeconds {
+  part_row    | 20          | "dancers"  | 0
+  full_row    | 20          | "dancers"  | 0
+  short_float | 20          | "float"    | 0
+  long_float  | 30          | "float"    | 0
+  bateria     | 20          | "drummers" | 0
+  short_show  | 20          | "dancers"  | 35
+  long_show   | 20          | "dancers"  | 210
+}
+
+// Two booths and a long show leave just 60 seconds of the shortest limit.
+type Judges = nobody | two | two_backward | six
+
+fn Judges.booths(self) -> List<BoothMeters> {
+  match self {
+    :nobody => []
+    :two => [200, 600]
+    :two_backward => [600, 200]
+    :six => [100, 200, 300, 400, 500, 600]
+  }
 }
 
 // In the last two, whether the parade can be walked depends on its stop, or on its length.
@@ -41,6 +55,7 @@ type Step =
   | rejoin(behind: Place?)
   | hand_over(Place, Who)
   | set_limit(Limit)
+  | set_booths(Judges)
   | look
   | approve
   | restart
@@ -53,6 +68,7 @@ data Model {
   lineup: List<ModelSection>,
   behind: Text? = none,
   limit_minutes: LimitMinutes = 80,
+  booths: List<BoothMeters> = [],
   is_approved: Bool = false,
   has_changed_since_look: Bool = false,
 }
@@ -64,11 +80,21 @@ fn Shape.section(self) -> Section {
     :short_float => float("Eagle", 20)
     :long_float => float("Eagle", 30)
     :bateria => drummers("Bateria", 100)
+    :short_show | :long_show => performing(dancers("Wing", 100), @seconds)
   }
 }
 
+fn Model.walking_seconds(self) -> Int {
+  var left = @limit_minutes * 60
+  for _ in @booths {
+    for it in @lineup { left -= it.shape.seconds }
+  }
+
+  left
+}
+
 fn Model.is_possible(self) -> Bool {
-  if @lineup.count(it => it.shape == :bateria) > 1 { return false }
+  if @lineup.count(it => it.shape == :bateria) > 1 or @walking_seconds() < 60 { return false }
   behind = @behind else return true
   place = @lineup.find_where(it => it.id == behind) else return false
   @lineup[..place].any(it => it.shape == :bateria)
@@ -76,7 +102,7 @@ fn Model.is_possible(self) -> Bool {
 
 // Whether anyone has to walk more than 100 m in a minute.
 fn Model.is_too_fast(self) -> Bool {
-  (distance, most) = (700 + @lineup.sum(it => it.shape.meters), 100 * @limit_minutes)
+  (distance, most) = (60 * (700 + @lineup.sum(it => it.shape.meters)), 100 * @walking_seconds())
   last = @lineup.find_where(it => it.id == @behind) else return distance > most
   bateria = @lineup.find_where(it => it.shape == :bateria) else panic("a stop has drummers")
 
@@ -86,8 +112,9 @@ fn Model.is_too_fast(self) -> Bool {
 }
 
 // What the director approves.
-fn Model.layout(self) -> (List<(Text, Int, Text)>, Text?, Int) {
-  (@lineup.map(it => (it.id, it.shape.meters, Text(it.shape.kind))), @behind, @limit_minutes)
+fn Model.layout(self) -> (List<(Text, Int, Text, Int)>, Text?, Int, List<BoothMeters>) {
+  marching = @lineup.map(it => (it.id, it.shape.meters, Text(it.shape.kind), Int(it.shape.seconds)))
+  (marching, @behind, @limit_minutes, @booths)
 }
 
 fn Model.id_at(self, place: Place) -> Text { @lineup.get(place)?.id else "removed" }
@@ -126,6 +153,7 @@ fn Model.after(self, step: Step, new_id: Str) -> Model? {
       next.lineup[place].leader = who
     }
     :set_limit(limit) => next.limit_minutes = limit.minutes
+    :set_booths(judges) => next.booths = judges.booths().sorted()
     :look => next.has_changed_since_look = false
     :approve => {
       if @has_changed_since_look or @lineup.is_empty() or @is_too_fast() { return none }
@@ -162,7 +190,12 @@ fn send_step(step: Step, model: Model, clients: [TestClient], edit seen: Seen<In
     :hand_over(place, who) => {
       director.send(Server.directing.hand_over(model.id_at(place), id_of(director, who.name)))
     }
-    :set_limit(limit) => change_course(director, Course { limit_minutes: limit.minutes })
+    :set_limit(limit) =>
+      change_course(director, Course { limit_minutes: limit.minutes, booths: model.booths })
+    :set_booths(judges) => change_course(director, Course {
+      limit_minutes: model.limit_minutes,
+      booths: judges.booths(),
+    })
     :look => seen = seen_revision(director)
     :approve => director.send(Server.approval.approve(seen))
     :restart => {
@@ -182,6 +215,8 @@ fn check_parade(parade: Parade, model: Model) {
   procession = parade.procession()
   expect procession.lengths == model.lineup.map(it => it.shape.meters * 100)
   expect procession.course.limit_minutes == model.limit_minutes
+  expect procession.course.booths == model.booths
+  expect procession.walking_seconds() == model.walking_seconds()
   expect procession.stop.map(stop => model.lineup[stop.behind].id) == model.behind
 }
 
@@ -204,6 +239,21 @@ test "they agree on which parades are too fast to approve" with scenarios {
     :change(:ana, 2, :short_float),
     :look,
     :approve,
+  ])
+}
+
+// Nor do they often use up the walking time.
+test "they agree on which halts leave time to walk, and on which can be approved" with scenarios {
+  compare([
+    :set_limit(each(Limit.all)),
+    :set_booths(each(:two, :six)),
+    :change(:ana, 0, each(:short_show, :long_show)),
+    :look,
+    :approve,
+    :set_booths(:two_backward),
+    :add(:bia, :short_show),
+    :approve,
+    :set_limit(:running),
   ])
 }
 

@@ -1,13 +1,14 @@
 import calls { Edit }
 import test_tabs { BrowserTab, css }
 import server/scenarios { TestClient }
+import ../share/course { Course }
 import ../share/sections { drummers, float }
 import ./account { signed_in }
 import ./approval { approve_as }
-import ./lineup { change_to, remove_as, saved_sections }
+import ./lineup { change_to, remove_as, saved_sections, set_performance }
 import ./main { play }
 import ./people { invited }
-import ./directing
+import ./directing { change_course }
 import ./history
 
 with scenarios, test_tabs
@@ -48,10 +49,13 @@ fn screens_with(mark: Str) -> List<Text> {
     director.send(Server.directing.set_rejoin(:behind(carro)))
     change_to(ana, lua, float("{mark}So{mark}l{mark}", 12))
     remove_as(ana, lua)
+    set_performance(ana, bateria, 30)
+    change_course(director, Course { booths: [500] })
     approve_as(director)
 
     for client in [director, ana] {
       tab = client.open_tab("/")
+      tab.click("Drummers step in")  // They perform then, so the drawing names them.
       screens.push(reading(tab))
       for address in ["/order", "/avenue", "/people", "/changes", "/sections/{bateria}"] {
         tab.visit(address)
