@@ -75,6 +75,7 @@ view RowFields(edit rows: Draft<Rows>) {
 
 view Effect(saved: Parade, id: Str, section: Section) {
   changed = saved.with_section(id, section)
+
   if not changed.has_time_to_walk() {
     <NoTimeToWalk parade={changed}/>
     return
@@ -101,14 +102,22 @@ fn describe_pace(saved: Parade, changed: Parade) -> Text? {
 
   more_standing = saved.course.standing_seconds(more_performing)
   var effects = List<Text>()
-  if growth != 0 { effects.push("the parade {meters(growth.abs())} {direction(growth)}") }
+  if growth != 0 {
+    effects.push("the parade {meters(growth.abs())} {direction(growth)}")
+  }
+
   if more_standing != 0 {
     effects.push("the halts {elapsed(more_standing.abs())} {direction(more_standing)}")
   }
 
   new_pace = pace(changed.procession().pace())
-  if effects.is_empty() { return "With no booths to perform at, the pace stays at {new_pace}." }
+  if effects.is_empty() {
+    return "With no booths to perform at, the pace stays at {new_pace}."
+  }
+
   "This makes {effects.join(" and ")}, for a pace of {new_pace}."
 }
 
-fn direction(growth: Int) -> Str { if growth > 0 { "longer" } else { "shorter" } }
+fn direction(growth: Int) -> Str {
+  if growth > 0 { "longer" } else { "shorter" }
+}
