@@ -54,10 +54,13 @@ pub fn Course.standing_seconds(self, performing: Int) -> Int { @booths.size * pe
 pub const min_walking_seconds = 60
 
 pub fn Course.leaves_time_to_walk(self, performing: Int) -> Bool {
-  // The server's checks and their claims all go by this, so they'd share a slip in it.
-  claim result == ((@limit_minutes - @spare_minutes) * 60 - @booths.size * performing >= 60)
+  claim result == @has_time_for(performing)
 
   @seconds() - @standing_seconds(performing) >= min_walking_seconds
+}
+
+pub spec fn Course.has_time_for(self, performing: Int) -> Bool {
+  (@limit_minutes - @spare_minutes) * 60 - @booths.size * performing >= 60
 }
 
 // Booths are entered in any order, and saved like this, so that the order alone is never a change.

@@ -9,6 +9,7 @@
 // until they've closed the gap that the drummers left. That opens a gap of the same length behind
 // them, which the drummers step into, so the parade ends as long as it began.
 part procession_claims
+part halt_claims
 
 import ./course { BoothMeters, Course }
 import ./sections { Centimeters, Length, PerformanceSeconds, max_length, max_sections }
@@ -142,6 +143,7 @@ fn Procession.gap_closed(self, stop: Stop, since_stop: Centimeters) -> Centimete
 fn Procession.progress_to(self, index: Size, place: Centimeters) -> Centimeters {
   require index < @lengths.size and 0 <= place < @course.finish_line()
   claim never panics
+  claim place <= result < @distance()
 
   steady = @start_offset(index) + place
   stop = @stop else return steady
@@ -164,11 +166,21 @@ data Turn { section: Size, booth: BoothMeters, progress: Centimeters, seconds: P
 // These aren't in order of time.
 fn Procession.turns(self) -> List<Turn> {
   claim never panics
+  claim every turn in result { @is_due(turn) }
+  claim total(result) == @standing_seconds()
+  claim @has_turns_up_to(result, @performances.size, 0)
 
   var turns = List<Turn>()
   for section, seconds in @performances {
+    invariant total(turns) == @course.booths.size * @performances[..section].sum()
+    invariant @has_turns_up_to(turns, section, 0)
+
     if seconds == 0 { continue }
-    for booth in @course.booths {
+    for done, booth in @course.booths {
+      invariant total(turns)
+        == @course.booths.size * @performances[..section].sum() + done * seconds
+      invariant @has_turns_up_to(turns, section, done)
+
       turns.push(Turn { section, booth, progress: @progress_to(section, booth * 100), seconds })
     }
   }
@@ -176,15 +188,35 @@ fn Procession.turns(self) -> List<Turn> {
   turns
 }
 
+// Sections that reach booths together take turns, in starting order.
+fn Procession.queue(self) -> List<Turn> {
+  claim never panics
+  claim is_permutation(result, @turns())
+  claim every turn in result { @is_due(turn) }
+  claim total(result) == @standing_seconds()
+  claim every j, later in result {
+    every i in 0..j {
+      result[i].progress < later.progress
+        or (result[i].progress == later.progress and result[i].section <= later.section)
+    }
+  }
+
+  @turns().sorted_by(turn => (turn.progress, turn.section, turn.booth))
+}
+
 // The school stands at `progress` from the second `begins`, and walks on at `ends`.
 pub data Halt { section: Size, booth: BoothMeters, progress: Centimeters, begins: Int, ends: Int }
 
-// In order of time. Sections that reach booths together take turns, in starting order.
+// In order of time.
 pub fn Procession.halts(self) -> List<Halt> {
   claim never panics
+  claim result.size == @queue().size
+  claim every place, halt in result { @is_halt_for(place, halt) }
+  claim every halt in result { 0 < halt.begins < halt.ends <= @course.seconds() }
+  claim every count in 0..=result.size { duration(result[..count]) == total(@queue()[..count]) }
 
   var halts = List<Halt>(), stood = 0
-  for turn in @turns().sorted_by(turn => (turn.progress, turn.section, turn.booth)) {
+  for turn in @queue() {
     Turn { section, booth, progress, seconds } = turn
     begins = @seconds_walked(progress) + stood
     halts.push(Halt { section, booth, progress, begins, ends: begins + seconds })
@@ -200,12 +232,14 @@ pub fn Procession.halts(self) -> List<Halt> {
 pub fn Procession.progress_at(self, second: Int) -> Centimeters {
   require 0 <= second <= @course.limit_minutes * 60
   claim never panics
+  claim result >= 0  // halt_claims.stet says just what it is, during the halts and between them.
 
-  var stood = 0
-  for halt in @halts() {
-    if second < halt.begins { break }
-    if second < halt.ends { return halt.progress }
-    stood += halt.ends - halt.begins
+  halts = @halts()
+  ended = halts.find_where(halt => second < halt.ends) else halts.size
+  if halts.get(ended) is some(next) and next.begins <= second { return next.progress }
+  stood = halts[..ended].sum(halt => halt.ends - halt.begins)
+  prove 0 <= stood <= second by {
+    if ended > 0 { prove @is_halt_for(ended - 1, halts[ended - 1]) }
   }
 
   (second - stood) * @distance() / @walking_seconds()
@@ -215,6 +249,7 @@ pub fn Procession.progress_at(self, second: Int) -> Centimeters {
 fn Procession.seconds_walked(self, progress: Centimeters) -> Int {
   require 0 <= progress <= @distance()
   claim never panics
+  claim 0 <= result <= @walking_seconds()
 
   (progress * @walking_seconds()).ceil_div(@distance())
 }
@@ -224,6 +259,8 @@ fn Procession.seconds_walked(self, progress: Centimeters) -> Int {
 fn Procession.second_at(self, progress: Centimeters) -> Int {
   require 0 <= progress <= @distance()
   claim never panics
+  claim result == @seconds_walked(progress) + stood_before(@queue(), progress)
+  claim 0 <= result <= @course.seconds()
 
   @seconds_walked(progress)
     + @turns().sum(turn => if turn.progress < progress { turn.seconds } else { 0 })

@@ -67,24 +67,8 @@ pub proof fn entry_time_is_at_the_line(procession: Procession, index: Size, seco
   spec front = procession.front(index, procession.progress_at(second))
   claim (front >= 0) == (second >= procession.entry_second(index))
 
-  place_around_stop(procession, index)
-  (offset, progress) = (procession.start_offset(index), procession.progress_at(second))
-  if procession.stop is some(stop)
-      and stop.is_passed_by(index)
-      and offset > procession.bay_arrival(stop) {
-    (gap, stretch) = (procession.lengths[stop.drummers], procession.closing_stretch(stop))
-    arrival = procession.bay_arrival(stop)
-    hurried = ((offset - arrival) * stretch).ceil_div(stretch + gap)
-    hurries_to(gap, stretch, offset - arrival, max(0, progress - arrival))
-    needed = max(arrival + hurried, offset - gap)
-    prove procession.entry_second(index) == procession.second_at(needed)
-    prove (front >= 0) == (progress >= needed)
-    is_reached_at(procession, needed, second)
-  } else {
-    prove procession.entry_second(index) == procession.second_at(offset)
-    prove (front >= 0) == (progress >= offset)
-    is_reached_at(procession, offset, second)
-  }
+  gets_to(procession, index, 0, procession.progress_at(second))
+  is_reached_at(procession, procession.progress_to(index, 0), second)
 }
 
 pub proof fn nobody_collides(procession: Procession, one: Size, other: Size, progress: Size) {
@@ -188,8 +172,8 @@ pub proof fn closing_pace_matches_the_drawing(
       == procession.front(index, from) + walked * (progress - from) / stretch
   }
 
-  // The walk takes `time / distance` seconds.
-  spec time = procession.course.seconds() * stretch
+  // The walk takes `time / distance` seconds, apart from any halts.
+  spec time = procession.walking_seconds() * stretch
   claim (times.closing_pace - 1) * time
     < procession.distance() * 60 * walked
     <= times.closing_pace * time
@@ -225,13 +209,12 @@ pub proof fn nobody_walks_backward(
 pub proof fn nobody_has_to_run(procession: Procession, index: Size, earlier: Size, later: Size) {
   require procession.is_walkable() and index < procession.lengths.size and earlier <= later
 
-  // The walk takes `time / distance` minutes.
+  // The walk takes `time / distance` seconds, apart from any halts.
   spec walked = procession.front(index, later) - procession.front(index, earlier)
-  spec time =
-    (later - earlier) * (procession.course.limit_minutes - procession.course.spare_minutes)
-  claim (walked - 1) * procession.distance() <= 100 * 100 * time
+  spec time = (later - earlier) * procession.walking_seconds()
+  claim (walked - 1) * procession.distance() * 60 <= 100 * 100 * time
 
-  most = 100 * 100 * (procession.course.limit_minutes - procession.course.spare_minutes)
+  most = 100 * 100 * procession.walking_seconds()
   if (procession.stop, procession.stop_times()) is (some(stop), some(times))
       and stop.is_passed_by(index) {
     closing_pace_matches_the_drawing(procession, stop, times, index, 0)
@@ -245,11 +228,18 @@ pub proof fn nobody_has_to_run(procession: Procession, index: Size, earlier: Siz
     // So they never go faster than when they're closing the gap, and that's within the limit.
     prove (walked - 1) * stretch <= (later - earlier) * (stretch + gap)
     prove times.closing_pace <= 100 * 100
-    keeps_under(walked - 1, later - earlier, stretch + gap, stretch, procession.distance(), most)
+    keeps_under(
+      walked - 1,
+      later - earlier,
+      stretch + gap,
+      stretch,
+      procession.distance() * 60,
+      most,
+    )
   } else {
     // Everyone else keeps the school's pace, or stands in the bay.
     prove walked <= later - earlier
-    prove procession.distance() <= most
+    prove procession.distance() * 60 <= most
   }
 }
 
@@ -289,9 +279,59 @@ proof fn hurries_to(gap: Size, stretch: Size, way: Size, done: Size) {
   claim if done >= stretch { gap * done / stretch >= gap } else { gap * done / stretch <= gap }
 }
 
+proof fn gets_to(procession: Procession, index: Size, place: Size, progress: Size) {
+  require index < procession.lengths.size and place < procession.course.finish_line()
+  claim (procession.front(index, progress) >= place)
+    == (progress >= procession.progress_to(index, place))
+
+  place_around_stop(procession, index)
+  steady = procession.start_offset(index) + place
+  if procession.stop is some(stop)
+      and stop.is_passed_by(index)
+      and steady > procession.bay_arrival(stop) {
+    (gap, stretch) = (procession.lengths[stop.drummers], procession.closing_stretch(stop))
+    arrival = procession.bay_arrival(stop)
+    hurries_to(gap, stretch, steady - arrival, max(0, progress - arrival))
+  }
+}
+
 proof fn is_reached_at(procession: Procession, progress: Size, second: Size) {
   require progress <= procession.distance() and second <= procession.course.limit_minutes * 60
   claim (procession.progress_at(second) >= progress) == (second >= procession.second_at(progress))
+
+  (halts, queue) = (procession.halts(), procession.queue())
+  ended = halts.find_where(halt => second < halt.ends) else halts.size
+  splits_at(queue, ended, progress)
+  if ended < halts.size {
+    splits_at(queue, ended + 1, progress)
+    prove procession.is_halt_for(ended, halts[ended])
+    walks_longer(procession, progress, halts[ended].progress)
+  }
+
+  if ended > 0 {
+    prove procession.is_halt_for(ended - 1, halts[ended - 1])
+    walks_longer(procession, progress, halts[ended - 1].progress)
+    prove second - total(queue[..ended]) >= procession.seconds_walked(halts[ended - 1].progress)
+  }
+
+  if ended < halts.size and halts[ended].begins <= second {
+    prove procession.progress_at(second) == halts[ended].progress
+  } else {
+    walked = second - total(queue[..ended])
+    prove procession.progress_at(second)
+      == walked * procession.distance() / procession.walking_seconds()
+    prove (procession.progress_at(second) >= progress)
+      == (walked >= procession.seconds_walked(progress))
+  }
+}
+
+proof fn walks_longer(procession: Procession, one: Size, other: Size) {
+  require one <= procession.distance() and other <= procession.distance()
+  claim if one <= other {
+    procession.seconds_walked(one) <= procession.seconds_walked(other)
+  } else {
+    procession.seconds_walked(one) >= procession.seconds_walked(other)
+  }
 }
 
 proof fn times_are_in_order(procession: Procession, earlier: Size, later: Size) {

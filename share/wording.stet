@@ -28,16 +28,20 @@ spec fn reads_as(text: Str, tenths: Int) -> Bool {
   text == decimal_with_commas(tenths / 10) + "." + signed_decimal(tenths % 10) + " m/min"
 }
 
-// At the pace on the screen, the last row is over the finish line with the spare time still left.
+// At the pace on the screen, and with every halt, the last row is over the finish line with the
+// spare time still left.
 pub proof fn shown_pace_is_fast_enough(procession: Procession) {
   spec course = procession.course
-  spec minutes = course.limit_minutes - course.spare_minutes
+  spec standing = procession.halts().sum(halt => halt.ends - halt.begins)
+  spec walking = (course.limit_minutes - course.spare_minutes) * 60 - standing
   claim any tenths: Int {
     reads_as(pace(procession.pace()), tenths)
-      and tenths * 10 * minutes >= course.avenue_meters * 100 + procession.lengths.sum()
+      and tenths * 10 * walking >= (course.avenue_meters * 100 + procession.lengths.sum()) * 60
   }
 
+  prove walking == procession.walking_seconds()
   shown = procession.pace().ceil_div(10)
+  prove shown * 10 * walking >= procession.pace() * walking
   prove reads_as(pace(procession.pace()), shown)
 }
 

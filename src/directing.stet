@@ -68,7 +68,7 @@ export mutation set_course(
 ) -> Course {
   claim succeeds
     == (course.over(old db.plan.course) returns typed
-      and typed.leaves_time_to_walk(old db.performing_seconds()))
+      and typed.has_time_for(old db.performing_seconds()))
   claim if succeeds {
     result == course.over(old db.plan.course).with_booths_in_order()
       and db.plan == Plan { ..old db.plan, course: result }

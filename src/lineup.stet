@@ -54,6 +54,8 @@ export mutation change(
   saved = shown_section(insider.read(stored))
   typed = section.over(saved)
   db.sections.put(id, Private(stored.owner, typed))
+  prove db.performing_seconds()
+    == old db.performing_seconds() + typed.performance - saved.performance
   walking_time.check_enough_is_left(db, insider)
   edited = shown_section(typed)
   if not edited.marches_like(saved) {
@@ -88,8 +90,7 @@ spec fn is_theirs_to_change(db: State, user: User, id: Text) -> Bool {
 
 // Whether there's still time to walk with this much more performing at each booth.
 spec fn has_time_for(db: State, more_seconds: Int) -> Bool {
-  db.plan.course.booths.size * (db.performing_seconds() + more_seconds) + 60
-    <= db.plan.course.seconds()
+  db.plan.course.has_time_for(db.performing_seconds() + more_seconds)
 }
 
 fn describe_new(section: Section) -> Text {

@@ -201,12 +201,25 @@ pub spec fn State.passes_checks(self) -> Bool {
     and @drummers().size <= 1
     and @can_rejoin() returns _
     and @can_rejoin()
-    and @plan.course.leaves_time_to_walk(@performing_seconds())
+    and @plan.course.has_time_for(@performing_seconds())
 }
 
 // How long the sections perform at each booth.
 pub spec fn State.performing_seconds(self) -> Int {
-  @sections.sum(row => contents(row).performance)
+  @sections.entries().sum(((_, row)) => contents(row).performance)
+}
+
+pub spec fn State.performance_of(self, id: Text) -> Int { @section(id)?.performance else 0 }
+
+// The order that they're added up in makes no difference.
+pub proof fn performances_add_up(db: State, ids: [Text]) {
+  require is_permutation(ids, db.sections.all().keys())
+  claim ids.sum(id => db.performance_of(id)) == db.performing_seconds()
+
+  (keys, entries) = (db.sections.all().keys(), db.sections.entries())
+  permutation_sum(ids, keys, id => db.performance_of(id))
+  prove keys == entries.map(((id, _)) => id)
+  sum_same(entries, ((id, _)) => db.performance_of(id), ((_, row)) => contents(row).performance)
 }
 
 pub spec fn State.are_drummers(self, id: Text) -> Bool {
@@ -232,7 +245,7 @@ fn State.drummers(self) -> List<Text> {
 fn State.total_performances(self) -> Int {
   claim result == @performing_seconds()
 
-  @sections.all().values().sum(row => contents(row).performance)
+  @sections.all().to_list().sum(((_, row)) => contents(row).performance)
 }
 
 fn State.can_rejoin(self) -> Bool {
