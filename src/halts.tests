@@ -1,12 +1,12 @@
 // What the screens say about halts, compared with answers that were worked out by hand.
 import test_tabs { BrowserTab, css }
-import server/scenarios { wait }
+import server/scenarios { becomes_true, wait }
 import ../share/course { Course }
 import ../share/sections { float }
 import ./account { signed_in }
 import ./approval { refusal_to_approve }
 import ./directing { School, change_course, small_school }
-import ./lineup { set_performance }
+import ./lineup { remove_as, set_performance }
 import ./main { play }
 import ./player { drawn, places }
 import ./sample
@@ -247,5 +247,21 @@ test "the times at the booths fit on a phone" {
     for box in tab.bounding_boxes(css(".booth-times dd, .booth-times strong")) {
       expect 0.0 <= box.x and box.x + box.width <= 320.0 and box.height < 36.0
     }
+  })
+}
+
+test "an open screen keeps up when the performers go, and then the booths" {
+  play(() => {
+    School { director, ana, opening, .. } = school_with_opening()
+    tab = ana.open_tab("/")
+    tab.type("Minute", "11")
+    remove_as(director, opening)
+    expect becomes_true(15s, () => tab.count(css(".halts, .performer, .judging")) == 0)
+
+    // That leaves 980 m for 53 minutes, and the Baianas' front has 240 m to go to the first booth.
+    expect at_booths(tab).starts_with("Booth 1 (200 m) | 22:12:59")
+    change_course(director, Course { avenue_meters: 100, bay_meters: 50 })
+    expect becomes_true(15s, () => tab.count(css(".booth, .booth-times")) == 0)
+    expect tab.count(css(".block")) == 4
   })
 }

@@ -19,17 +19,27 @@ call() {
 
 # Its name has 60 characters, and all but "Wing" are direction marks.
 name="Wing$(printf '\\u202e%.0s' $(seq 56))"
-longest='{"section":{"name":"'$name'","formation":{"dancers":{"headcount":2000,"width":1,"spacing":20}}}}'
+longest='{"section":{"name":"'$name'","formation":{"dancers":{"headcount":2000,"width":1,"spacing":20}},"performance":23}}'
 
 start
 call account/sign_in '{"email":"director@example.com","password":"a-password"}' >/dev/null
 for _ in $(seq 100); do call lineup/add "$longest" >/dev/null; done
 call lineup/add "$longest" | grep 'A parade can have up to 100 sections'
+call approval/approve '{"revision":100}' | grep "the school's pace is 50,008.8 m/min"
+
+# Six booths make 600 halts, which take 230 minutes.
+set_limit() {
+  call directing/set_course '{"course":{"was":{},"now":{"limit_minutes":'"$1"',"booths":[699,1,2,3,4,5]}}}'
+}
+
+set_limit 230 | grep 'The halts would take 230 min, and the planned time is 230 min'
+set_limit 231 | grep -F '"booths":[1,2,3,4,5,699]'
 
 kill "$server"
 wait
 start
 test "$(call overview/get '{}' | grep -o '"headcount":2000' | wc -l)" -eq 100
-call approval/approve '{"revision":100}' | grep "the school's pace is 50,008.8 m/min"
-line='"author_email":"director@example.com","words":"added Wing (40,000 m)"'
-test "$(call history/list '{}' | grep -o "$line" | wc -l)" -eq 30
+call approval/approve '{"revision":101}' | grep "the school's pace is 4,000,700.0 m/min"
+line='"author_email":"director@example.com","words":"added Wing (40,000 m), which performs for 23 s"'
+test "$(call history/list '{}' | grep -o "$line" | wc -l)" -eq 29
+call history/list '{}' | grep -o 'and put the judges at 1 m, 2 m, 3 m, 4 m, 5 m and 699 m'
