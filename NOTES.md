@@ -29,7 +29,7 @@ The approval:
 ## Other rules
 - The clock runs from the first row's step over the start line until the last row is over the finish line. So the school walks the avenue and then its own length.
 - A section's length is its rows times their spacing, so the last row has room before the next section. Nothing else is added between sections.
-- The sections that pass the bay walk faster until the drummers' gap is closed, and are told when and how fast.
+- The sections that pass the bay walk faster until the drummers' gap is closed, and are told when and how fast, and to stand still for any halts meanwhile.
 - There are up to six judges' booths, each at its own whole meter, strictly between the start and the finish. They're entered in any order, and saved and numbered from the start line. An avenue that would leave one outside is refused.
 - A section of any kind has a performance of 0 to 300 whole seconds, set by whoever may change the section. It starts out as 0, which means none.
 - When a performing section's front first reaches a booth, the whole school stands still for that performance. That includes those who are waiting to enter, and those who are closing the drummers' gap, who then carry on closing it.
@@ -37,6 +37,7 @@ The approval:
 - Drummers whose bay is at a booth perform there once, as they step in. Their wait includes any halts that fall in it.
 - The school's pace is its distance over the walking time, which is the planned time less all the halts. The pace for closing the gap is a walking pace too, and the warnings and the limit for an approval go by these.
 - Every time includes the halts before it. Whatever happens just as a halt begins is timed then. The second at which a halt ends is the first in which the school is drawn walking again.
+- The totals always give the standing and walking times, even with no booths. The halts are only listed if there are some.
 - A change that would leave less than 60 seconds of walking time is refused, with how long the halts would take and how much time is planned. That includes loading the sample. The forms say so before it's sent.
 - The avenue starts out as 700 m, with no booths, the bay at 500 m, 80 minutes from 22:00 and no time to spare. These aren't taken from any year's regulations.
 - Times are worked out from the exact pace. The pace that's shown is rounded up to 0.1 m/min, and a clock time is the minute that a watch would show. The halts, a section's times at the booths and its cues for the drummers' stop have their seconds too, unless those are 0.
