@@ -285,13 +285,18 @@ proof fn gets_to(procession: Procession, index: Size, place: Size, progress: Siz
     == (progress >= procession.progress_to(index, place))
 
   place_around_stop(procession, index)
-  steady = procession.start_offset(index) + place
+  (needed, steady) = (procession.progress_to(index, place), procession.start_offset(index) + place)
   if procession.stop is some(stop)
       and stop.is_passed_by(index)
       and steady > procession.bay_arrival(stop) {
     (gap, stretch) = (procession.lengths[stop.drummers], procession.closing_stretch(stop))
     arrival = procession.bay_arrival(stop)
-    hurries_to(gap, stretch, steady - arrival, max(0, progress - arrival))
+    done = max(0, progress - arrival)
+    hurried = ((steady - arrival) * stretch).ceil_div(stretch + gap)
+    prove needed == max(arrival + hurried, steady - gap)
+    hurries_to(gap, stretch, steady - arrival, done)
+    prove procession.gap_closed(stop, done) == min(gap, gap * done / stretch)
+    prove (progress + procession.gap_closed(stop, done) >= steady) == (progress >= needed)
   }
 }
 
@@ -318,11 +323,18 @@ proof fn is_reached_at(procession: Procession, progress: Size, second: Size) {
     prove procession.progress_at(second) == halts[ended].progress
   } else {
     walked = second - total(queue[..ended])
+    rounds_alike(walked, progress, procession.distance(), procession.walking_seconds())
     prove procession.progress_at(second)
       == walked * procession.distance() / procession.walking_seconds()
     prove (procession.progress_at(second) >= progress)
       == (walked >= procession.seconds_walked(progress))
   }
+}
+
+proof fn rounds_alike(walked: Size, progress: Size, distance: Size, walking: Size) {
+  require distance > 0 and walking > 0
+  claim (walked * distance / walking >= progress)
+    == (walked >= (progress * walking).ceil_div(distance))
 }
 
 proof fn walks_longer(procession: Procession, one: Size, other: Size) {
