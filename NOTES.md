@@ -1,7 +1,7 @@
 # Notes
 
 ## Open questions
-There are none.
+- Should a director be able to approve from a screen that still shows the old start? A new start keeps an approval that's already given, but nothing says that the start is no longer part of what a director looks over. So the rule below, that they never approve a course other than the one on their screen, still covers it. They're asked to look again, and a second press goes through. Withdrawing and starting over ask the same.
 
 ## Rules that always hold
 Who may see and do what:
@@ -20,11 +20,14 @@ The parade:
 - The times that leaders are told agree with the drawing, in which nobody moves during a halt.
 - The halts leave at least 60 seconds of the planned time for walking.
 - No two sections are ever drawn on the same stretch of the avenue.
+- Moving only the start moves every clock time by the same amount, and changes no length, pace or time taken.
 
 The approval:
 - No approval is given to a parade in which anyone has to walk faster than 100 m/min.
 - Any change in a section's length, kind or performance clears the approval, even with no booths, and so does adding or removing a section. The kinds are dancers, float and drummers.
-- A director never approves lengths, kinds, performances, an order, a stop, booths or a course other than those on their screen.
+- Any change to the order, the drummers' stop, the avenue, the booths or the clock clears the approval, apart from moving only the start. That includes the comfortable pace, and a new start that's saved along with any of them.
+- Moving only the start never gives an approval, and never takes one away. The approval keeps its director, date and time.
+- A director never approves lengths, kinds, performances, an order, a stop, booths or a course other than those on their screen. The course includes the start.
 
 ## Other rules
 - The clock runs from the first row's step over the start line until the last row is over the finish line. So the school walks the avenue and then its own length.
@@ -44,9 +47,12 @@ The approval:
 - The school's pace and the pace for closing the gap each get a warning if they're above the comfortable one, the school's first. A warning doesn't stop an approval.
 - If the school's pace or the pace for closing the gap is above 100 m/min, the server refuses to approve, and Approve is disabled. Words beside it give each pace that's too fast, and the most that's allowed. Such a parade can still be saved, drawn and changed, and an approval that it had before this rule stays until it's cleared or withdrawn.
 - Whoever adds a section leads it, and it goes last until a director moves it. A director may change any section.
-- A change to the order, the drummers' stop, the avenue, the booths or the timing clears the approval. Saving the same booths in another order isn't a change.
+- The start may move later or earlier, by any amount, across midnight and more than once. Screens that are open follow it.
+- Saving the same booths in another order isn't a change, and a save with no change adds no line to the history.
+- While the parade is approved, the avenue's form warns just when saving what's typed would clear the approval. If only the start differs, it says that the approval will stay. It says neither if nothing differs, or if what's typed can't be saved.
+- Whenever the start changes, that save's one line in the history begins with the old and new times, as in "moved the start from 22:00 to 22:20". Any other changes follow in the same line.
 - A section's form warns before a change clears the approval, and the history gives the new length or kind, a performance's old and new seconds, and the booths' new places.
-- A change that keeps a section's length, kind and performance, such as a new name, a new color or other rows, keeps the approval. So does handing it over. Only a change that would clear an approval stops one from an older screen.
+- A change that keeps a section's length, kind and performance, such as a new name, a new color or other rows, keeps the approval. So does handing it over. Only a new start, or a change that would clear an approval, stops one from an older screen.
 - The Approve button is disabled while a section is being held in the order, and while a move or a place to rejoin is still being saved.
 - While the drummers are set to rejoin behind a section, neither can be removed, or moved past the other. The director has to choose another place first.
 - Drummers who are set to rejoin at the very end, and are already last, don't stop.
