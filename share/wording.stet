@@ -78,6 +78,11 @@ pub fn exact_clock(start: TimeOfDay, second: Int) -> Text {
   if past == 0 { minute } else { "{minute}:{past.zero_pad(2)}" }
 }
 
+// The form asks for whole minutes, but a request can have any time of day. No two read the same.
+pub fn exact_start(course: Course) -> Text {
+  if course.start.ms == 0 { exact_clock(course.start, 0) } else { "{course.start}" }
+}
+
 pub fn from_and_to(start: TimeOfDay, halt: Halt) -> Text {
   "{exact_clock(start, halt.begins)} to {exact_clock(start, halt.ends)}"
 }

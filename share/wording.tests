@@ -7,6 +7,11 @@ test "the clock runs on past midnight" {
   expect [1_799, 1_800, 4_500].map(second => clock(start, second)) == ["23:59", "00:00", "00:45"]
 }
 
+test "a start is written with its seconds only if it has some" {
+  written = each("00:00", "22:20", "22:20:05", "22:20:00.050")
+  expect exact_start(Course { start: TimeOfDay.parse(written) else never }) == written
+}
+
 // Reads a figure such as "1,200.5 m" back as centimeters.
 fn read_back(text: Str, unit: Str) -> Centimeters? {
   (try sections.Meters.read((try text.strip_suffix(unit)).replace(",", ""))).units

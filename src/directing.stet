@@ -4,7 +4,7 @@ import server/backend { Staff, Tx }
 import server/private_rows { Private }
 import ../share/course { Course }
 import ../share/parade { Parade, Rejoin, moved }
-import ../share/wording
+import ../share/wording { exact_start }
 import ./access
 import ./account
 import ./history
@@ -86,16 +86,25 @@ export mutation set_course(
 }
 
 fn describe_course(saved: Course, edited: Course) -> Text {
-  the_rest = "changed the avenue or the clock"
-  if edited.booths == saved.booths { return the_rest }
-  booths: Text = if edited.booths.is_empty() {
-    "took out the judges' booths"
-  } else {
-    "put the judges at {wording.booth_places(edited)}"
+  var changes = List<Text>()
+  if edited.start != saved.start {
+    changes.push("moved the start from {exact_start(saved)} to {exact_start(edited)}")
   }
 
-  if Course { ..edited, booths: [] } == Course { ..saved, booths: [] } { return booths }
-  "{the_rest}, and {booths}"
+  if Course { ..edited, start: saved.start, booths: saved.booths } != saved {
+    changes.push("changed the avenue or the clock")
+  }
+
+  if edited.booths != saved.booths {
+    changes.push(if edited.booths.is_empty() {
+      "took out the judges' booths"
+    } else {
+      "put the judges at {wording.booth_places(edited)}"
+    })
+  }
+
+  last = changes.pop() else panic("only a change is described")
+  if changes.is_empty() { last } else { "{changes.join(", ")}, and {last}" }
 }
 
 export mutation hand_over(staff: Staff, edit db: State, edit tx: Tx, id: Text, leader_id: Text) {
