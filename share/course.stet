@@ -63,6 +63,11 @@ pub spec fn Course.has_time_for(self, performing: Int) -> Bool {
   (@limit_minutes - @spare_minutes) * 60 - @booths.size * performing >= 60
 }
 
+// Whether the two are the same, apart perhaps from when they start.
+pub fn Course.walks_like(self, other: Course) -> Bool {
+  Course { ..self, start: other.start } == other
+}
+
 // Booths are entered in any order, and saved like this, so that the order alone is never a change.
 pub fn Course.with_booths_in_order(self) -> Course {
   claim is_permutation(result.booths, @booths) and result.booths.is_sorted()

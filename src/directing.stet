@@ -74,11 +74,24 @@ export mutation set_course(
       and db.plan == Plan { ..old db.plan, course: result }
   }
 
+  claim if succeeds {
+    if Course { ..result, start: old db.plan.course.start } == old db.plan.course {
+      db.approval == old db.approval
+    } else {
+      db.approval is none
+    }
+  }
+
   edited = course.over(db.plan.course).with_booths_in_order()
   if edited != db.plan.course {
     words = describe_course(db.plan.course, edited)
-    db.plan.course = edited
-    history.record_and_reopen(edit db, edit tx, words)
+    if edited.walks_like(db.plan.course) {
+      db.move_start(edited.start)
+      history.record(edit db, edit tx, words)
+    } else {
+      db.plan.course = edited
+      history.record_and_reopen(edit db, edit tx, words)
+    }
   }
 
   walking_time.check_enough_is_left(db, access.director(staff))

@@ -62,6 +62,19 @@ test "an approval from before the limit on pace stays until it's withdrawn" {
   })
 }
 
+test "an earlier release's approval outlasts a new start, though it couldn't be given now" {
+  play_on_earlier_data(() => {
+    director = signed_in("director")
+    before = director.send(Server.overview.get())
+    course = Course { ..before.course, start: before.course.start.plus(20m) }
+    change_course(director, course)
+    after = director.send(Server.overview.get())
+    expect after.course == course
+      and after.approved is not none
+      and after.approved == before.approved
+  })
+}
+
 // The release before booths showed these for the same files.
 fn expect_earlier_times(tab: BrowserTab) {
   for figure in ["18.4 m/min", "1,467.8 m to walk in 80 min", "22:51–23:12"] {

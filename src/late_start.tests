@@ -1,13 +1,18 @@
 // Moving the start, on the night, of a parade that has been approved.
+import calls { Edit }
+import tasks
 import time { TimeOfDay }
-import server/scenarios { TestClient }
+import server/scenarios { TestClient, kill, start, wait }
 import ../share/course { Course }
-import ./approval { approve_as, latest_change }
+import ../share/sections { Section }
+import ./approval { approve_as, is_approved, seen_revision }
 import ./directing { School, change_course }
 import ./halts { school_with_stop }
 import ./history
+import ./lineup { saved_section, set_performance }
 import ./main { play }
 import ./overview
+import ./people { invited }
 
 with scenarios
 
@@ -15,8 +20,8 @@ with scenarios
 const on_time = Course { limit_minutes: 53, booths: [500, 600] }
 const late = starting_at("22:20")
 
-fn starting_at(start: Str) -> Course {
-  Course { ..on_time, start: TimeOfDay.parse(start) else panic("that isn't a time of day") }
+fn starting_at(written: Str) -> Course {
+  Course { ..on_time, start: TimeOfDay.parse(written) else panic("that isn't a time of day") }
 }
 
 fn approved_school() -> School {
@@ -37,7 +42,7 @@ test "the history gives the old and new times, and nothing for a save with no ch
   play(() => {
     School { director, ana, .. } = approved_school()
     for course in [on_time, late, late] { change_course(director, course) }
-    expect new_lines(ana).size == 1 and latest_change(ana) == "moved the start from 22:00 to 22:20"
+    expect new_lines(ana) == [("moved the start from 22:00 to 22:20", false)]
   })
 }
 
@@ -71,5 +76,69 @@ test "a leader can't move the start" {
     before = ana.send(Server.overview.get())
     expect change_course(ana, late) fails e and e.kind is :forbidden
     expect ana.send(Server.overview.get()) == before and new_lines(ana).is_empty()
+  })
+}
+
+test "the approval keeps its director and its time, whoever moves the start" {
+  play(() => {
+    (School { ana, .. }, (eva, _)) = (approved_school(), invited("eva", :director))
+    given = ana.send(Server.overview.get()).approved
+    expect given?.by == "Director"
+    wait(10m)
+    change_course(eva, Course { ..late, booths: [600, 500] })
+    kill()
+    start([])
+    parade = ana.send(Server.overview.get())
+    expect parade.course == late and parade.approved == given
+    expect new_lines(ana) == [("moved the start from 22:00 to 22:20", false)]
+  })
+}
+
+test "moving the start back doesn't bring back an approval" {
+  play(() => {
+    School { director, ana, baianas, .. } = approved_school()
+    change_course(director, late)
+    set_performance(ana, baianas, 31)
+    expect not is_approved(ana)
+    change_course(director, on_time)
+    expect not is_approved(ana)
+    expect new_lines(ana).map(((_, cleared)) => cleared) == [false, true, false]
+  })
+}
+
+test "a director who hasn't seen the new start has to look again before approving" {
+  play(() => {
+    (School { director, .. }, (eva, _)) = (school_with_stop(), invited("eva", :director))
+    seen = seen_revision(eva)
+    change_course(director, late)
+    expect eva.send(Server.approval.approve(seen)) fails e and e.code == "changed_elsewhere"
+    expect not is_approved(eva)
+    approve_as(eva)
+    expect is_approved(eva)
+  })
+}
+
+test "a new start doesn't save an approval that someone else is clearing just then" {
+  is_withdrawn = each(false, true)
+  play(() => {
+    (School { director, ana, baianas, .. }, (eva, _)) =
+      (approved_school(), invited("eva", :director))
+    section = saved_section(ana, baianas)
+    longer = Server.lineup.change(baianas, Edit.of(section, Section { ..section, performance: 31 }))
+    withdrawal = Server.approval.withdraw(seen_revision(eva))
+    simulate(only: [], () => {
+      statuses = tasks.map_index(2, i => if i == 0 {
+        director.post_call(Server.directing.set_course(Edit.of(on_time, late))).status()
+      } else if is_withdrawn {
+        eva.post_call(withdrawal).status()
+      } else {
+        ana.post_call(longer).status()
+      })
+
+      // A withdrawal that comes second is from an older screen.
+      is_refused = is_withdrawn and statuses[1] == 400
+      expect statuses == [200, if is_refused { 400 } else { 200 }]
+      expect ana.send(Server.overview.get()).course == late and is_approved(ana) == is_refused
+    })
   })
 }

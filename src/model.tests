@@ -1,6 +1,7 @@
 // Takes generated steps on the server and on a plain list, and compares them after each one. The
 // list follows NOTES.md, and calls none of the server's code.
 import calls { Edit, Seen }
+import time { TimeOfDay }
 import server/scenarios { TestClient, kill, start }
 import ../share/course { BoothMeters, Course, LimitMinutes }
 import ../share/parade { Parade }
@@ -47,6 +48,15 @@ table Limit | minutes: LimitMinutes {
   running   | 8
 }
 
+table Start     | hour: Int | minute: Int {
+  on_time       | 22        | 0
+  late          | 22        | 20
+  early         | 21        | 50
+  past_midnight | 0         | 5
+}
+
+fn Start.time(self) -> TimeOfDay { TimeOfDay.of(@hour, @minute, 0) else never }
+
 type Step =
   | add(Who, Shape)
   | change(Who, Place, Shape)
@@ -56,6 +66,7 @@ type Step =
   | hand_over(Place, Who)
   | set_limit(Limit)
   | set_booths(Judges)
+  | set_start(Start, along_with: Limit?)
   | look
   | approve
   | restart
@@ -69,6 +80,7 @@ data Model {
   behind: Text? = none,
   limit_minutes: LimitMinutes = 80,
   booths: List<BoothMeters> = [],
+  start: Start = :on_time,
   is_approved: Bool = false,
   has_changed_since_look: Bool = false,
 }
@@ -111,7 +123,7 @@ fn Model.is_too_fast(self) -> Bool {
   distance * (stretch + Shape.bateria.meters) > most * stretch
 }
 
-// What the director approves.
+// What can't change without clearing the approval.
 fn Model.layout(self) -> (List<(Text, Int, Text, Int)>, Text?, Int, List<BoothMeters>) {
   marching = @lineup.map(it => (it.id, it.shape.meters, Text(it.shape.kind), Int(it.shape.seconds)))
   (marching, @behind, @limit_minutes, @booths)
@@ -154,6 +166,11 @@ fn Model.after(self, step: Step, new_id: Str) -> Model? {
     }
     :set_limit(limit) => next.limit_minutes = limit.minutes
     :set_booths(judges) => next.booths = judges.booths().sorted()
+    :set_start(when, limit) => {
+      next.start = when
+      next.limit_minutes = limit?.minutes else @limit_minutes
+      if when != @start { next.has_changed_since_look = true }
+    }
     :look => next.has_changed_since_look = false
     :approve => {
       if @has_changed_since_look or @lineup.is_empty() or @is_too_fast() { return none }
@@ -172,6 +189,12 @@ fn Model.after(self, step: Step, new_id: Str) -> Model? {
 // Takes the step on the server, and returns the id of any section that it added.
 fn send_step(step: Step, model: Model, clients: [TestClient], edit seen: Seen<Int>) -> Text {
   director = clients[Int(Who.director)]
+  course = Course {
+    start: model.start.time(),
+    limit_minutes: model.limit_minutes,
+    booths: model.booths,
+  }
+
   match step {
     :add(who, shape) => return clients[Int(who)].send(Server.lineup.add(shape.section()))
     :change(who, place, shape) => {
@@ -190,11 +213,12 @@ fn send_step(step: Step, model: Model, clients: [TestClient], edit seen: Seen<In
     :hand_over(place, who) => {
       director.send(Server.directing.hand_over(model.id_at(place), id_of(director, who.name)))
     }
-    :set_limit(limit) =>
-      change_course(director, Course { limit_minutes: limit.minutes, booths: model.booths })
-    :set_booths(judges) => change_course(director, Course {
-      limit_minutes: model.limit_minutes,
-      booths: judges.booths(),
+    :set_limit(limit) => change_course(director, Course { ..course, limit_minutes: limit.minutes })
+    :set_booths(judges) => change_course(director, Course { ..course, booths: judges.booths() })
+    :set_start(when, limit) => change_course(director, Course {
+      ..course,
+      start: when.time(),
+      limit_minutes: limit?.minutes else model.limit_minutes,
     })
     :look => seen = seen_revision(director)
     :approve => director.send(Server.approval.approve(seen))
@@ -216,6 +240,7 @@ fn check_parade(parade: Parade, model: Model) {
   expect procession.lengths == model.lineup.map(it => it.shape.meters * 100)
   expect procession.course.limit_minutes == model.limit_minutes
   expect procession.course.booths == model.booths
+  expect procession.course.start == model.start.time()
   expect procession.walking_seconds() == model.walking_seconds()
   expect procession.stop.map(stop => model.lineup[stop.behind].id) == model.behind
 }
@@ -254,6 +279,19 @@ test "they agree on which halts leave time to walk, and on which can be approved
     :add(:bia, :short_show),
     :approve,
     :set_limit(:running),
+  ])
+}
+
+// Nor do they often move the start while the parade is still approved.
+test "they agree on what a new start does to the approval" with scenarios {
+  compare([
+    :set_start(each(Start.all), each<Limit?>(none, :usual, :shorter)),
+    :approve,
+    :look,
+    :approve,
+    :set_start(:late, none),
+    :set_booths(:two),
+    :set_start(:on_time, none),
   ])
 }
 

@@ -1,6 +1,7 @@
 // What the server saves, and the rules that it follows. Rows are held in memory, and each change is
 // synced to a log on disk before the reply is sent.
 import calls { Seen }
+import time { TimeOfDay }
 import server/members
 import server/private_rows { Private }
 import server/saved_state
@@ -31,7 +32,7 @@ pub type State {
   pub plan: Plan = Plan {},
   pub readonly approval: Approval? = none,
 
-  // This goes up with each change that would clear an approval.
+  // This goes up with each change that would clear an approval, and with each new start.
   pub readonly revision: Int = 0,
 
   // Oldest first. An event's owner is whoever caused it.
@@ -43,6 +44,13 @@ pub State is store.Tables
 // Clears the approval, and stops any that's on its way from a screen that showed the old parade.
 pub fn State.reopen(edit self) {
   @approval = none
+  @revision += 1
+}
+
+// An approval that has been given stays. One that's on its way is stopped, since its screen showed
+// the old start.
+pub fn State.move_start(edit self, start: TimeOfDay) {
+  @plan.course.start = start
   @revision += 1
 }
 
@@ -126,13 +134,26 @@ pub State is saved_state.Stored {
         and contents(was).performance == contents(now).performance
     })
 
+    at_old_start = Plan {
+      ..plan,
+      course: Course { ..plan.course, start: before.plan.course.start },
+    }
+
+    is_same_walk = all_march_as_before and at_old_start == before.plan
     kept_clearing = tx.keeps_rule(
-      "any change to a length, a kind, a performance or the plan clears the approval",
-      (all_march_as_before and plan == before.plan) or is_reopened,
+      "any change to a length, a kind, a performance or the plan, but for its start, clears the approval",
+      is_same_walk or is_reopened,
     )
     proved require kept_clearing
 
-    // With the rule above, this means that a revision always stands for the same lengths, kinds,
+    moves_only_start = is_same_walk and plan != before.plan
+    kept_approval = tx.keeps_rule(
+      "moving only the start leaves the approval as it was, and raises the revision",
+      not moves_only_start or (approval == before.approval and revision > before.revision),
+    )
+    proved require kept_approval
+
+    // With the rules above, this means that a revision always stands for the same lengths, kinds,
     // performances and plan.
     kept_revision = tx.keeps_rule("the revision never goes back", revision >= before.revision)
     proved require kept_revision

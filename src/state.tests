@@ -117,6 +117,39 @@ test "a parade can't be changed and approved in one go" {
   })
 }
 
+const late = TimeOfDay { hour: 22, minute: 20, second: 0, ms: 0 }
+
+test "only a director moves the start, which has to stop any approval that's on its way" {
+  expect passes_rules("dora", :director, db => db.move_start(late))
+  expect not passes_rules("ana", :leader, db => db.move_start(late))
+  expect not passes_rules("dora", :director, db => { db.plan.course.start = late })
+}
+
+test "moving only the start neither takes an approval away nor gives one" {
+  approval = each(none, some(Approval { director_id: "eva", at: Moment.epoch() }))
+  expect not passes_rules("eva", :director, db => {
+    db.move_start(late)
+    db.approval = approval
+  })
+}
+
+test "a new start doesn't let an approval outlast another change" {
+  (plan, section) = each(
+    (Plan { order: ["baianas"] }, dancers("Baianas", 95)),
+    (Plan { rejoin: :last }, dancers("Baianas", 95)),
+    (Plan { course: Course { comfortable_pace: 31 } }, dancers("Baianas", 95)),
+    (Plan {}, dancers("Baianas", 101)),
+  )
+
+  is_reopened = each(false, true)
+  expect is_reopened == passes_rules("dora", :director, db => {
+    db.plan = plan
+    db.sections.put("baianas", Private("ana", section))
+    db.move_start(late)
+    if is_reopened { db.reopen() }
+  })
+}
+
 test "only a director approves, in their own name" {
   by_eva = Approval { director_id: "eva", at: Moment.epoch() }
   expect is_allowed("eva", :director, db => { db.approval = by_eva })
