@@ -1,8 +1,9 @@
 // Moving the start, on the night, of a parade that has been approved.
 import calls { Edit }
 import tasks
+import test_tabs { BrowserTab, css }
 import time { TimeOfDay }
-import server/scenarios { TestClient, kill, start, wait }
+import server/scenarios { TestClient, becomes_true, kill, start, wait }
 import ../share/course { Course }
 import ../share/sections { Section }
 import ./approval { approve_as, is_approved, seen_revision }
@@ -14,7 +15,7 @@ import ./main { play }
 import ./overview
 import ./people { invited }
 
-with scenarios
+with scenarios, test_tabs
 
 // What `school_with_stop` has saved, and the same 20 minutes later.
 const on_time = Course { limit_minutes: 53, booths: [500, 600] }
@@ -140,5 +141,98 @@ test "a new start doesn't save an approval that someone else is clearing just th
       expect statuses == [200, if is_refused { 400 } else { 200 }]
       expect ana.send(Server.overview.get()).course == late and is_approved(ana) == is_refused
     })
+  })
+}
+
+// ## The form
+
+const stays = "Only the start has changed, so the approval will stay."
+const clears = "Saving a change here clears the approval."
+
+fn shown(tab: BrowserTab, selector: Str) -> Text { tab.texts(css(selector)).join(" | ") }
+fn effect(tab: BrowserTab) -> Text { shown(tab, "form .advice") }
+
+test "the form says what saving would do to the approval, as it's typed" {
+  play(() => {
+    School { director, ana, .. } = approved_school()
+    tab = director.open_tab("/avenue")
+    expect effect(tab) == ""
+    tab.type("Start time", "22:20")
+    tab.type("Time limit (min)", "54")
+    expect effect(tab) == clears
+    tab.type("Time limit (min)", "53")
+    expect effect(tab) == stays
+    tab.type("Start time", "22:00")
+    expect effect(tab) == ""
+    tab.click("Save")
+    expect tab.is_visible("Saved") and new_lines(ana).is_empty() and is_approved(ana)
+  })
+}
+
+test "the form warns just when saving clears the approval" {
+  (fields, is_change) = each<([(Str, Str)], Bool)>(
+    ([("Time limit (min)", "54")], true),
+    ([("Time to spare (min)", "1")], true),
+    ([("Avenue length (m)", "701")], true),
+    ([("Drummers' bay (m)", "499")], true),
+    ([("Comfortable pace (m/min)", "31")], true),
+    ([("Booth 2 (m)", "601")], true),
+    ([("Booth 1 (m)", "600"), ("Booth 2 (m)", "500")], false),
+  )
+
+  is_late = each(false, true)
+  play(() => {
+    School { director, ana, .. } = approved_school()
+    tab = director.open_tab("/avenue")
+    if is_late { tab.type("Start time", "22:20") }
+    for (field, typed) in fields { tab.type(field, typed) }
+    expect effect(tab) == if is_change { clears } else if is_late { stays } else { "" }
+    tab.click("Save")
+    expect is_approved(ana) == not is_change and effect(tab) == ""
+  })
+}
+
+test "the form says neither about a save that would be refused" {
+  (field, typed) = each(
+    ("Time limit (min)", ""),
+    ("Drummers' bay (m)", "700"),
+    ("Time to spare (min)", "50"),  // The halts take the other 3 minutes.
+  )
+
+  play(() => {
+    School { director, ana, .. } = approved_school()
+    tab = director.open_tab("/avenue")
+    tab.type("Start time", "22:20")
+    tab.type(field, typed)
+    expect effect(tab) == ""
+    tab.click("Save")
+    expect is_approved(ana) and new_lines(ana).is_empty()
+  })
+}
+
+test "the form doesn't promise to keep an approval that has gone" {
+  play(() => {
+    School { director, ana, baianas, .. } = approved_school()
+    tab = director.open_tab("/avenue")
+    tab.type("Start time", "22:20")
+    set_performance(ana, baianas, 31)
+    expect becomes_true(15s, () => effect(tab) == "")
+    tab.click("Save")
+    expect ana.send(Server.overview.get()).course == late and not is_approved(ana)
+  })
+}
+
+test "a start that's typed while another director changes the limit keeps their new approval" {
+  play(() => {
+    (School { director, .. }, (eva, _)) = (approved_school(), invited("eva", :director))
+    tab = director.open_tab("/avenue")
+    tab.type("Start time", "22:20")
+    change_course(eva, Course { ..on_time, limit_minutes: 54 })
+    approve_as(eva)
+    expect becomes_true(15s, () => tab.value("Time limit (min)") == "54" and effect(tab) == stays)
+    tab.click("Save")  // The first press only points out her change.
+    tab.click("Save")
+    parade = eva.send(Server.overview.get())
+    expect parade.course == Course { ..late, limit_minutes: 54 } and parade.approved?.by == "eva"
   })
 }

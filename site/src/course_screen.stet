@@ -76,8 +76,8 @@ view CourseScreen() at "/avenue" in Shell {
       />
     </div>
     <BoothFields course={edit @draft}/>
-    if @parade.approved is not none {
-      <p class="advice">"Saving a change here clears the approval."</p>
+    if @draft.value() is some(course) and effect_on_approval(@parade, course) is some(effect) {
+      <p class="advice effect" role="status">{effect}</p>
     }
     <button class="primary">"Save"</button>
   </form>
@@ -91,6 +91,18 @@ view CourseScreen() at "/avenue" in Shell {
         <NoTimeToWalk parade={typed}/>
       }
     </section>
+  }
+}
+
+// This is none if there's no approval, or if saving would change nothing or be refused.
+fn effect_on_approval(saved: Parade, typed: Course) -> Str? {
+  course = typed.with_booths_in_order()
+  if saved.approved is none or course == saved.course { return none }
+  if not course.leaves_time_to_walk(saved.performing_seconds()) { return none }
+  if course.walks_like(saved.course) {
+    "Only the start has changed, so the approval will stay."
+  } else {
+    "Saving a change here clears the approval."
   }
 }
 
