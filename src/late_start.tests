@@ -236,3 +236,89 @@ test "a start that's typed while another director changes the limit keeps their 
     expect parade.course == Course { ..late, limit_minutes: 54 } and parade.approved?.by == "eva"
   })
 }
+
+// ## The screens
+
+test "a leader whose screen is open gets the new times, and still reads that they're approved" {
+  play(() => {
+    School { director, ana, .. } = approved_school()
+    (phone, office) = (ana.open_tab("/"), director.open_tab("/avenue"))
+    approval = shown(phone, ".approval p")
+    wait(10m)
+    office.type("Start time", "22:20")
+    expect effect(office) == stays
+    office.click("Save")
+    expect becomes_true(15s, () => phone.is_visible("22:46–22:56"))
+    expect shown(phone, ".approval p") == approval and approval.starts_with("Approved by Director")
+    expect phone.is_visible("20.0 m/min")
+    expect shown(phone, "tbody tr:last-child :is(a, .finishes, .finishes + small)")
+      == "Veterans | 23:13 | 53 min"
+    expect shown(phone, ".own .card:first-child :is(h3, .booth-times dd)")
+      == "Baianas | Front arrives 22:48:36 | Performs 22:48:36 to 22:49:06 | Front arrives 22:53:06 | Performs 22:53:06 to 22:53:36"
+
+    phone.visit("/changes")
+    expect phone.texts(css(".list p"))[..2]
+      == ["Director moved the start from 22:00 to 22:20.", "Director approved the parade."]
+    expect phone.count(css(".list .badge")) == 0
+  })
+}
+
+test "the start moves so that the parade runs past midnight, and then earlier" {
+  play(() => {
+    School { director, ana, .. } = approved_school()
+    tab = ana.open_tab("/")
+    change_course(director, starting_at("23:35"))
+    expect becomes_true(15s, () => tab.texts(css(".halts strong")).first() == "00:01 to 00:02")
+    expect shown(tab, "tbody a") == "Opening | Bateria | Baianas | Eagle | Veterans"
+    expect shown(tab, ".finishes") == "00:13 | 00:24 | 00:19 | 00:22 | 00:28"
+    expect tab.is_visible("Approved")
+
+    change_course(director, starting_at("21:50"))
+    expect becomes_true(15s, () => tab.texts(css(".finishes")).last() == "22:43")
+    expect tab.is_visible("Approved")
+    expect new_lines(ana) == [
+      ("moved the start from 22:00 to 23:35", false),
+      ("moved the start from 23:35 to 21:50", false),
+    ]
+  })
+}
+
+// Moves each time such as 22:48 or 22:48:36 on by some minutes. The approval's own time is
+// written as 9:00 AM, so it's left alone.
+fn with_later_times(text: Str, minutes: Int) -> Text {
+  var bytes = Text(text).into_bytes()
+  for at in 1..bytes.size - 4 {
+    if bytes[at + 2] != ':' or bytes[at - 1] == ':' { continue }
+    was = TimeOfDay.parse(bytes[at..at + 5]) else continue
+    total = (was.hour * 60 + was.minute + minutes) % (24 * 60)
+    for offset, byte in "{(total / 60).zero_pad(2)}:{(total % 60).zero_pad(2)}".bytes {
+      bytes[at + offset] = byte
+    }
+  }
+
+  bytes.utf8_lossy()
+}
+
+test "on every open screen, each clock time moves by the same amount and nothing else changes" {
+  play(() => {
+    School { director, ana, bia, bateria, baianas, .. } = approved_school()
+    tabs = [
+      ana.open_tab("/"),
+      ana.open_tab("/sections/{baianas}"),
+      bia.open_tab("/sections/{bateria}"),
+      director.open_tab("/order"),
+      director.open_tab("/avenue"),
+    ]
+
+    tabs[0].type("Minute", "26")  // This is in a halt, whose end is shown.
+    before = tabs.map(tab => shown(tab, "main"))
+    for minutes in [1, 95, 120, 12 * 60, 24 * 60 - 1] {
+      change_course(director, Course { ..on_time, start: on_time.start.plus(1m * minutes) })
+      wait(15s)
+      for index, tab in tabs {
+        after = shown(tab, "main")
+        expect after != before[index] and after == with_later_times(before[index], minutes)
+      }
+    }
+  })
+}
