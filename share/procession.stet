@@ -10,6 +10,7 @@
 // them, which the drummers step into, so the parade ends as long as it began.
 part procession_claims
 part halt_claims
+part start_claims
 
 import ./course { BoothMeters, Course }
 import ./sections { Centimeters, Length, PerformanceSeconds, max_length, max_sections }

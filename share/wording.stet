@@ -78,6 +78,17 @@ pub fn exact_clock(start: TimeOfDay, second: Int) -> Text {
   if past == 0 { minute } else { "{minute}:{past.zero_pad(2)}" }
 }
 
+// A start that's moved either way, even across midnight, moves each clock time by just as much.
+pub proof fn clock_follows_the_start(was: TimeOfDay, now: TimeOfDay, second: Size) {
+  require second <= 240 * 60
+
+  spec moved_ms = now.ms_since_midnight() - was.ms_since_midnight()
+  spec before = was.plus(1s * second).ms_since_midnight()
+  spec after = TimeOfDay.from_ms_since_midnight((before + moved_ms).floor_mod(86_400_000))
+  claim clock(now, second) == clock(after, 0)
+  claim exact_clock(now, second) == exact_clock(after, 0)
+}
+
 // The form asks for whole minutes, but a request can have any time of day. No two read the same.
 pub fn exact_start(course: Course) -> Text {
   if course.start.ms == 0 { exact_clock(course.start, 0) } else { "{course.start}" }

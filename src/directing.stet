@@ -74,6 +74,9 @@ export mutation set_course(
       and db.plan == Plan { ..old db.plan, course: result }
   }
 
+  claim identical(db.sections, old db.sections)
+
+  // A new start alone neither gives an approval nor takes one away. Any other change clears it.
   claim if succeeds {
     if Course { ..result, start: old db.plan.course.start } == old db.plan.course {
       db.approval == old db.approval
@@ -109,11 +112,13 @@ fn describe_course(saved: Course, edited: Course) -> Text {
   }
 
   if edited.booths != saved.booths {
-    changes.push(if edited.booths.is_empty() {
-      "took out the judges' booths"
-    } else {
-      "put the judges at {wording.booth_places(edited)}"
-    })
+    changes.push(
+      if edited.booths.is_empty() {
+        "took out the judges' booths"
+      } else {
+        "put the judges at {wording.booth_places(edited)}"
+      }
+    )
   }
 
   last = changes.pop() else panic("only a change is described")
