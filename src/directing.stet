@@ -107,7 +107,7 @@ fn describe_course(saved: Course, edited: Course) -> Text {
     changes.push("moved the start from {exact_start(saved)} to {exact_start(edited)}")
   }
 
-  if Course { ..edited, start: saved.start, booths: saved.booths } != saved {
+  if not Course { ..edited, booths: [] }.walks_like(Course { ..saved, booths: [] }) {
     changes.push("changed the avenue or the clock")
   }
 

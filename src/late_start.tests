@@ -57,6 +57,10 @@ test "a new start with any other change clears the approval, in one line that ha
     (Course { ..late, comfortable_pace: 31 }, the_rest),
     (Course { ..late, booths: [500, 601] }, ", and put the judges at 500 m and 601 m"),
     (
+      Course { ..late, avenue_meters: 550, booths: [500] },  // An old booth is past the new finish.
+      ", changed the avenue or the clock, and put the judges at 500 m",
+    ),
+    (
       Course { ..late, limit_minutes: 54, booths: [] },
       ", changed the avenue or the clock, and took out the judges' booths",
     ),
