@@ -43,3 +43,9 @@ call approval/approve '{"revision":101}' | grep "the school's pace is 4,000,700.
 line='"author_email":"director@example.com","words":"added Wing (40,000 m), which performs for 23 s"'
 test "$(call history/list '{}' | grep -o "$line" | wc -l)" -eq 29
 call history/list '{}' | grep -o 'and put the judges at 1 m, 2 m, 3 m, 4 m, 5 m and 699 m'
+
+# A new start gets a line of its own, and leaves the pace as it was.
+course='"limit_minutes":231,"booths":[1,2,3,4,5,699]'
+call directing/set_course '{"course":{"was":{'"$course"'},"now":{'"$course"',"start":"23:59"}}}'
+call history/list '{}' | grep -o '"moved the start from 22:00 to 23:59","cleared_approval":false'
+call approval/approve '{"revision":102}' | grep "the school's pace is 4,000,700.0 m/min"
