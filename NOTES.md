@@ -1,7 +1,7 @@
 # Notes
 
 ## Open questions
-- Should a director be able to approve from a screen that still shows the old start? A new start keeps an approval that's already given, but nothing says that the start is no longer part of what a director looks over. So the rule below, that they never approve a course other than the one on their screen, still covers it. They're asked to look again, and a second press goes through. Withdrawing and starting over ask the same.
+None.
 
 ## Rules that always hold
 Who may see and do what:
@@ -52,7 +52,7 @@ The approval:
 - While the parade is approved, the avenue's form warns just when saving what's typed would clear the approval. If only the start differs, it says that the approval will stay. It says neither if nothing differs, or if what's typed can't be saved.
 - Whenever the start changes, that save's one line in the history begins with the old and new times, as in "moved the start from 22:00 to 22:20". Any other changes follow in the same line.
 - A section's form warns before a change clears the approval, and the history gives the new length or kind, a performance's old and new seconds, and the booths' new places.
-- A change that keeps a section's length, kind and performance, such as a new name, a new color or other rows, keeps the approval. So does handing it over. Only a new start, or a change that would clear an approval, stops one from an older screen.
+- A change that keeps a section's length, kind and performance, such as a new name, a new color or other rows, keeps the approval. So does handing it over. Only a new start, or a change that would clear an approval, stops one from an older screen. The director is then asked to look again, and a second press goes through. Withdrawing and starting over ask the same.
 - The Approve button is disabled while a section is being held in the order, and while a move or a place to rejoin is still being saved.
 - While the drummers are set to rejoin behind a section, neither can be removed, or moved past the other. The director has to choose another place first.
 - Drummers who are set to rejoin at the very end, and are already last, don't stop.
