@@ -1,9 +1,12 @@
 // What the forms make of a comma in a number.
-import test_tabs { BrowserTab, css }
+import test_tabs { BrowserTab, css, open_blank_tab }
 import server/scenarios
+import ../share/course { Course }
+import ../share/parade { Parade }
 import ../share/sections { float }
+import ./account { sign_in_by_form }
 import ./approval { approve_as, is_approved, latest_change }
-import ./directing { School }
+import ./directing { School, change_course, small_school }
 import ./halts { school_with_stop }
 import ./lineup { saved_section }
 import ./main { play }
@@ -107,5 +110,141 @@ test "a headcount of 1,200 is 1200" {
     tab.click("Save")
     saved = saved_section(ana, baianas)
     expect saved.headcount() == 1_200 and saved.length() == 37_500
+  })
+}
+
+// ## Every field, in any language
+
+type Form = baianas | eagle | avenue
+
+// The limits are in hundredths if the field is for a decimal.
+table NumberField | label: Str                 | form: Form | is_decimal: Bool | low: Int | high: Int {
+  headcount       | "Headcount"                | :baianas   | false            | 1        | 2_000
+  width           | "People in a row"          | :baianas   | false            | 1        | 40
+  spacing         | "Row spacing (m)"          | :baianas   | true             | 50       | 2_000
+  performance     | "Performance (s)"          | :baianas   | false            | 0        | 300
+  float_length    | "Float length (m)"         | :eagle     | true             | 100      | 20_000
+  avenue          | "Avenue length (m)"        | :avenue    | false            | 100      | 5_000
+  bay             | "Drummers' bay (m)"        | :avenue    | false            | 1        | 4_999
+  pace            | "Comfortable pace (m/min)" | :avenue    | false            | 5        | 100
+  limit           | "Time limit (min)"         | :avenue    | false            | 5        | 240
+  spare           | "Time to spare (min)"      | :avenue    | false            | 0        | 60
+  booth           | "Booth 1 (m)"              | :avenue    | false            | 1        | 4_999
+}
+
+// On this course, each field can take any number within its own limits.
+const roomy_course = Course { avenue_meters: 5_000, bay_meters: 1, booths: [1] }
+
+fn Form.address(self, school: School) -> Text {
+  match self {
+    :baianas => "/sections/{school.baianas}"
+    :eagle => "/sections/{school.eagle}"
+    :avenue => "/avenue"
+  }
+}
+
+fn NumberField.saved_in(self, parade: Parade) -> Int {
+  (baianas, eagle) = (parade.lineup[2].section, parade.lineup[3].section)
+  rows = baianas.formation.rows() else never
+  match self {
+    :headcount => rows.headcount
+    :width => rows.width
+    :spacing => rows.spacing.units
+    :performance => baianas.performance
+    :float_length => eagle.length()
+    :avenue => parade.course.avenue_meters
+    :bay => parade.course.bay_meters
+    :pace => parade.course.comfortable_pace
+    :limit => parade.course.limit_minutes
+    :spare => parade.course.spare_minutes
+    :booth => parade.course.booths[0]
+  }
+}
+
+type Digit = Int where 0 <= it <= 9
+type BeforeMark = Int where 0 <= it <= 12
+type AfterMark = List<Digit> where 1 <= it.size <= 4
+
+data Written { before: BeforeMark, has_point: Bool, after: AfterMark }
+
+fn Written.digits_after(self) -> Text { @after.map(digit => "{digit}").join("") }
+
+fn Written.text(self) -> Text {
+  "{@before}{if @has_point { "." } else { "," }}{@digits_after()}"
+}
+
+// The number that the rule in README.md takes this for, or none if it's to be refused.
+fn Written.meaning(self, field: NumberField) -> Int? {
+  after = try @digits_after().to_int()
+  number = match (field.is_decimal, @after.size) {
+    (true, 1) => @before * 100 + after * 10
+    (true, 2) => @before * 100 + after
+    (false, 3) if not @has_point and @before > 0 => @before * 1_000 + after
+    else => return none
+  }
+
+  if field.low <= number <= field.high { number } else { none }
+}
+
+table Language | tag: Str {
+  english      | "en-US"
+  portuguese   | "pt-BR"
+  french       | "fr"
+  swiss        | "de-CH"
+}
+
+fn try_every_field(written: Written, way: Way, language: Language) {
+  play(() => {
+    school = small_school()
+    change_course(school.director, roomy_course)
+    tab = open_blank_tab()
+    tab.set_language(language.tag)
+    tab.visit("/")
+    sign_in_by_form(tab, "director", "a-password")
+    start = school.director.send(Server.overview.get())
+    for field in NumberField.all {
+      if tab.address() != field.form.address(school) { tab.visit(field.form.address(school)) }
+      was = tab.value(field.label)
+      enter(tab, field.label, written.text(), way)
+      tab.click("Save")
+      saved = school.director.send(Server.overview.get())
+      if written.meaning(field) is some(number) {
+        expect field.saved_in(saved) == number and tab.count(css(".field-error")) == 0
+      } else {
+        expect is_refused_beside(tab, field.label)
+        expect saved.lineup == start.lineup and saved.course == start.course
+      }
+
+      tab.type(field.label, was)
+      tab.click("Save")
+    }
+  })
+}
+
+test "every field saves the number that was written, or refuses it" (
+  written: Written,
+  way: Way,
+  language: Language,
+) {
+  set_time_limit(2m)
+  try_every_field(written, way, language)
+}
+
+test "1,5 and 1,200 mean the same in every language" {
+  set_time_limit(2m)
+  written = Written { before: 1, has_point: false, after: each<AfterMark>([5], [2, 0, 0]) }
+  try_every_field(written, each(Way.typed, :reloaded), each(Language.all))
+}
+
+test "those are all the fields that take a number" {
+  play(() => {
+    school = small_school()
+    change_course(school.director, roomy_course)
+    for form in Form.all {
+      tab = school.director.open_tab(form.address(school))
+      for label in tab.texts(css("form.card label:has(input)")) {
+        expect label is "Name" | "Start time" or NumberField.all.any(field => field.label == label)
+      }
+    }
   })
 }
