@@ -22,6 +22,9 @@ The parade:
 - No two sections are ever drawn on the same stretch of the avenue.
 - Moving only the start moves every clock time by the same amount, and changes no length, pace or time taken.
 
+The forms:
+- A form saves the number that was typed, or refuses it. A comma never makes it ten or a hundred times larger.
+
 The approval:
 - No approval is given to a parade in which anyone has to walk faster than 100 m/min.
 - Any change in a section's length, kind or performance clears the approval, even with no booths, and so does adding or removing a section. The kinds are dancers, float and drummers.
@@ -51,6 +54,7 @@ The approval:
 - Saving the same booths in another order isn't a change, and a save with no change adds no line to the history.
 - While the parade is approved, the avenue's form warns just when saving what's typed would clear the approval. If only the start differs, it says that the approval will stay. It says neither if nothing differs, or if what's typed can't be saved.
 - Whenever the start changes, that save's one line in the history begins with the old and new times, as in "moved the start from 22:00 to 22:20". Any other changes follow in the same line.
+- Number fields are text fields, so they have no arrows for stepping up and down. A comma stays in its field until the form is saved. One that separates thousands has exactly three digits after it, and no leading zero before it, so "0,100" is refused.
 - A section's form warns before a change clears the approval, and the history gives the new length or kind, a performance's old and new seconds, and the booths' new places.
 - A change that keeps a section's length, kind and performance, such as a new name, a new color or other rows, keeps the approval. So does handing it over. Only a new start, or a change that would clear an approval, stops one from an older screen. The director is then asked to look again, and a second press goes through. Withdrawing and starting over ask the same.
 - The Approve button is disabled while a section is being held in the order, and while a move or a place to rejoin is still being saved.

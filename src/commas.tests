@@ -3,14 +3,15 @@ import test_tabs { BrowserTab, css, open_blank_tab }
 import server/scenarios
 import ../share/course { Course }
 import ../share/parade { Parade }
-import ../share/sections { float }
+import ../share/sections { dancers, drummers, float, performing }
 import ./account { sign_in_by_form }
 import ./approval { approve_as, is_approved, latest_change }
 import ./directing { School, change_course, small_school }
 import ./halts { school_with_stop }
-import ./lineup { saved_section }
+import ./lineup { change_to, saved_section, saved_sections }
 import ./main { play }
 import ./overview
+import ./people { invited }
 
 with scenarios, test_tabs
 
@@ -110,6 +111,48 @@ test "a headcount of 1,200 is 1200" {
     tab.click("Save")
     saved = saved_section(ana, baianas)
     expect saved.headcount() == 1_200 and saved.length() == 37_500
+  })
+}
+
+test "a reload brings back all that was typed in a form, commas and all" {
+  play(() => {
+    (ana, _) = invited("ana")
+    tab = ana.open_tab("/new-section")
+    tab.type("Name", "Children")
+    tab.type("Kind", "Drummers")
+    tab.type("Headcount", "1,200")
+    tab.type("People in a row", "8")
+    tab.type("Row spacing (m)", " 1,5 ")
+    tab.type("Performance (s)", "45")
+    for _ in 0..2 { tab.reload() }
+    tab.click("Add to the parade")
+    expect saved_sections(ana) == [performing(drummers("Children", 1_200, 8, 1.5), 45)]
+  })
+}
+
+test "a number that's pasted over itself is still read" {
+  play(() => {
+    School { ana, baianas, .. } = approved_school()
+    tab = ana.open_tab("/sections/{baianas}")
+    tab.type("Row spacing (m)", "1,5")
+    tab.press("ctrl+a")
+    tab.paste("Row spacing (m)", "1,5")
+    tab.press("enter")
+    expect saved_section(ana, baianas).length() == 6_000
+  })
+}
+
+test "a number with a comma can be kept over someone else's change" {
+  play(() => {
+    School { director, ana, baianas, .. } = small_school()
+    tab = ana.open_tab("/sections/{baianas}")
+    tab.type("Row spacing (m)", "1,5")
+    change_to(director, baianas, dancers("Baianas", 315, width: 8, spacing: 3))
+    tab.click("Save")
+    (choice, length) = each(("Keep mine", 6_000), ("Use theirs", 12_000))
+    tab.click(choice)
+    tab.click("Save")
+    expect saved_section(ana, baianas).length() == length
   })
 }
 

@@ -6,6 +6,7 @@ import ../../share/course { Course, max_booths }
 import ../../share/parade { Parade }
 import ../../src/directing
 import ./layout { Field }
+import ./number_fields { WholeField }
 import ./shell { Shell }
 import ./totals { NoTimeToWalk, Totals }
 
@@ -30,26 +31,23 @@ view CourseScreen() at "/avenue" in Shell {
     }
   >
     <div class="fields">
-      <Field
+      <WholeField
         label="Avenue length (m)"
         hint="From the start line to the finish line."
-        type="number"
         value={edit @draft.avenue_meters}
-        required
+        on.read={editing.enter(edit @draft.avenue_meters, value.plain, shown: value.typed)}
       />
-      <Field
+      <WholeField
         label="Drummers' bay (m)"
         hint="From the start line to where their first row stops."
-        type="number"
         value={edit @draft.bay_meters}
-        required
+        on.read={editing.enter(edit @draft.bay_meters, value.plain, shown: value.typed)}
       />
-      <Field
+      <WholeField
         label="Comfortable pace (m/min)"
         hint="You're warned if anyone has to go faster."
-        type="number"
         value={edit @draft.comfortable_pace}
-        required
+        on.read={editing.enter(edit @draft.comfortable_pace, value.plain, shown: value.typed)}
       />
     </div>
     <div class="fields">
@@ -60,19 +58,17 @@ view CourseScreen() at "/avenue" in Shell {
         value={edit @draft.start}
         required
       />
-      <Field
+      <WholeField
         label="Time limit (min)"
         hint="For the last row to be over the finish line."
-        type="number"
         value={edit @draft.limit_minutes}
-        required
+        on.read={editing.enter(edit @draft.limit_minutes, value.plain, shown: value.typed)}
       />
-      <Field
+      <WholeField
         label="Time to spare (min)"
         hint="The pace is set to finish this early."
-        type="number"
         value={edit @draft.spare_minutes}
-        required
+        on.read={editing.enter(edit @draft.spare_minutes, value.plain, shown: value.typed)}
       />
     </div>
     <BoothFields course={edit @draft}/>
@@ -115,11 +111,10 @@ view BoothFields(edit course: Draft<Course>) {
     <div class="places">
       for index, _ in @course.booths key index {
         <div class="place">
-          <Field
+          <WholeField
             label="Booth {index + 1} (m)"
-            type="number"
             value={edit @course.booths[index]}
-            required
+            on.read={editing.enter(edit @course.booths[index], value.plain, shown: value.typed)}
           />
           <button
             type="button"

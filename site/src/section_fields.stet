@@ -5,6 +5,7 @@ import ../../share/sections { Color, Rows, Section }
 import ../../share/wording { elapsed, meters, pace }
 import ./formation_drawing { FormationDrawing }
 import ./layout { Field }
+import ./number_fields { DecimalField, WholeField }
 import ./totals { NoTimeToWalk }
 
 // `id` is "" for a new section, and the children are the form's buttons.
@@ -29,25 +30,22 @@ pub view SectionFields(edit draft: Draft<Section>, parade: Parade, id: Str, chil
         </label>
       </div>
       if @draft.formation.float.is_on() {
-        <Field
+        <DecimalField
           label="Float length (m)"
           hint="Include the room that it needs in front and behind."
-          type="number"
-          step="0.01"
           value={edit @draft.formation.float}
-          required
+          on.read={editing.enter(edit @draft.formation.float, value.plain, shown: value.typed)}
         />
       } else if @draft.formation.drummers.is_on() {
         <RowFields rows={edit @draft.formation.drummers}/>
       } else {
         <RowFields rows={edit @draft.formation.dancers}/>
       }
-      <Field
+      <WholeField
         label="Performance (s)"
         hint="The whole school stands still this long at each judges' booth. Enter 0 for none."
-        type="number"
         value={edit @draft.performance}
-        required
+        on.read={editing.enter(edit @draft.performance, value.plain, shown: value.typed)}
       />
       <div class="row">children()</div>
     </div>
@@ -67,9 +65,21 @@ pub view SectionFields(edit draft: Draft<Section>, parade: Parade, id: Str, chil
 
 view RowFields(edit rows: Draft<Rows>) {
   <div class="fields">
-    <Field label="Headcount" type="number" value={edit @rows.headcount} required/>
-    <Field label="People in a row" type="number" value={edit @rows.width} required/>
-    <Field label="Row spacing (m)" type="number" step="0.01" value={edit @rows.spacing} required/>
+    <WholeField
+      label="Headcount"
+      value={edit @rows.headcount}
+      on.read={editing.enter(edit @rows.headcount, value.plain, shown: value.typed)}
+    />
+    <WholeField
+      label="People in a row"
+      value={edit @rows.width}
+      on.read={editing.enter(edit @rows.width, value.plain, shown: value.typed)}
+    />
+    <DecimalField
+      label="Row spacing (m)"
+      value={edit @rows.spacing}
+      on.read={editing.enter(edit @rows.spacing, value.plain, shown: value.typed)}
+    />
   </div>
 }
 
