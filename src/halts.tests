@@ -156,6 +156,39 @@ test "those who are closing the drummers' gap halt too, and then carry on" {
   })
 }
 
+test "the warning says how late the last row would finish, with every halt" {
+  late = "the last row would finish"
+  (comfortable_pace, veterans_perform, needed, warnings) = each<(Int, Int, Str, Text)>(
+    (
+      15,
+      300,
+      "25.0 m/min",
+      "At a comfortable 15.0 m/min, {late} 26 min 40 s after the planned time ends. | Closing the drummers' gap takes 31.3 m/min, which is more than a comfortable 15.0 m/min.",
+    ),
+    (
+      19,
+      0,
+      "20.0 m/min",
+      "At a comfortable 19.0 m/min, {late} 2 min 38 s after the planned time ends. | Closing the drummers' gap takes 25.0 m/min, which is more than a comfortable 19.0 m/min.",
+    ),
+    (
+      20,
+      0,
+      "20.0 m/min",
+      "Closing the drummers' gap takes 25.0 m/min, which is more than a comfortable 20.0 m/min.",
+    ),
+    (25, 0, "20.0 m/min", ""),
+  )
+
+  play(() => {
+    School { director, ana, veterans, .. } = school_with_stop()
+    change_course(director, Course { limit_minutes: 53, booths: [500, 600], comfortable_pace })
+    set_performance(ana, veterans, veterans_perform)
+    tab = director.open_tab(each("/", "/order", "/avenue"))
+    expect tab.texts(css(".totals dd"))[2] == needed and shown(tab, ".too-fast") == warnings
+  })
+}
+
 // The Opening reaches the second booth just as the drummers reach the first.
 pub fn school_with_tie() -> School {
   school = small_school()
