@@ -17,6 +17,7 @@ The parade:
 - There is at most one section of drummers, and they can only rejoin behind a section that starts behind them.
 - Every performance is counted exactly once at every booth, wherever the drummers rejoin. Halts never overlap.
 - At the pace shown, with every halt, everyone is over the finish line within the time limit.
+- The lateness in the warning is what the school would really have at the comfortable pace, with every halt.
 - The times that leaders are told agree with the drawing, in which nobody moves during a halt.
 - The halts leave at least 60 seconds of the planned time for walking.
 - No two sections are ever drawn on the same stretch of the avenue.
@@ -47,7 +48,7 @@ The approval:
 - A change that would leave less than 60 seconds of walking time is refused, with how long the halts would take and how much time is planned. That includes loading the sample. The forms say so before it's sent.
 - The avenue starts out as 700 m, with no booths, the bay at 500 m, 80 minutes from 22:00 and no time to spare. These aren't taken from any year's regulations.
 - Times are worked out from the exact pace. The pace that's shown is rounded up to 0.1 m/min, and a clock time is the minute that a watch would show. The halts, a section's times at the booths and its cues for the drummers' stop have their seconds too, unless those are 0.
-- The school's pace and the pace for closing the gap each get a warning if they're above the comfortable one, the school's first. A warning doesn't stop an approval.
+- The school's pace and the pace for closing the gap each get a warning if they're above the comfortable one, the school's first. That one says how late the last row would finish, which is the time to walk the whole distance at the comfortable pace, rounded up to a second, plus all the halts, less the planned time. A warning doesn't stop an approval.
 - If the school's pace or the pace for closing the gap is above 100 m/min, the server refuses to approve, and Approve is disabled. Words beside it give each pace that's too fast, and the most that's allowed. Such a parade can still be saved, drawn and changed, and an approval that it had before this rule stays until it's cleared or withdrawn.
 - Whoever adds a section leads it, and it goes last until a director moves it. A director may change any section.
 - The start may move later or earlier, by any amount, across midnight and more than once. Screens that are open follow it.

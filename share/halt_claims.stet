@@ -27,6 +27,20 @@ pub proof fn each_performance_is_counted_once(
   prove count_of(procession.turns(), index, booth) == if is_due { 1 } else { 0 }
 }
 
+// A school that keeps the comfortable pace, and stands through every halt, is first over the finish
+// line just as late as it's warned. If it isn't warned, it's there in time.
+pub proof fn lateness_counts_every_halt(procession: Procession, second: Int) {
+  spec course = procession.course
+  spec planned = (course.limit_minutes - course.spare_minutes) * 60
+  spec walking = second - procession.halts().sum(halt => halt.ends - halt.begins)
+  spec has_finished = walking * course.comfortable_pace * 100
+    >= (course.avenue_meters * 100 + procession.lengths.sum()) * 60
+  claim match procession.comfortable_lateness() {
+    some(late) => late > 0 and has_finished == (second >= planned + late)
+    none => has_finished or second < planned
+  }
+}
+
 // Halts never overlap. Those that fall due together go in starting order.
 pub proof fn halts_are_in_order(procession: Procession, one: Size, other: Size) {
   require one < other < procession.halts().size

@@ -308,6 +308,17 @@ pub fn Procession.pace(self) -> Pace {
   (@distance() * 60).ceil_div(@walking_seconds())
 }
 
+// How many seconds after the planned time the last row would finish at the comfortable pace. It's
+// none if that pace is fast enough.
+pub fn Procession.comfortable_lateness(self) -> Int? {
+  claim never panics
+  claim (result is not none) == (@pace() > @course.comfortable_pace * 100)
+
+  walking = (@distance() * 60).ceil_div(@course.comfortable_pace * 100)
+  late = walking + @standing_seconds() - @course.seconds()
+  if late > 0 { late } else { none }
+}
+
 // From `steps_in` until `gap_closed`, the sections that pass the drummers walk at `closing_pace`,
 // apart from any halts.
 pub data StopTimes { steps_in: Int, gap_closed: Int, rejoins: Int, closing_pace: Pace }

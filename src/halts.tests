@@ -41,7 +41,7 @@ test "the totals, the times and the warning go by the walking time" {
     change_course(director, Course { ..opening_course, comfortable_pace: 19 })
     tab.reload()
     expect shown(tab, ".too-fast")
-      == "At a comfortable 19.0 m/min, the last row would still be 50 m from the finish when the planned time ends."
+      == "At a comfortable 19.0 m/min, the last row would finish 2 min 38 s after the planned time ends."
   })
 }
 

@@ -82,7 +82,7 @@ test "there's a warning only when someone has to go faster than is comfortable" 
   (comfortable_pace, warning) = each(
     (
       19,
-      "At a comfortable 19.0 m/min, the last row would still be 50 m from the finish when the planned time ends. | Closing the drummers' gap takes 25.0 m/min, which is more than a comfortable 19.0 m/min.",
+      "At a comfortable 19.0 m/min, the last row would finish 2 min 38 s after the planned time ends. | Closing the drummers' gap takes 25.0 m/min, which is more than a comfortable 19.0 m/min.",
     ),
     (
       20,
@@ -100,7 +100,8 @@ test "there's a warning only when someone has to go faster than is comfortable" 
 }
 
 test "a warning about the school's pace doesn't hide the one about the drummers' gap" {
-  school: Text = "At a comfortable 18.0 m/min, the last row would still be 27.8 m from the finish when the planned time ends."
+  school: Text =
+    "At a comfortable 18.0 m/min, the last row would finish 1 min 33 s after the planned time ends."
   (bay_meters, comfortable_pace, warnings) = each(
     (
       699,

@@ -65,10 +65,9 @@ pub view NoTimeToWalk(parade: Parade) {
 fn pace_warnings(procession: Procession) -> List<Text> {
   var warnings = List<Text>()
   comfortable = procession.course.comfortable_pace * 100
-  excess = procession.distance() - comfortable * procession.walking_seconds() / 60
-  if excess > 0 {
+  if procession.comfortable_lateness() is some(late) {
     warnings.push(
-      "At a comfortable {pace(comfortable)}, the last row would still be {meters(excess)} from the finish when the planned time ends."
+      "At a comfortable {pace(comfortable)}, the last row would finish {elapsed(late)} after the planned time ends."
     )
   }
 
