@@ -5,21 +5,15 @@ import ../share/course { Course }
 import ../share/parade { Parade }
 import ../share/sections { dancers, drummers, float, performing }
 import ./account { sign_in_by_form }
-import ./approval { approve_as, is_approved, latest_change }
+import ./approval { is_approved, latest_change }
 import ./directing { School, change_course, small_school }
-import ./halts { school_with_stop }
+import ./late_start { approved_school }
 import ./lineup { change_to, saved_section, saved_sections }
 import ./main { play }
 import ./overview
 import ./people { invited }
 
 with scenarios, test_tabs
-
-fn approved_school() -> School {
-  school = school_with_stop()
-  approve_as(school.director)
-  school
-}
 
 // The ways in which text gets into a field.
 type Way = typed | corrected | pasted | reloaded

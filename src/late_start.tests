@@ -21,11 +21,11 @@ with scenarios, test_tabs
 const on_time = Course { limit_minutes: 53, booths: [500, 600] }
 const late = starting_at("22:20")
 
-fn starting_at(written: Str) -> Course {
+pub fn starting_at(written: Str) -> Course {
   Course { ..on_time, start: TimeOfDay.parse(written) else panic("that isn't a time of day") }
 }
 
-fn approved_school() -> School {
+pub fn approved_school() -> School {
   school = school_with_stop()
   approve_as(school.director)
   school
