@@ -3,8 +3,10 @@ import server/scenarios { becomes_true, wait }
 import ../share/course { Course }
 import ../share/sections { dancers, drummers, float }
 import ./account { joined }
+import ./approval { seen_revision }
 import ./directing { School, change_course, saved_order, small_school }
 import ./halts { school_with_opening }
+import ./late_start { approved_school, starting_at }
 import ./lineup { change_to, remove_as, saved_section, saved_sections }
 import ./main { play }
 import ./people { invited }
@@ -182,5 +184,39 @@ test "the form gives the pace that a changed performance would lead to" {
     tab.visit("/sections/{opening}")
     tab.type("Performance (s)", "10")
     expect tab.is_visible("With no booths to perform at, the pace stays at 20.0 m/min.")
+  })
+}
+
+// ## The approval
+
+const approved = "Approved by Director on Mar 1, 2027, 9:00 AM."
+const not_approved = "Not approved yet, so these times may change. See what has changed"
+
+fn approval_words(tab: BrowserTab) -> Text {
+  tab.texts(css(".approval p")).join(" | ").replace("\u{202f}", " ")
+}
+
+test "a section's screen says whether its times are approved, and follows a change" {
+  play(() => {
+    School { director, ana, bia, baianas, .. } = approved_school()
+    tabs = [ana, bia, director].map(client => client.open_tab("/sections/{baianas}"))
+    tabs[0].type("Row spacing (m)", "1,")
+    for tab in tabs {
+      expect approval_words(tab) == approved and tab.count(css(".approval ~ .times")) == 1
+      expect tab.count(css(".approval button")) == 0
+    }
+
+    change_course(director, starting_at("22:20"))
+    for tab in tabs {
+      expect becomes_true(15s, () => tab.is_visible("22:23")) and approval_words(tab) == approved
+    }
+
+    director.send(Server.approval.withdraw(seen_revision(director)))
+    for tab in tabs {
+      expect becomes_true(15s, () => approval_words(tab) == not_approved)
+      expect tab.count(css(".approval button")) == 0
+    }
+
+    expect tabs[0].value("Row spacing (m)") == "1," and tabs[0].is_focused("Row spacing (m)")
   })
 }
