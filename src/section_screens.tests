@@ -1,14 +1,17 @@
 import test_tabs { BrowserTab, css }
-import server/scenarios { becomes_true, wait }
+import server/scenarios { TestClient, becomes_true, wait }
 import ../share/course { Course }
+import ../share/parade { Parade }
 import ../share/sections { dancers, drummers, float }
+import ../share/wording { clock }
 import ./account { joined }
-import ./approval { seen_revision }
+import ./approval { approve_as, seen_revision }
 import ./directing { School, change_course, saved_order, small_school }
-import ./halts { school_with_opening }
+import ./halts { school_with_opening, school_with_stop }
 import ./late_start { approved_school, starting_at }
-import ./lineup { change_to, remove_as, saved_section, saved_sections }
+import ./lineup { change_to, remove_as, saved_section, saved_sections, set_performance }
 import ./main { play }
+import ./overview
 import ./people { invited }
 
 with scenarios, test_tabs
@@ -218,5 +221,45 @@ test "a section's screen says whether its times are approved, and follows a chan
     }
 
     expect tabs[0].value("Row spacing (m)") == "1," and tabs[0].is_focused("Row spacing (m)")
+  })
+}
+
+// The menu is read from the page, so that a screen which is added to it is tried too.
+fn open_every_screen(client: TestClient) -> List<BrowserTab> {
+  home = client.open_tab("/")
+  menu = List.filled_by(home.count(css("nav a")), index => {
+    home.attribute(css("nav a:nth-child({index + 1})"), "href") else never
+  })
+
+  sections = client.send(Server.overview.get()).lineup.map(entry => "/sections/{entry.id}")
+  (menu + sections + ["/new-section", "/account"]).map(address => client.open_tab(address))
+}
+
+fn gives_saved_times(tab: BrowserTab, parade: Parade) -> Bool {
+  screen = tab.screen()
+  any index, entry in parade.lineup {
+    screen.contains(entry.section.name)
+      and screen.contains(clock(parade.course.start, parade.procession().finish_second(index)))
+  }
+}
+
+fn expect_timed_screens_say(viewer: TestClient, tabs: [BrowserTab], count: Int, words: Str) {
+  wait(15s)
+  parade = viewer.send(Server.overview.get())
+  timed = tabs.filter(tab => gives_saved_times(tab, parade))
+  expect timed.map(approval_words) == List.filled(count, Text(words))
+}
+
+test "every screen that gives a section's saved times says whether the parade is approved" {
+  set_time_limit(2m)
+  play(() => {
+    School { director, ana, baianas, .. } = school_with_stop()
+    (viewer, timed_screens) = each((director, 7), (ana, 6))
+    tabs = open_every_screen(viewer)
+    expect_timed_screens_say(viewer, tabs, timed_screens, not_approved)
+    approve_as(director)
+    expect_timed_screens_say(viewer, tabs, timed_screens, approved)
+    set_performance(ana, baianas, 35)
+    expect_timed_screens_say(viewer, tabs, timed_screens, not_approved)
   })
 }
