@@ -27,6 +27,7 @@ The forms:
 - A form saves the number that was typed, or refuses it. A comma never makes it ten or a hundred times larger.
 
 The approval:
+- Every screen that gives a section's saved times says whether the parade is approved.
 - No approval is given to a parade in which anyone has to walk faster than 100 m/min.
 - Any change in a section's length, kind or performance clears the approval, even with no booths, and so does adding or removing a section. The kinds are dancers, float and drummers.
 - Any change to the order, the drummers' stop, the avenue, the booths or the clock clears the approval, apart from moving only the start. That includes the comfortable pace, and a new start that's saved along with any of them.
@@ -58,6 +59,7 @@ The approval:
 - Number fields are text fields, so they have no arrows for stepping up and down. A comma stays in its field until the form is saved. One that separates thousands has exactly three digits after it, and no leading zero before it, so "0,100" is refused.
 - A section's form warns before a change clears the approval, and the history gives the new length or kind, a performance's old and new seconds, and the booths' new places.
 - A change that keeps a section's length, kind and performance, such as a new name, a new color or other rows, keeps the approval. So does handing it over. Only a new start, or a change that would clear an approval, stops one from an older screen. The director is then asked to look again, and a second press goes through. Withdrawing and starting over ask the same.
+- A section's screen says whether the parade is approved above its times, in the same words as the parade's screen, and follows changes. It has no button to approve or withdraw, even for a director. The avenue's screen doesn't say, since its totals are for what's typed and not for what's saved.
 - The Approve button is disabled while a section is being held in the order, and while a move or a place to rejoin is still being saved.
 - While the drummers are set to rejoin behind a section, neither can be removed, or moved past the other. The director has to choose another place first.
 - Drummers who are set to rejoin at the very end, and are already last, don't stop.

@@ -10,6 +10,7 @@ import ../../share/wording { pace }
 import ../../src/account
 import ../../src/lineup
 import ../../src/overview
+import ./approval_bar { ApprovalBar }
 import ./formation_drawing { FormationDrawing }
 import ./hand_over { HandOver }
 import ./section_fields { SectionFields }
@@ -62,6 +63,7 @@ view SectionScreen(id: Text) at "/sections/{id}" in Shell {
       </hgroup>
       if entry.may_change { <RemoveButton entry={entry}/> }
     </header>
+    <ApprovalBar parade={@parade} may_approve={false}/>
     <SectionTimes parade={@parade} index={index}/>
     if entry.may_change {
       <SectionEditor entry={entry} parade={@parade}/>
