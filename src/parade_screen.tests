@@ -1,11 +1,12 @@
 import test_tabs { BrowserTab, css }
 import time { TimeOfDay }
-import server/scenarios { becomes_true }
+import server/scenarios { becomes_true, wait }
 import ../share/course { Course, LimitMinutes, MetersAMinute }
 import ../share/sections { Section, dancers }
 import ./account { signed_in }
 import ./approval { approve_as, latest_change }
 import ./directing { School, change_course, small_school }
+import ./late_start { approved_school }
 import ./lineup { change_to }
 import ./main { play }
 import ./people { invited }
@@ -202,5 +203,31 @@ test "the timetable and the order show who performs, and for how long" {
     tab = director.open_tab(each("/", "/order"))
     expect shown(tab, ".section-label:has(.performs) .swatch") == "1 | 2 | 20"
     expect shown(tab, ".performs") == "Performs for 75 s | Performs for 45 s | Performs for 300 s"
+  })
+}
+
+// ## A printout of a search
+
+// The sections in the printed timetable, and any line above it.
+fn printout(tab: BrowserTab) -> (List<Text>, Text) {
+  wait(1s)
+  tab.set_printing(true)
+  sections = tab.texts(css("td a"))
+  line = if tab.is_visible(css(".searched")) { shown(tab, ".searched:has(~ * table)") } else { "" }
+  tab.set_printing(false)
+  (sections, line)
+}
+
+test "a printout says when a search has left sections out" {
+  play(() => {
+    tab = approved_school().ana.open_tab("/")
+    tab.type(css(".timetable input"), "ana")
+    expect printout(tab)
+      == (["Baianas", "Veterans"], `Showing 2 of 5 sections, for the search "ana".`)
+    expect not tab.is_visible(css(".searched"))
+    tab.type(css(".timetable input"), "zzz")
+    expect printout(tab) == ([], `Showing 0 of 5 sections, for the search "zzz".`)
+    tab.type(css(".timetable input"), "")
+    expect printout(tab) == (["Opening", "Bateria", "Baianas", "Eagle", "Veterans"], "")
   })
 }
