@@ -231,3 +231,35 @@ test "a printout says when a search has left sections out" {
     expect printout(tab) == (["Opening", "Bateria", "Baianas", "Eagle", "Veterans"], "")
   })
 }
+
+test "a printout has every section, or else counts those that it has, whatever is searched for" {
+  set_time_limit(2m)
+  play(() => {
+    School { director, ana, opening, .. } = small_school()
+    change_to(director, opening, dancers("Abertura", 100))  // Now every name has an "a".
+    tab = ana.open_tab("/")
+
+    // These match every section, some or none, by a name, a leader or a figure.
+    for search in ["a", "e", "g", "BIA", "bia eagle", "á", " ", " ana ", "22:00", "<b>\"", "oo"] {
+      tab.type(css(".timetable input"), search)
+      expect_honest_printout(tab, 5, search)
+    }
+
+    // The parade changes under the last search.
+    for index, name in ["Moon", "Star"] {
+      _ = ana.send(Server.lineup.add(dancers(name, 80)))
+      expect becomes_true(15s, () => tab.has_text(css(".totals"), "in {6 + index} sections"))
+      expect_honest_printout(tab, 6 + index, "oo")
+    }
+  })
+}
+
+fn expect_honest_printout(tab: BrowserTab, total: Int, search: Str) {
+  (sections, line) = printout(tab)
+  if sections.size == total {
+    expect line == ""
+  } else {
+    expect line
+      == "Showing {sections.size} of {total} sections, for the search \"{search.trim()}\"."
+  }
+}
