@@ -63,6 +63,7 @@ The approval:
 - The Approve button is disabled while a section is being held in the order, and while a move or a place to rejoin is still being saved.
 - While the drummers are set to rejoin behind a section, neither can be removed, or moved past the other. The director has to choose another place first.
 - Drummers who are set to rejoin at the very end, and are already last, don't stop.
+- Whenever a search hides any section, the printout says so above the timetable, as in 'Showing 2 of 5 sections, for the search "ana".' The screen has the search box, and no such line.
 - A section stays in the parade when its leader leaves.
 - The sample can only be loaded into an empty parade. Its first two sections perform for 75 and 45 seconds, and it leaves the booths as they are. Starting over removes every section, and keeps the avenue, the booths, the clock and the history.
 - People may choose any name, and two may share one. Changes shows each author's current name, and a director sees their email address beside it.

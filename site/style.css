@@ -13,6 +13,8 @@
 .two-lines .performs { color: inherit; font-weight: 600 }
 /* A view's own style sheet would otherwise outrank this. */
 @media print { .screen-only { display: none !important } }
+@media screen { .print-only { display: none !important } }
+.searched { max-width: none; overflow-wrap: anywhere; break-after: avoid }
 .roomy { max-width: none }
 .roomy .columns { --gap: 2rem; --column-width: 20rem }
 .roomy .stack { --gap: 1rem; align-content: start }

@@ -44,6 +44,12 @@ pub view Timetable(parade: Parade) {
       <h2>"Timetable"</h2>
       <div class="screen-only"><data_table.Search table={@table}/></div>
     </header>
+    if @table.total is some(found) and found < parade.lineup.size {
+      whole = parade.lineup.size.with_noun("section", "sections")
+      <p class="searched print-only">
+        "Showing {found} of {whole}, for the search \"{@query.search.trim()}\"."
+      </p>
+    }
     <data_table.Table table={@table} label="Timetable">
       view cell(line, field) { <Cell parade={parade} line={line} field={field}/> }
     </data_table.Table>
