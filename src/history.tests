@@ -3,8 +3,9 @@ import test_tabs { css }
 import server/scenarios { TestClient, becomes_true }
 import ../share/sections { dancers, float }
 import ./account { joined, signed_in }
-import ./approval { approve_as }
+import ./approval { approve_as, latest_change }
 import ./directing { School, small_school }
+import ./late_start { approved_school }
 import ./lineup { change_to, remove_as }
 import ./main { play }
 import ./people { id_of, invited }
@@ -133,4 +134,18 @@ fn all_lines(client: TestClient) -> List<Text> {
   }
 
   lines
+}
+
+test "a section whose name is only direction marks is called Unnamed" {
+  play(() => {
+    School { director, ana, opening, .. } = approved_school()
+    id = director.send(Server.lineup.add(dancers("\u{200f}\u{200e}", 100)))
+    expect latest_change(ana) == "added Unnamed (20 m)"
+    director.send(Server.directing.move(id, opening))
+    expect latest_change(ana) == "moved Unnamed to number 1"
+    director.send(Server.directing.hand_over(id, id_of(director, "ana")))
+    expect latest_change(ana) == "handed Unnamed to ana"
+    remove_as(director, id)
+    expect latest_change(ana) == "removed Unnamed (20 m)"
+  })
 }
