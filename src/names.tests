@@ -5,7 +5,7 @@ import ../share/course { Course }
 import ../share/sections { drummers, float }
 import ./account { signed_in }
 import ./approval { approve_as }
-import ./lineup { change_to, remove_as, saved_sections, set_performance }
+import ./lineup { change_to, remove_as, saved_section, saved_sections, set_performance }
 import ./main { play }
 import ./people { invited }
 import ./directing { change_course }
@@ -138,5 +138,53 @@ test "an email address can't have a mark" {
       expect director.send(Server.people.invite("Ana", "an{mark}a@example.com", :leader)) fails e
         and e.kind is :invalid
     }
+  })
+}
+
+// ## The history
+
+type Piece = mark(u8) | space | letter
+type Pieces = List<Piece> where it.size <= 4
+
+// It ends in a mark, so that it's never refused as blank.
+fn name_from(pieces: Pieces) -> Text {
+  (pieces + [Piece.mark(0)])
+    .map(piece => match piece {
+      :mark(choice) => marks[choice % marks.size]
+      :space => " "
+      :letter => "a"
+    })
+    .join("")
+}
+
+test "every line of the history calls a section what the timetable does" (
+  first: Pieces,
+  second: Pieces,
+) {
+  play(() => {
+    (director, (ana, ana_id)) = (signed_in("director"), invited("ana"))
+    _ = director.send(Server.lineup.add(drummers("Bateria", 200)))
+    other = director.send(Server.lineup.add(float("Carro", 18)))
+    id = director.send(Server.lineup.add(float(name_from(first), 20)))
+    name = saved_section(ana, id).name
+    director.send(Server.directing.move(id, other))
+    director.send(Server.directing.hand_over(id, ana_id))
+    director.send(Server.directing.set_rejoin(:behind(id)))
+    director.send(Server.directing.set_rejoin(:last))
+    change_to(ana, id, float(name_from(second), 30))
+    new_name = saved_section(ana, id).name
+    both: Text = if new_name == name { name } else { "{name} (now {new_name})" }
+    remove_as(ana, id)
+
+    lines = ana.send(Server.history.list(none)).events.reversed().map(event => event.words)
+    expect lines[2..] == [
+      "added {name} (20 m)",
+      "moved {name} to number 2",
+      "handed {name} to ana",
+      "set the drummers to rejoin behind {name}",
+      "set the drummers to rejoin at the very end",
+      "changed {both} from 20 m to 30 m",
+      "removed {new_name} (30 m)",
+    ]
   })
 }
