@@ -67,5 +67,5 @@ The approval:
 - A section stays in the parade when its leader leaves.
 - The sample can only be loaded into an empty parade. Its first two sections perform for 75 and 45 seconds, and it leaves the booths as they are. Starting over removes every section, and keeps the avenue, the booths, the clock and the history.
 - People may choose any name, and two may share one. Changes shows each author's current name, and a director sees their email address beside it.
-- Text-direction marks in a section's or a person's name are accepted, and left out wherever the name is shown, in old lines of the history too. A name that has nothing else is shown as "Unnamed", though the history may have a blank for such a section.
+- Text-direction marks in a section's or a person's name are accepted, and left out wherever the name is shown, in old lines of the history too. A name that has nothing else is shown as "Unnamed". Every new line of the history calls a section what the timetable does, though a line that was saved before that rule may have a blank.
 - The history is never trimmed, and changes aren't limited in rate. A director can disable whoever abuses that.

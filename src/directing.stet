@@ -8,6 +8,7 @@ import ../share/wording { exact_start }
 import ./access
 import ./account
 import ./history
+import ./names
 import ./overview
 import ./state { Plan, State }
 import ./walking_time
@@ -31,7 +32,7 @@ export mutation move(staff: Staff, edit db: State, edit tx: Tx, id: Text, ahead_
   claim db.plan == Plan { ..old db.plan, order: db.plan.order }
 
   director = access.director(staff)
-  section = director.read(director.section_to_change(db, id))
+  name = names.shown(director.read(director.section_to_change(db, id)).name)
   if ahead_of is some(next) and not db.sections.has(next) {
     fail calls.invalid("The section that you put it ahead of has been removed. Try again.")
   }
@@ -40,7 +41,7 @@ export mutation move(staff: Staff, edit db: State, edit tx: Tx, id: Text, ahead_
   if order == db.starting_order() { return }
   db.plan.order = order
   index = order.find(id) else panic("a move keeps every section")
-  history.record_and_reopen(edit db, edit tx, "moved {section.name} to number {index + 1}")
+  history.record_and_reopen(edit db, edit tx, "moved {name} to number {index + 1}")
 }
 
 // `State.invariants` refuses a place where they can't rejoin.
@@ -130,7 +131,7 @@ export mutation hand_over(staff: Staff, edit db: State, edit tx: Tx, id: Text, l
   section = director.read(director.section_to_change(db, id))
   access.check_can_lead(tx.members.get(leader_id))
   db.sections.put(id, Private(leader_id, section))
-  words: Text = "handed {section.name} to {account.name_of(db, leader_id)}"
+  words: Text = "handed {names.shown(section.name)} to {account.name_of(db, leader_id)}"
   history.record(edit db, edit tx, words)
 }
 

@@ -26,7 +26,7 @@ export mutation add(user: User, edit db: State, edit tx: Tx, section: Section) -
   id = tx.new_id()
   db.sections.insert(id, Private(insider.id, section))
   walking_time.check_enough_is_left(db, insider)
-  history.record_and_reopen(edit db, edit tx, describe_new(section))
+  history.record_and_reopen(edit db, edit tx, describe_new(shown_section(section)))
   id
 }
 
