@@ -150,6 +150,19 @@ test "a number with a comma can be kept over someone else's change" {
   })
 }
 
+test "a booth keeps its number when the one before it is removed" {
+  play(() => {
+    School { director, .. } = approved_school()
+    tab = director.open_tab("/avenue")
+    tab.type("Avenue length (m)", "2,000")
+    tab.type("Booth 2 (m)", "1,200")
+    tab.click("Remove booth 1")
+    tab.click("Save")
+    course = director.send(Server.overview.get()).course
+    expect course.avenue_meters == 2_000 and course.booths == [1_200]
+  })
+}
+
 // ## Every field, in any language
 
 type Form = baianas | eagle | avenue
@@ -271,6 +284,11 @@ test "1,5 and 1,200 mean the same in every language" {
   set_time_limit(2m)
   written = Written { before: 1, has_point: false, after: each<AfterMark>([5], [2, 0, 0]) }
   try_every_field(written, each(Way.typed, :reloaded), each(Language.all))
+}
+
+test "a point doesn't separate thousands, even in a language where it would" {
+  written = Written { before: 1, has_point: true, after: [2, 0, 0] }
+  try_every_field(written, :typed, :portuguese)
 }
 
 test "those are all the fields that take a number" {
