@@ -49,3 +49,11 @@ course='"limit_minutes":231,"booths":[1,2,3,4,5,699]'
 call directing/set_course '{"course":{"was":{'"$course"'},"now":{'"$course"',"start":"23:59"}}}'
 call history/list '{}' | grep -o '"moved the start from 22:00 to 23:59","cleared_approval":false'
 call approval/approve '{"revision":102}' | grep "the school's pace is 4,000,700.0 m/min"
+
+# Moving and handing over name the section without its marks too.
+parade=$(call overview/get '{}')
+first=$(echo "$parade" | grep -o '"id":"[^"]*","section"' | sed -n 1p | cut -d'"' -f4)
+leader=$(echo "$parade" | grep -o '"leader":{"id":"[^"]*"' | sed -n 1p | cut -d'"' -f6)
+call directing/move '{"id":"'"$first"'","ahead_of":null}'
+call directing/hand_over '{"id":"'"$first"'","leader_id":"'"$leader"'"}'
+call history/list '{}' | grep -o 'handed Wing to Director.*moved Wing to number 100'

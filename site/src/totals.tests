@@ -53,3 +53,20 @@ test "the warning gives the lateness that a stopwatch would, and only if there's
       == "At a comfortable {comfortable_pace}.0 m/min, the last row would finish {elapsed(late)} after the planned time ends."
   }
 }
+
+test "the largest parade's lateness is told in full" {
+  course = Course {
+    avenue_meters: 5_000,
+    limit_minutes: 231,
+    comfortable_pace: 5,
+    booths: [1, 2, 3, 4, 5, 6],
+  }
+
+  (lengths, performances) =
+    (List.filled(100, Length(4_000_000)), List.filled(100, PerformanceSeconds(23)))
+
+  // 4,005 km take 801,000 minutes, and the halts leave one for walking.
+  expect pace_warnings(Procession { course, lengths, performances, stop: none }) == [
+    "At a comfortable 5.0 m/min, the last row would finish 800999 min after the planned time ends.",
+  ]
+}
