@@ -4,12 +4,14 @@ import server/request_search
 import server/scenarios { Reply, TestClient, anonymous, checkpoint }
 import server/two_worlds
 import ../share/sections { dancers, drummers }
-import ./account { joined, mailed_code, signed_in }
-import ./approval { seen_revision }
-import ./directing { School, small_school }
-import ./lineup { change_to, remove_as, saved_sections }
+import ./approval
+import ./directing
+import ./helpers/accounts { id_of, invited, joined, mailed_code, signed_in }
+import ./helpers/requests { change_to, remove_as, saved_sections, seen_revision }
+import ./helpers/schools { School, small_school }
+import ./lineup
 import ./main { play }
-import ./people { id_of, invited }
+import ./people
 import ./reset
 import ./sample
 

@@ -4,28 +4,19 @@ import test_tabs { BrowserTab, css }
 import server/scenarios { TestClient, becomes_true, kill, start }
 import ../share/course { Course }
 import ../share/sections { Meters, Section, dancers, drummers, float }
-import ./account { signed_in }
-import ./directing { School, change_course, small_school }
-import ./halts { school_with_opening }
-import ./lineup { change_to, remove_as, saved_section, set_performance }
+import ./directing
+import ./helpers/accounts { id_of, invited, signed_in }
+import ./helpers/requests {
+  approve_as, change_course, change_to, is_approved, latest_change, refusal_to_approve, remove_as,
+  saved_section, seen_revision, set_performance,
+}
+import ./helpers/schools { School, opening_course, school_with_opening, small_school }
+import ./lineup
 import ./main { play }
 import ./overview
-import ./people { id_of, invited }
 import ./sample
 
 with scenarios
-
-pub fn seen_revision(client: TestClient) -> Seen<Int> {
-  Seen.of(client.send(Server.overview.get()).revision)
-}
-
-pub fn approve_as(client: TestClient) {
-  client.send(Server.approval.approve(seen_revision(client)))
-}
-
-pub fn is_approved(client: TestClient) -> Bool {
-  client.send(Server.overview.get()).approved is not none
-}
 
 fn clears_approval(director: TestClient, change: fn()) -> Bool {
   approve_as(director)
@@ -70,19 +61,6 @@ test "a leader can't approve or withdraw, and nobody can approve an empty parade
     approve_as(director)
     expect ana.send(Server.approval.withdraw(seen_revision(ana))) fails e and e.kind is :forbidden
   })
-}
-
-// Returns why the server refused, having checked that the refusal changed nothing.
-pub fn refusal_to_approve(director: TestClient) -> Text? {
-  before = (director.send(Server.overview.get()), director.send(Server.history.list(none)))
-  approve_as(director) catch refusal {
-    expect (director.send(Server.overview.get()), director.send(Server.history.list(none)))
-      == before
-    return refusal.message
-  }
-
-  expect is_approved(director)
-  none
 }
 
 test "a school's pace of exactly 100 m/min can be approved, and anything faster only saved" {
@@ -255,8 +233,7 @@ test "a performance or a booth clears the approval, and stops one from an older 
     with test_tabs {
   play(() => {
     School { director, ana, bia, baianas, .. } = school_with_opening()
-    course = Course { limit_minutes: 55, spare_minutes: 2, booths: [200, 600] }
-    moved = Course { ..course, booths: [200, 601] }
+    moved = Course { ..opening_course, booths: [200, 601] }
     approve_as(director)
     seen = seen_revision(director)
     expect set_performance(bia, baianas, 30) fails e and e.kind is :forbidden
@@ -277,7 +254,7 @@ test "a performance or a booth clears the approval, and stops one from an older 
     expect director.send(Server.approval.approve(seen)) fails e and e.message == changed
 
     expect not clears_approval(director, () => change_course(director, Course {
-      ..course,
+      ..opening_course,
       booths: [600, 200],
     }))
 
@@ -337,8 +314,4 @@ fn fill_in(tab: BrowserTab, section: Section) {
   tab.type("Headcount", "{rows.headcount}")
   tab.type("People in a row", "{rows.width}")
   tab.type("Row spacing (m)", "{rows.spacing}")
-}
-
-pub fn latest_change(client: TestClient) -> Text {
-  client.send(Server.history.list(none)).events[0].words
 }

@@ -4,14 +4,13 @@ import server/scenarios
 import ../share/course { Course }
 import ../share/parade { Parade }
 import ../share/sections { dancers, drummers, float, performing }
-import ./account { sign_in_by_form }
-import ./approval { is_approved, latest_change }
-import ./directing { School, change_course, small_school }
-import ./late_start { approved_school }
-import ./lineup { change_to, saved_section, saved_sections }
+import ./helpers/accounts { invited, sign_in_by_form }
+import ./helpers/requests {
+  change_course, change_to, is_approved, latest_change, saved_section, saved_sections,
+}
+import ./helpers/schools { School, approved_school, small_school }
 import ./main { play }
 import ./overview
-import ./people { invited }
 
 with scenarios, test_tabs
 

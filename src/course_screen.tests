@@ -3,9 +3,9 @@ import json
 import test_tabs { BrowserTab, css }
 import server/scenarios { TestClient }
 import ../share/course { Course }
-import ./approval { approve_as, is_approved, latest_change }
-import ./directing { School, change_course, small_school }
-import ./lineup { set_performance }
+import ./directing
+import ./helpers/requests { approve_as, change_course, is_approved, latest_change, set_performance }
+import ./helpers/schools { School, small_course, small_school }
 import ./main { play }
 import ./overview
 
@@ -172,7 +172,7 @@ test "a director is asked before saving over another's booths" {
     School { director, .. } = small_school()
     tab = director.open_tab("/avenue")
     add_booths(tab, ["200"])
-    change_course(director, Course { limit_minutes: 52, spare_minutes: 2, booths: [300, 400] })
+    change_course(director, Course { ..small_course, booths: [300, 400] })
     tab.click("Save")
     expect saved_booths(director) == [300, 400]
     tab.click("Keep mine")

@@ -1,47 +1,14 @@
 import tasks
 import server/scenarios { TestClient, kill, start }
 import ../share/sections { dancers, drummers, float }
-import ./account { joined, signed_in }
-import ./approval { seen_revision }
-import ./lineup { change_to, remove_as, saved_sections }
+import ./helpers/accounts { id_of, invited, joined }
+import ./helpers/requests { change_course, change_to, remove_as, saved_order, seen_revision }
+import ./helpers/schools { School, small_school }
+import ./lineup
 import ./main { play }
-import ./people { id_of, invited }
+import ./people
 
 with scenarios
-
-// The people of a small school, and its sections' ids.
-pub data School {
-  director: TestClient,
-  ana: TestClient,
-  bia: TestClient,
-  opening: Text,
-  bateria: Text,
-  baianas: Text,
-  eagle: Text,
-  veterans: Text,
-}
-
-// The sections are 20, 40, 100, 60 and 80 m long, and each but the float ends in a partly filled
-// row. With the avenue, that's 1,000 m to walk in 50 minutes, so each meter takes 3 seconds.
-pub fn small_school() -> School {
-  (director, (ana, _), (bia, _)) = (signed_in("director"), invited("ana"), invited("bia"))
-  change_course(director, Course { limit_minutes: 52, spare_minutes: 2 })
-  opening = director.send(Server.lineup.add(dancers("Opening", 14, width: 3, spacing: 4)))
-  bateria = bia.send(Server.lineup.add(drummers("Bateria", 191)))
-  baianas = ana.send(Server.lineup.add(dancers("Baianas", 315, width: 8, spacing: 2.5)))
-  eagle = bia.send(Server.lineup.add(float("Eagle", 60)))
-  veterans = ana.send(Server.lineup.add(dancers("Veterans", 399)))
-  School { director, ana, bia, opening, bateria, baianas, eagle, veterans }
-}
-
-pub fn change_course(client: TestClient, course: Course) {
-  seen = client.send(Server.overview.get()).course
-  _ = client.send(Server.directing.set_course(Edit.of(seen, course)))
-}
-
-pub fn saved_order(client: TestClient) -> Text {
-  saved_sections(client).map(section => section.name).join(" ")
-}
 
 test "the director's plan lasts through a restart, and a new section goes last" {
   play(() => {

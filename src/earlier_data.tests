@@ -7,10 +7,10 @@ import test_tabs { BrowserTab, css }
 import server/scenarios { wait }
 import ../share/course { Course }
 import ../share/sections { Section }
-import ./account { signed_in }
-import ./approval { is_approved, refusal_to_approve }
-import ./directing { change_course }
-import ./lineup { change_to, set_performance }
+import ./helpers/accounts { signed_in }
+import ./helpers/requests {
+  change_course, change_to, is_approved, refusal_to_approve, set_performance,
+}
 import ./main { play_on }
 import ./overview
 

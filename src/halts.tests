@@ -3,28 +3,20 @@ import test_tabs { BrowserTab, css }
 import server/scenarios { becomes_true, wait }
 import ../share/course { Course }
 import ../share/sections { float }
-import ./account { signed_in }
-import ./approval { refusal_to_approve }
-import ./directing { School, change_course, small_school }
-import ./lineup { remove_as, set_performance }
+import ./helpers/accounts { signed_in }
+import ./helpers/requests { change_course, refusal_to_approve, remove_as, set_performance }
+import ./helpers/schools {
+  School, opening_course, school_with_opening, school_with_stop, school_with_tie, stop_course,
+}
+import ./lineup
 import ./main { play }
+import ./overview
 import ./player { drawn, places }
 import ./sample
-import ./overview
 
 with scenarios, test_tabs
 
 fn shown(tab: BrowserTab, selector: Str) -> Text { tab.texts(css(selector)).join(" | ") }
-
-const opening_course = Course { limit_minutes: 55, spare_minutes: 2, booths: [600, 200] }
-
-// The Opening performs for 90 s at two booths, so each meter still takes 3 seconds.
-pub fn school_with_opening() -> School {
-  school = small_school()
-  change_course(school.director, opening_course)
-  set_performance(school.director, school.opening, 90)
-  school
-}
 
 test "the totals, the times and the warning go by the walking time" {
   play(() => {
@@ -125,16 +117,6 @@ test "on a wide screen, pressing a halt leaves the whole avenue in view" {
   })
 }
 
-// The drummers perform in the bay, and the Baianas twice while they close the gap.
-pub fn school_with_stop() -> School {
-  school = small_school()
-  change_course(school.director, Course { limit_minutes: 53, booths: [500, 600] })
-  school.director.send(Server.directing.set_rejoin(:behind(school.eagle)))
-  set_performance(school.bia, school.bateria, 60)
-  set_performance(school.ana, school.baianas, 30)
-  school
-}
-
 test "those who are closing the drummers' gap halt too, and then carry on" {
   play(() => {
     tab = school_with_stop().ana.open_tab("/")
@@ -182,20 +164,11 @@ test "the warning says how late the last row would finish, with every halt" {
 
   play(() => {
     School { director, ana, veterans, .. } = school_with_stop()
-    change_course(director, Course { limit_minutes: 53, booths: [500, 600], comfortable_pace })
+    change_course(director, Course { ..stop_course, comfortable_pace })
     set_performance(ana, veterans, veterans_perform)
     tab = director.open_tab(each("/", "/order", "/avenue"))
     expect tab.texts(css(".totals dd"))[2] == needed and shown(tab, ".too-fast") == warnings
   })
-}
-
-// The Opening reaches the second booth just as the drummers reach the first.
-pub fn school_with_tie() -> School {
-  school = small_school()
-  change_course(school.director, Course { limit_minutes: 53, booths: [200, 220] })
-  set_performance(school.director, school.opening, 60)
-  set_performance(school.bia, school.bateria, 30)
-  school
 }
 
 test "sections that reach booths together take turns" {

@@ -2,13 +2,13 @@ import calls { Edit }
 import test_tabs { css }
 import server/scenarios { TestClient, becomes_true }
 import ../share/sections { dancers, float }
-import ./account { joined, signed_in }
-import ./approval { approve_as, latest_change }
-import ./directing { School, small_school }
-import ./late_start { approved_school }
-import ./lineup { change_to, remove_as }
+import ./directing
+import ./helpers/accounts { id_of, invited, joined, signed_in }
+import ./helpers/requests { approve_as, change_to, latest_change, remove_as }
+import ./helpers/schools { School, approved_school, small_school }
+import ./lineup
 import ./main { play }
-import ./people { id_of, invited }
+import ./people
 
 with scenarios, test_tabs
 

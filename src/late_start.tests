@@ -6,43 +6,25 @@ import time { TimeOfDay }
 import server/scenarios { TestClient, becomes_true, kill, start, wait }
 import ../share/course { Course }
 import ../share/sections { Section }
-import ./approval { approve_as, is_approved, seen_revision }
-import ./directing { School, change_course }
-import ./halts { school_with_stop }
-import ./history
-import ./lineup { saved_section, set_performance }
+import ./approval
+import ./directing
+import ./helpers/accounts { invited }
+import ./helpers/requests {
+  approve_as, change_course, is_approved, new_lines, saved_section, seen_revision, set_performance,
+}
+import ./helpers/schools { School, approved_school, school_with_stop, starting_at, stop_course }
+import ./lineup
 import ./main { play }
 import ./overview
-import ./people { invited }
 
 with scenarios, test_tabs
 
-// What `school_with_stop` has saved, and the same 20 minutes later.
-const on_time = Course { limit_minutes: 53, booths: [500, 600] }
 const late = starting_at("22:20")
-
-pub fn starting_at(written: Str) -> Course {
-  Course { ..on_time, start: TimeOfDay.parse(written) else panic("that isn't a time of day") }
-}
-
-pub fn approved_school() -> School {
-  school = school_with_stop()
-  approve_as(school.director)
-  school
-}
-
-// The history since the parade was last approved, oldest first, and whether each line is marked as
-// clearing that.
-fn new_lines(client: TestClient) -> List<(Text, Bool)> {
-  events = client.send(Server.history.list(none)).events
-  count = events.find_where(event => event.words == "approved the parade") else never
-  events[..count].reversed().map(event => (event.words, event.cleared_approval))
-}
 
 test "the history gives the old and new times, and nothing for a save with no change" {
   play(() => {
     School { director, ana, .. } = approved_school()
-    for course in [on_time, late, late] { change_course(director, course) }
+    for course in [stop_course, late, late] { change_course(director, course) }
     expect new_lines(ana) == [("moved the start from 22:00 to 22:20", false)]
   })
 }
@@ -105,7 +87,7 @@ test "moving the start back doesn't bring back an approval" {
     change_course(director, late)
     set_performance(ana, baianas, 31)
     expect not is_approved(ana)
-    change_course(director, on_time)
+    change_course(director, stop_course)
     expect not is_approved(ana)
     expect new_lines(ana).map(((_, cleared)) => cleared) == [false, true, false]
   })
@@ -133,7 +115,7 @@ test "a new start doesn't save an approval that someone else is clearing just th
     withdrawal = Server.approval.withdraw(seen_revision(eva))
     simulate(only: [], () => {
       statuses = tasks.map_index(2, i => if i == 0 {
-        director.post_call(Server.directing.set_course(Edit.of(on_time, late))).status()
+        director.post_call(Server.directing.set_course(Edit.of(stop_course, late))).status()
       } else if is_withdrawn {
         eva.post_call(withdrawal).status()
       } else {
@@ -231,7 +213,7 @@ test "a start that's typed while another director changes the limit keeps their 
     (School { director, .. }, (eva, _)) = (approved_school(), invited("eva", :director))
     tab = director.open_tab("/avenue")
     tab.type("Start time", "22:20")
-    change_course(eva, Course { ..on_time, limit_minutes: 54 })
+    change_course(eva, Course { ..stop_course, limit_minutes: 54 })
     approve_as(eva)
     expect becomes_true(15s, () => tab.value("Time limit (min)") == "54" and effect(tab) == stays)
     tab.click("Save")  // The first press only points out her change.
@@ -317,7 +299,7 @@ test "on every open screen, each clock time moves by the same amount and nothing
     tabs[0].type("Minute", "26")  // This is in a halt, whose end is shown.
     before = tabs.map(tab => shown(tab, "main"))
     for minutes in [1, 95, 120, 12 * 60, 24 * 60 - 1] {
-      change_course(director, Course { ..on_time, start: on_time.start.plus(1m * minutes) })
+      change_course(director, Course { ..stop_course, start: stop_course.start.plus(1m * minutes) })
       wait(15s)
       for index, tab in tabs {
         after = shown(tab, "main")

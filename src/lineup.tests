@@ -1,33 +1,12 @@
 import json
 import server/scenarios { TestClient, anonymous, kill, start }
 import ../share/sections { PerformanceSeconds, dancers, float }
-import ./account { joined, signed_in }
+import ./helpers/accounts { invited, joined, signed_in }
+import ./helpers/requests { change_to, remove_as, saved_sections }
 import ./main { play }
 import ./overview
-import ./people { invited }
 
 with scenarios
-
-pub fn saved_sections(client: TestClient) -> List<Section> {
-  client.send(Server.overview.get()).lineup.map(entry => entry.section)
-}
-
-pub fn saved_section(client: TestClient, id: Str) -> Section {
-  client.send(Server.overview.get()).lineup.first_where(entry => entry.id == id)?.section
-    else panic("there's no such section")
-}
-
-pub fn change_to(client: TestClient, id: Str, section: Section) {
-  _ = client.send(Server.lineup.change(id, Edit.of(saved_section(client, id), section)))
-}
-
-pub fn set_performance(client: TestClient, id: Str, performance: PerformanceSeconds) {
-  change_to(client, id, Section { ..saved_section(client, id), performance })
-}
-
-pub fn remove_as(client: TestClient, id: Str) {
-  client.send(Server.lineup.remove(id, Seen.of(saved_section(client, id))))
-}
 
 test "a section's leader and the director can change and remove it" {
   play(() => {

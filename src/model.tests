@@ -6,13 +6,13 @@ import server/scenarios { TestClient, kill, start }
 import ../share/course { BoothMeters, Course, LimitMinutes }
 import ../share/parade { Parade }
 import ../share/sections { PerformanceSeconds, Section, dancers, drummers, float, performing }
-import ./account { signed_in }
-import ./approval { seen_revision }
-import ./directing { change_course }
+import ./approval
+import ./directing
+import ./helpers/accounts { id_of, invited, signed_in }
+import ./helpers/requests { change_course, seen_revision }
 import ./lineup
 import ./main { play }
 import ./overview
-import ./people { id_of, invited }
 
 type Who = director | ana | bia
 type Place = Int where 0 <= it <= 4

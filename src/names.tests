@@ -3,13 +3,16 @@ import test_tabs { BrowserTab, css }
 import server/scenarios { TestClient }
 import ../share/course { Course }
 import ../share/sections { drummers, float }
-import ./account { signed_in }
-import ./approval { approve_as }
-import ./lineup { change_to, remove_as, saved_section, saved_sections, set_performance }
-import ./main { play }
-import ./people { invited }
-import ./directing { change_course }
+import ./account
+import ./directing
+import ./helpers/accounts { invited, signed_in }
+import ./helpers/requests {
+  approve_as, change_course, change_to, remove_as, saved_section, saved_sections, set_performance,
+}
 import ./history
+import ./lineup
+import ./main { play }
+import ./people
 
 with scenarios, test_tabs
 

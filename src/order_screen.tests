@@ -1,11 +1,12 @@
 import test_tabs { BrowserTab, css }
 import server/scenarios { wait }
 import ../share/sections { float }
-import ./account { signed_in }
-import ./directing { School, saved_order, small_school }
-import ./lineup { remove_as }
+import ./directing
+import ./helpers/accounts { invited, signed_in }
+import ./helpers/requests { remove_as, saved_order }
+import ./helpers/schools { School, small_school }
+import ./lineup
 import ./main { play }
-import ./people { invited }
 import ./overview
 
 with scenarios, test_tabs

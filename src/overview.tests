@@ -1,6 +1,6 @@
 import test_tabs { open_tab }
 import server/scenarios { anonymous, becomes_true }
-import ./account { join_by_form, joined, signed_in }
+import ./helpers/accounts { join_by_form, joined, signed_in }
 import ./main { play }
 
 test "a visitor or a newcomer is refused the parade" with scenarios {

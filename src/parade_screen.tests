@@ -3,13 +3,12 @@ import time { TimeOfDay }
 import server/scenarios { becomes_true, wait }
 import ../share/course { Course, LimitMinutes, MetersAMinute }
 import ../share/sections { Section, dancers }
-import ./account { signed_in }
-import ./approval { approve_as, latest_change }
-import ./directing { School, change_course, small_school }
-import ./late_start { approved_school }
-import ./lineup { change_to }
+import ./directing
+import ./helpers/accounts { invited, signed_in }
+import ./helpers/requests { approve_as, change_course, change_to, latest_change }
+import ./helpers/schools { School, approved_school, small_course, small_school }
+import ./lineup
 import ./main { play }
-import ./people { invited }
 import ./sample
 
 with scenarios, test_tabs
@@ -95,7 +94,7 @@ test "there's a warning only when someone has to go faster than is comfortable" 
   play(() => {
     School { director, eagle, .. } = small_school()
     director.send(Server.directing.set_rejoin(:behind(eagle)))
-    change_course(director, Course { limit_minutes: 52, spare_minutes: 2, comfortable_pace })
+    change_course(director, Course { ..small_course, comfortable_pace })
     expect shown(director.open_tab("/"), ".too-fast") == warning
   })
 }

@@ -2,8 +2,9 @@
 import test_tabs { BrowserTab, css }
 import server/scenarios { becomes_true, wait }
 import ../share/course { Course }
-import ./directing { School, change_course, small_school }
-import ./lineup { remove_as }
+import ./directing
+import ./helpers/requests { change_course, remove_as }
+import ./helpers/schools { School, small_school }
 import ./main { play }
 
 with scenarios, test_tabs

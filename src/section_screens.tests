@@ -4,15 +4,18 @@ import ../share/course { Course }
 import ../share/parade { Parade }
 import ../share/sections { dancers, drummers, float }
 import ../share/wording { clock }
-import ./account { joined }
-import ./approval { approve_as, seen_revision }
-import ./directing { School, change_course, saved_order, small_school }
-import ./halts { school_with_opening, school_with_stop }
-import ./late_start { approved_school, starting_at }
-import ./lineup { change_to, remove_as, saved_section, saved_sections, set_performance }
+import ./approval
+import ./directing
+import ./helpers/accounts { invited, joined }
+import ./helpers/requests {
+  approve_as, change_course, change_to, saved_order, saved_section, saved_sections, seen_revision,
+  set_performance,
+}
+import ./helpers/schools {
+  School, approved_school, school_with_opening, school_with_stop, small_school, starting_at,
+}
 import ./main { play }
 import ./overview
-import ./people { invited }
 
 with scenarios, test_tabs
 

@@ -4,12 +4,11 @@ import test_tabs { css }
 import server/scenarios { TestClient }
 import ../share/course { Course }
 import ../share/sections { float, performing }
-import ./account { signed_in }
-import ./directing { change_course }
-import ./history
-import ./lineup { saved_sections, set_performance }
+import ./directing
+import ./helpers/accounts { invited, signed_in }
+import ./helpers/requests { change_course, parade_and_history, saved_sections, set_performance }
+import ./lineup
 import ./main { play }
-import ./people { invited }
 import ./sample
 
 with scenarios
@@ -26,9 +25,9 @@ fn expect_refusal(
   planned: Str,
   change: fn() fails calls.CallError,
 ) {
-  before = (client.send(Server.overview.get()), client.send(Server.history.list(none)))
+  before = parade_and_history(client)
   expect change() fails e and e.message == refusal(halts, planned)
-  expect (client.send(Server.overview.get()), client.send(Server.history.list(none))) == before
+  expect parade_and_history(client) == before
 }
 
 test "a change that leaves less than 60 seconds for walking is refused, and changes nothing" {
