@@ -106,7 +106,7 @@ fn first_second(procession: Procession, has_happened: fn(Centimeters) -> Bool) -
 
 // ## Halts
 
-fn performing(
+fn with_halts(
   performances: List<PerformanceSeconds>,
   booths: List<BoothMeters>,
   behind: Size?,
@@ -120,7 +120,7 @@ fn listed(halts: [Halt]) -> List<(Int, Int, Int, Int)> {
 }
 
 test "drummers whose bay is at a booth perform there once, as they step in" {
-  procession = performing([0, 60, 30, 0, 0], [600, 500], 3)
+  procession = with_halts([0, 60, 30, 0, 0], [600, 500], 3)
   expect procession.pace() == 2_000
   expect listed(procession.halts()) == [
     (1, 500, 1_560, 1_620), (2, 500, 1_716, 1_746), (2, 600, 1_986, 2_016), (1, 600, 2_460, 2_520),
@@ -131,7 +131,7 @@ test "drummers whose bay is at a booth perform there once, as they step in" {
 }
 
 test "sections that reach booths together take turns, and whatever else happens then is timed then" {
-  procession = performing([60, 30, 0, 0, 0], [200, 220], none)
+  procession = with_halts([60, 30, 0, 0, 0], [200, 220], none)
   expect listed(procession.halts())
     == [(0, 200, 600, 660), (0, 220, 720, 780), (1, 200, 780, 810), (1, 220, 870, 900)]
   expect procession.booth_second(1, 200) == 12 * 60 and procession.entry_second(4) == 12 * 60

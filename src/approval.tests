@@ -170,26 +170,26 @@ test "Approve is disabled while a pace is too fast, and says which" with test_ta
     tab.click("Approve the parade")
 
     change_to(ana, id, float("Carro", 100.01))
-    expect_refusal(tab, "the school's pace is 100.1 m/min")
+    expect_too_fast(tab, "the school's pace is 100.1 m/min")
     expect ana.open_tab("/").count(css(".refusal")) == 0
 
     // That's 840.01 m in 8 minutes, and the float has to gain 40 m in 100.01.
     _ = ana.send(Server.lineup.add(drummers("Bateria", 200)))
     director.send(Server.directing.move(id, none))
     director.send(Server.directing.set_rejoin(:last))
-    expect_refusal(
+    expect_too_fast(
       tab,
       "the school's pace is 105.1 m/min, and closing the drummers' gap takes 147.0 m/min",
     )
     change_course(director, Course { limit_minutes: 10 })
-    expect_refusal(tab, "closing the drummers' gap takes 117.6 m/min")
+    expect_too_fast(tab, "closing the drummers' gap takes 117.6 m/min")
     change_course(director, Course { limit_minutes: 12 })
     expect becomes_true(15s, () => tab.is_enabled("Approve the parade"))
     expect tab.count(css(".refusal")) == 0
   })
 }
 
-fn expect_refusal(tab: BrowserTab, reason: Str) {
+fn expect_too_fast(tab: BrowserTab, reason: Str) {
   words: Text = "Too fast to approve: {reason}. The most is 100 m/min."
   expect becomes_true(15s, () => tab.texts(css(".approval .refusal")) == [words])
   expect tab.is_disabled("Approve the parade")

@@ -8,15 +8,13 @@ import ./helpers/requests { change_course, refusal_to_approve, remove_as, set_pe
 import ./helpers/schools {
   School, opening_course, school_with_opening, school_with_stop, school_with_tie, stop_course,
 }
+import ./helpers/screens { drawn, listed_halts, places, shown }
 import ./lineup
 import ./main { play }
 import ./overview
-import ./player { drawn, places }
 import ./sample
 
 with scenarios, test_tabs
-
-fn shown(tab: BrowserTab, selector: Str) -> Text { tab.texts(css(selector)).join(" | ") }
 
 test "the totals, the times and the warning go by the walking time" {
   play(() => {
@@ -53,15 +51,10 @@ test "the limit for an approval goes by the walking time" {
   })
 }
 
-fn listed(tab: BrowserTab) -> List<Text> {
-  (times, names) = (tab.texts(css(".halts strong")), tab.texts(css(".halts strong + span")))
-  List.filled_by(times.size, row => "{times[row]}: {names[row]}")
-}
-
 test "the halts are listed on the screen and on paper" {
   play(() => {
     tab = school_with_opening().ana.open_tab("/")
-    expect listed(tab) == [
+    expect listed_halts(tab) == [
       "22:10 to 22:11:30: Opening at booth 1 (200 m)",
       "22:31:30 to 22:33: Opening at booth 2 (600 m)",
     ]
@@ -120,7 +113,7 @@ test "on a wide screen, pressing a halt leaves the whole avenue in view" {
 test "those who are closing the drummers' gap halt too, and then carry on" {
   play(() => {
     tab = school_with_stop().ana.open_tab("/")
-    expect listed(tab) == [
+    expect listed_halts(tab) == [
       "22:26 to 22:27: Bateria at booth 1 (500 m)",
       "22:28:36 to 22:29:06: Baianas at booth 1 (500 m)",
       "22:33:06 to 22:33:36: Baianas at booth 2 (600 m)",
@@ -134,7 +127,7 @@ test "those who are closing the drummers' gap halt too, and then carry on" {
     expect shown(tab, ".finishes + small") == "38 min | 49 min | 44 min | 47 min | 53 min"
     tab.type("Minute", "29")
     expect places(tab)
-      == "Front at 552 m, In the bay, Front at 500 m, Front at 400 m, Front at 332 m"
+      == "Front at 552 m | In the bay | Front at 500 m | Front at 400 m | Front at 332 m"
   })
 }
 
@@ -174,7 +167,7 @@ test "the warning says how late the last row would finish, with every halt" {
 test "sections that reach booths together take turns" {
   play(() => {
     tab = school_with_tie().ana.open_tab("/")
-    expect listed(tab) == [
+    expect listed_halts(tab) == [
       "22:10 to 22:11: Opening at booth 1 (200 m)",
       "22:12 to 22:13: Opening at booth 2 (220 m)",
       "22:13 to 22:13:30: Bateria at booth 1 (200 m)",

@@ -13,6 +13,7 @@ import ./helpers/requests {
   approve_as, change_course, is_approved, new_lines, saved_section, seen_revision, set_performance,
 }
 import ./helpers/schools { School, approved_school, school_with_stop, starting_at, stop_course }
+import ./helpers/screens { shown }
 import ./lineup
 import ./main { play }
 import ./overview
@@ -135,7 +136,6 @@ test "a new start doesn't save an approval that someone else is clearing just th
 const stays = "Only the start has changed, so the approval will stay."
 const clears = "Saving a change here clears the approval."
 
-fn shown(tab: BrowserTab, selector: Str) -> Text { tab.texts(css(selector)).join(" | ") }
 fn effect(tab: BrowserTab) -> Text { shown(tab, "form .advice") }
 
 test "the form says what saving would do to the approval, as it's typed" {

@@ -5,13 +5,12 @@ import ./directing
 import ./helpers/accounts { invited, signed_in }
 import ./helpers/requests { remove_as, saved_order }
 import ./helpers/schools { School, small_school }
+import ./helpers/screens { shown }
 import ./lineup
 import ./main { play }
 import ./overview
 
 with scenarios, test_tabs
-
-fn shown(tab: BrowserTab, selector: Str) -> Text { tab.texts(css(selector)).join(", ") }
 
 fn move_up(tab: BrowserTab, name: Str, steps: Int) {
   tab.click("Move {name}")
@@ -25,10 +24,10 @@ test "the director moves a section, and the times follow" {
     School { director, ana, .. } = small_school()
     tab = director.open_tab("/order")
     move_up(tab, "Eagle", 2)
-    expect shown(tab, ".order-row strong") == "Opening, Eagle, Bateria, Baianas, Veterans"
-    expect shown(tab, ".figures span") == "20 m, 60 m, 40 m, 100 m, 80 m"
+    expect shown(tab, ".order-row strong") == "Opening | Eagle | Bateria | Baianas | Veterans"
+    expect shown(tab, ".figures span") == "20 m | 60 m | 40 m | 100 m | 80 m"
     expect shown(tab, ".figures small").replace("finishes ", "")
-      == "22:36, 22:39, 22:41, 22:46, 22:50"
+      == "22:36 | 22:39 | 22:41 | 22:46 | 22:50"
     expect saved_order(ana) == "Opening Eagle Bateria Baianas Veterans"
   })
 }
@@ -38,11 +37,11 @@ test "the director chooses where the drummers rejoin, and the parade stays as lo
     tab = small_school().director.open_tab("/order")
     tab.type("The drummers rejoin", "Behind Eagle")
     expect shown(tab, ".order-row .badge")
-      == "Waits in the bay, Passes the drummers, Drummers rejoin behind"
+      == "Waits in the bay | Passes the drummers | Drummers rejoin behind"
     expect tab.is_visible(
       "They wait for 8 min. The sections that pass them speed up to 25.0 m/min to close the gap."
     )
-    expect shown(tab, "figcaption") == "At the start: 300 m →, At the finish: 300 m →"
+    expect shown(tab, "figcaption") == "At the start: 300 m → | At the finish: 300 m →"
 
     // In a strip, x is the length of everyone behind.
     expect tab.attribute(css(".at-start rect:nth-of-type(2)"), "x") == "24000"
@@ -60,7 +59,7 @@ test "a move that would strand the drummers goes back, and says why" {
     tab.type("The drummers rejoin", "Behind Baianas")
     move_up(tab, "Baianas", 1)
     expect tab.has_text(css("body"), "The drummers have to start ahead of the section")
-    expect shown(tab, ".order-row strong") == "Opening, Bateria, Baianas, Eagle, Veterans"
+    expect shown(tab, ".order-row strong") == "Opening | Bateria | Baianas | Eagle | Veterans"
   })
 }
 
@@ -105,7 +104,7 @@ test "a move shows at once on a slow connection, and is then saved" {
     tab = director.open_tab("/order")
     tab.set_network(:late_request(5s))
     move_up(tab, "Veterans", 1)
-    expect shown(tab, ".order-row strong") == "Opening, Bateria, Baianas, Veterans, Eagle"
+    expect shown(tab, ".order-row strong") == "Opening | Bateria | Baianas | Veterans | Eagle"
     expect saved_order(ana) == "Opening Bateria Baianas Eagle Veterans"
     wait(10s)
     expect saved_order(ana) == "Opening Bateria Baianas Veterans Eagle"
@@ -121,12 +120,12 @@ test "the director can't approve an order that's only on their screen" {
     // This move will be refused, so it leaves the revision as it is.
     tab.set_network(:late_request(5s))
     move_up(tab, "Baianas", 1)
-    expect shown(tab, ".order-row strong") == "Opening, Baianas, Bateria, Eagle, Veterans"
+    expect shown(tab, ".order-row strong") == "Opening | Baianas | Bateria | Eagle | Veterans"
     expect tab.is_disabled("Approve the parade")
 
     tab.set_network(:ok)
     wait(20s)
-    expect shown(tab, ".order-row strong") == "Opening, Bateria, Baianas, Eagle, Veterans"
+    expect shown(tab, ".order-row strong") == "Opening | Bateria | Baianas | Eagle | Veterans"
     tab.click("Approve the parade")
     expect ana.send(Server.overview.get()).approved is not none
   })

@@ -7,13 +7,12 @@ import ./directing
 import ./helpers/accounts { invited, signed_in }
 import ./helpers/requests { approve_as, change_course, change_to, latest_change }
 import ./helpers/schools { School, approved_school, small_course, small_school }
+import ./helpers/screens { shown }
 import ./lineup
 import ./main { play }
 import ./sample
 
 with scenarios, test_tabs
-
-fn shown(tab: BrowserTab, selector: Str) -> Text { tab.texts(css(selector)).join(" | ") }
 
 test "the totals and the timetable count the drummers once, where they rejoin" {
   play(() => {

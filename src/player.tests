@@ -5,27 +5,10 @@ import ../share/course { Course }
 import ./directing
 import ./helpers/requests { change_course, remove_as }
 import ./helpers/schools { School, small_school }
+import ./helpers/screens { drawn, places }
 import ./main { play }
 
 with scenarios, test_tabs
-
-// Gives each section's tail and front in meters. The 700 m of avenue run from x = 100 to x = 1100.
-pub fn drawn(tab: BrowserTab) -> Text {
-  List
-    .filled_by(tab.count(css(".block")), index => {
-      block: Text = ".block:nth-of-type({index + 1})"
-      transform = tab.attribute(css(block), "transform") else never
-      place = transform.replace("translate(", "").replace(")", "")
-      (x, some(y)) = place.cut(' ') else never
-      width = tab.attribute(css("{block} .body"), "width") else never
-      tail = ((x.to_float() else never) - 100.0) * 0.7
-      front = tail + (width.to_float() else never) * 0.7
-      "{tail.to_fixed(0)}..{front.to_fixed(0)}{if y == "104" { "" } else { " aside" }}"
-    })
-    .join(", ")
-}
-
-pub fn places(tab: BrowserTab) -> Text { tab.texts(css(".key small")).join(", ") }
 
 test "the drawing follows the drummers into the bay and out again" {
   play(() => {
@@ -35,23 +18,23 @@ test "the drawing follows the drummers into the bay and out again" {
     tab.type("Minute", "5")
     expect drawn(tab) == "80..100, 40..80, -60..40, -120..-60, -200..-120"
     expect places(tab)
-      == "Front at 100 m, Front at 80 m, Front at 40 m, Waiting to enter, Waiting to enter"
+      == "Front at 100 m | Front at 80 m | Front at 40 m | Waiting to enter | Waiting to enter"
 
     // Halfway through the stop, half of the gap is ahead of the Baianas, and half behind the Eagle.
     tab.type("Minute", "30")
     expect tab.is_visible("22:30 after 30 min")
     expect drawn(tab) == "580..600, 460..500 aside, 460..560, 400..460, 300..380"
     expect places(tab)
-      == "Front at 600 m, In the bay, Front at 560 m, Front at 460 m, Front at 380 m"
+      == "Front at 600 m | In the bay | Front at 560 m | Front at 460 m | Front at 380 m"
 
     tab.click("Drummers rejoin")
     expect drawn(tab) == "660..680, 460..500, 560..660, 500..560, 380..460"
     tab.click("Drummers step in")
     expect drawn(tab) == "500..520, 460..500 aside, 360..460, 300..360, 220..300"
     tab.type("Minute", "41")
-    expect places(tab) == "Finished, Front at 640 m, Finished, Front at 700 m, Front at 600 m"
+    expect places(tab) == "Finished | Front at 640 m | Finished | Front at 700 m | Front at 600 m"
     tab.type("Minute", "49")
-    expect places(tab) == "Finished, Finished, Finished, Finished, Crossing the finish"
+    expect places(tab) == "Finished | Finished | Finished | Finished | Crossing the finish"
   })
 }
 

@@ -14,12 +14,13 @@ import ./helpers/requests {
 import ./helpers/schools {
   School, approved_school, school_with_opening, school_with_stop, small_school, starting_at,
 }
+import ./helpers/screens { shown }
 import ./main { play }
 import ./overview
 
 with scenarios, test_tabs
 
-fn figures(tab: BrowserTab) -> Text { tab.texts(css(".times dd")).join(" | ") }
+fn figures(tab: BrowserTab) -> Text { shown(tab, ".times dd") }
 
 test "a leader sees a section's rows and length as they type, and then adds it" {
   play(() => {
@@ -198,9 +199,7 @@ test "the form gives the pace that a changed performance would lead to" {
 const approved = "Approved by Director on Mar 1, 2027, 9:00 AM."
 const not_approved = "Not approved yet, so these times may change. See what has changed"
 
-fn approval_words(tab: BrowserTab) -> Text {
-  tab.texts(css(".approval p")).join(" | ").replace("\u{202f}", " ")
-}
+fn approval_words(tab: BrowserTab) -> Text { shown(tab, ".approval p").replace("\u{202f}", " ") }
 
 test "a section's screen says whether its times are approved, and follows a change" {
   play(() => {

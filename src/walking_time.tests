@@ -19,7 +19,7 @@ fn refusal(halts: Str, planned: Str) -> Text {
   "The halts would take {halts}, and the planned time is {planned}. At least 60 seconds have to be left for walking."
 }
 
-fn expect_refusal(
+fn expect_no_time_to_walk(
   client: TestClient,
   halts: Str,
   planned: Str,
@@ -37,8 +37,8 @@ test "a change that leaves less than 60 seconds for walking is refused, and chan
     id = ana.send(Server.lineup.add(float("Carro", 100)))
     set_performance(ana, id, 270)
 
-    expect_refusal(ana, "9 min 2 s", "10 min", () => set_performance(ana, id, 271))
-    expect_refusal(ana, "9 min 2 s", "10 min", () => {
+    expect_no_time_to_walk(ana, "9 min 2 s", "10 min", () => set_performance(ana, id, 271))
+    expect_no_time_to_walk(ana, "9 min 2 s", "10 min", () => {
       _ = ana.send(Server.lineup.add(performing(float("Lua", 10), 1)))
     })
 
@@ -47,7 +47,7 @@ test "a change that leaves less than 60 seconds for walking is refused, and chan
       (Course { ..two_booths, limit_minutes: 9 }, "9 min", "9 min"),
       (Course { ..two_booths, spare_minutes: 1 }, "9 min", "9 min"),
     ] {
-      expect_refusal(ana, halts, planned, () => change_course(director, course))
+      expect_no_time_to_walk(ana, halts, planned, () => change_course(director, course))
     }
   })
 }
@@ -56,7 +56,7 @@ test "the sample isn't loaded if its halts wouldn't fit" {
   play(() => {
     director = signed_in("director")
     change_course(director, Course { limit_minutes: 8, booths: [150, 300, 450, 600] })
-    expect_refusal(director, "8 min", "8 min", () => director.send(Server.sample.load()))
+    expect_no_time_to_walk(director, "8 min", "8 min", () => director.send(Server.sample.load()))
   })
 }
 
