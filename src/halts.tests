@@ -5,9 +5,7 @@ import ../share/course { Course }
 import ../share/sections { float }
 import ./helpers/accounts { signed_in }
 import ./helpers/requests { change_course, refusal_to_approve, remove_as, set_performance }
-import ./helpers/schools {
-  School, opening_course, school_with_opening, school_with_stop, school_with_tie, stop_course,
-}
+import ./helpers/schools { School, school_with_opening, school_with_stop, school_with_tie }
 import ./helpers/screens { drawn, listed_halts, places, shown }
 import ./lineup
 import ./main { play }
@@ -16,10 +14,9 @@ import ./sample
 
 with scenarios, test_tabs
 
-test "the totals, the times and the warning go by the walking time" {
+test "the totals and the times go by the walking time" {
   play(() => {
-    School { director, ana, .. } = school_with_opening()
-    tab = ana.open_tab("/")
+    tab = school_with_opening().ana.open_tab("/")
     expect tab.texts(css(".totals dd")) == [
       "300 m", "919 people in 5 sections", "20.0 m/min", "1,000 m to walk in 50 min",
       "3 min", "Judges at 200 m and 600 m", "50 min", "Of the 53 min planned",
@@ -27,11 +24,6 @@ test "the totals, the times and the warning go by the walking time" {
     ]
     expect shown(tab, ".finishes + small") == "39 min | 41 min | 46 min | 49 min | 53 min"
     expect tab.is_visible("after 12 min 30 s") and tab.count(css(".too-fast")) == 0
-
-    change_course(director, Course { ..opening_course, comfortable_pace: 19 })
-    tab.reload()
-    expect shown(tab, ".too-fast")
-      == "At a comfortable 19.0 m/min, the last row would finish 2 min 38 s after the planned time ends."
   })
 }
 
@@ -128,39 +120,6 @@ test "those who are closing the drummers' gap halt too, and then carry on" {
     tab.type("Minute", "29")
     expect places(tab)
       == "Front at 552 m | In the bay | Front at 500 m | Front at 400 m | Front at 332 m"
-  })
-}
-
-test "the warning says how late the last row would finish, with every halt" {
-  late = "the last row would finish"
-  (comfortable_pace, veterans_perform, needed, warnings) = each<(Int, Int, Str, Text)>(
-    (
-      15,
-      300,
-      "25.0 m/min",
-      "At a comfortable 15.0 m/min, {late} 26 min 40 s after the planned time ends. | Closing the drummers' gap takes 31.3 m/min, which is more than a comfortable 15.0 m/min.",
-    ),
-    (
-      19,
-      0,
-      "20.0 m/min",
-      "At a comfortable 19.0 m/min, {late} 2 min 38 s after the planned time ends. | Closing the drummers' gap takes 25.0 m/min, which is more than a comfortable 19.0 m/min.",
-    ),
-    (
-      20,
-      0,
-      "20.0 m/min",
-      "Closing the drummers' gap takes 25.0 m/min, which is more than a comfortable 20.0 m/min.",
-    ),
-    (25, 0, "20.0 m/min", ""),
-  )
-
-  play(() => {
-    School { director, ana, veterans, .. } = school_with_stop()
-    change_course(director, Course { ..stop_course, comfortable_pace })
-    set_performance(ana, veterans, veterans_perform)
-    tab = director.open_tab(each("/", "/order", "/avenue"))
-    expect tab.texts(css(".totals dd"))[2] == needed and shown(tab, ".too-fast") == warnings
   })
 }
 

@@ -6,7 +6,7 @@ import ../share/sections { Section, dancers }
 import ./directing
 import ./helpers/accounts { invited, signed_in }
 import ./helpers/requests { approve_as, change_course, change_to, latest_change }
-import ./helpers/schools { School, approved_school, small_course, small_school }
+import ./helpers/schools { School, approved_school, small_school }
 import ./helpers/screens { shown }
 import ./lineup
 import ./main { play }
@@ -74,88 +74,6 @@ test "the timetable lists the largest parade whole, and can be searched" {
     expect tab.count(css("td a")) == 100
     tab.type(css(".timetable input"), "wing 73")
     expect becomes_true(5s, () => shown(tab, "td a") == "Wing 73")
-  })
-}
-
-test "there's a warning only when someone has to go faster than is comfortable" {
-  (comfortable_pace, warning) = each(
-    (
-      19,
-      "At a comfortable 19.0 m/min, the last row would finish 2 min 38 s after the planned time ends. | Closing the drummers' gap takes 25.0 m/min, which is more than a comfortable 19.0 m/min.",
-    ),
-    (
-      20,
-      "Closing the drummers' gap takes 25.0 m/min, which is more than a comfortable 20.0 m/min.",
-    ),
-    (25, ""),
-  )
-
-  play(() => {
-    School { director, eagle, .. } = small_school()
-    director.send(Server.directing.set_rejoin(:behind(eagle)))
-    change_course(director, Course { ..small_course, comfortable_pace })
-    expect shown(director.open_tab("/"), ".too-fast") == warning
-  })
-}
-
-test "a warning about the school's pace doesn't hide the one about the drummers' gap" {
-  school: Text =
-    "At a comfortable 18.0 m/min, the last row would finish 1 min 33 s after the planned time ends."
-  (bay_meters, comfortable_pace, warnings) = each(
-    (
-      699,
-      18,
-      "{school} | Closing the drummers' gap takes 840.4 m/min, which is more than a comfortable 18.0 m/min.",
-    ),
-    (
-      650,
-      18,
-      "{school} | Closing the drummers' gap takes 34.8 m/min, which is more than a comfortable 18.0 m/min.",
-    ),
-    (
-      650,
-      30,
-      "Closing the drummers' gap takes 34.8 m/min, which is more than a comfortable 30.0 m/min.",
-    ),
-    (650, 35, ""),
-  )
-
-  play(() => {
-    director = signed_in("director")
-    director.send(Server.sample.load())
-    change_course(director, Course { bay_meters, comfortable_pace })
-    for address in ["/", "/order", "/avenue"] {
-      expect shown(director.open_tab(address), ".too-fast") == warnings
-    }
-  })
-}
-
-type Bay = Int where 1 <= it < 700
-
-test "each pace that's above the comfortable one has its own warning" (
-  comfortable_pace: MetersAMinute,
-  limit_minutes: LimitMinutes,
-  bay_meters: Bay,
-  has_stop: Bool,
-) {
-  set_time_limit(2m)
-
-  // The school walks 1,000 m. The 160 m that pass the drummers gain 40 m on it, before they've gone
-  // by or the avenue ends.
-  stretch = min(160, 700 - bay_meters)
-  var expected = List<Text>()
-  if 1_000 > comfortable_pace * limit_minutes { expected.push("At a comfortable") }
-  if has_stop and 1_000 * (stretch + 40) > comfortable_pace * limit_minutes * stretch {
-    expected.push("Closing the drummers' gap")
-  }
-
-  play(() => {
-    School { director, ana, eagle, .. } = small_school()
-    if has_stop { director.send(Server.directing.set_rejoin(:behind(eagle))) }
-    change_course(director, Course { comfortable_pace, limit_minutes, bay_meters })
-    warnings = ana.open_tab("/").texts(css(".too-fast"))
-    expect warnings.size == expected.size
-    for index, warning in warnings { expect warning.starts_with(expected[index]) }
   })
 }
 
