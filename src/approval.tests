@@ -94,6 +94,22 @@ test "the same goes for the pace that closes the drummers' gap" {
   })
 }
 
+test "the limit for an approval goes by the walking time" with test_tabs {
+  play(() => {
+    director = signed_in("director")
+    change_course(director, Course { limit_minutes: 10, booths: [350] })
+    id = director.send(Server.lineup.add(float("Carro", 100)))
+    set_performance(director, id, 120)
+    expect director.open_tab("/").is_visible("100.0 m/min") and refusal_to_approve(director) is none
+    set_performance(director, id, 121)
+    expect refusal_to_approve(director)
+      == "Too fast to approve: the school's pace is 100.3 m/min. The most is 100 m/min."
+    change_course(director, Course { limit_minutes: 10, booths: [350, 400] })
+    set_performance(director, id, 270)
+    expect director.open_tab("/").is_visible("800.0 m/min")
+  })
+}
+
 test "a parade with two warnings can be approved, if neither pace is above 100 m/min" {
   play(() => {
     director = signed_in("director")

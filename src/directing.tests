@@ -1,6 +1,6 @@
 import tasks
-import server/scenarios { TestClient, kill, start }
-import ../share/sections { dancers, drummers, float }
+import server/scenarios { kill, start }
+import ../share/sections { dancers, drummers }
 import ./helpers/accounts { id_of, invited, joined }
 import ./helpers/requests { change_course, change_to, remove_as, saved_order, seen_revision }
 import ./helpers/schools { School, small_school }

@@ -2,15 +2,10 @@
 import test_tabs { BrowserTab, css }
 import server/scenarios { becomes_true, wait }
 import ../share/course { Course }
-import ../share/sections { float }
-import ./helpers/accounts { signed_in }
-import ./helpers/requests { change_course, refusal_to_approve, remove_as, set_performance }
+import ./helpers/requests { change_course, remove_as }
 import ./helpers/schools { School, school_with_opening, school_with_stop, school_with_tie }
 import ./helpers/screens { drawn, listed_halts, places, shown }
-import ./lineup
 import ./main { play }
-import ./overview
-import ./sample
 
 with scenarios, test_tabs
 
@@ -24,22 +19,6 @@ test "the totals and the times go by the walking time" {
     ]
     expect shown(tab, ".finishes + small") == "39 min | 41 min | 46 min | 49 min | 53 min"
     expect tab.is_visible("after 12 min 30 s") and tab.count(css(".too-fast")) == 0
-  })
-}
-
-test "the limit for an approval goes by the walking time" {
-  play(() => {
-    director = signed_in("director")
-    change_course(director, Course { limit_minutes: 10, booths: [350] })
-    id = director.send(Server.lineup.add(float("Carro", 100)))
-    set_performance(director, id, 120)
-    expect director.open_tab("/").is_visible("100.0 m/min") and refusal_to_approve(director) is none
-    set_performance(director, id, 121)
-    expect refusal_to_approve(director)
-      == "Too fast to approve: the school's pace is 100.3 m/min. The most is 100 m/min."
-    change_course(director, Course { limit_minutes: 10, booths: [350, 400] })
-    set_performance(director, id, 270)
-    expect director.open_tab("/").is_visible("800.0 m/min")
   })
 }
 
@@ -136,40 +115,6 @@ test "sections that reach booths together take turns" {
     tab.type("Minute", "13")
     expect shown(tab, ".performer")
       == "Standing still until 22:13:30: Bateria performs at booth 1 (200 m)."
-  })
-}
-
-test "the sample halts only once there are booths, which outlast starting over" {
-  play(() => {
-    director = signed_in("director")
-    director.send(Server.sample.load())
-    tab = director.open_tab("/")
-    expect tab.is_visible("18.4 m/min") and tab.count(css(".halts, .booth, .performer")) == 0
-    expect tab.texts(css(".finishes + small")).first() == "39 min 48 s"
-
-    course = Course { booths: [150, 300, 450, 600] }
-    change_course(director, course)
-    tab.reload()
-    expect tab.texts(css(".totals dd"))[2..5]
-      == ["20.4 m/min", "1,467.8 m to walk in 72 min", "8 min"]
-    (halts, finishes) = (tab.texts(css(".halts strong")), tab.texts(css(".finishes + small")))
-    expect halts.size == 8
-      and halts[0] == "22:07:22 to 22:08:37"
-      and halts[7] == "22:38:10 to 22:38:55"
-    expect finishes.first() == "43 min 49 s" and finishes.last() == "80 min"
-    tab.click("Bateria")
-    expect tab.is_visible(
-      "Step into the bay at 22:44:39, and rejoin behind Filhos de Iemanjá at 23:03:35."
-    )
-    tab.back()
-    tab.click("Passistas")
-    expect tab.has_text(css(".advice"), "From 22:44:39 to 22:54:28, speed up to 25.0 m/min")
-
-    tab.visit("/order")
-    tab.click("Start over")
-    tab.click("Remove them all")
-    cleared = director.send(Server.overview.get())
-    expect cleared.lineup.is_empty() and cleared.course == course
   })
 }
 

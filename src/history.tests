@@ -4,8 +4,8 @@ import server/scenarios { TestClient, becomes_true }
 import ../share/sections { dancers, float }
 import ./directing
 import ./helpers/accounts { id_of, invited, joined, signed_in }
-import ./helpers/requests { approve_as, change_to, latest_change, remove_as }
-import ./helpers/schools { School, approved_school, small_school }
+import ./helpers/requests { approve_as, change_to, remove_as }
+import ./helpers/schools { School, small_school }
 import ./lineup
 import ./main { play }
 import ./people
@@ -134,18 +134,4 @@ fn all_lines(client: TestClient) -> List<Text> {
   }
 
   lines
-}
-
-test "a section whose name is only direction marks is called Unnamed" {
-  play(() => {
-    School { director, ana, opening, .. } = approved_school()
-    id = director.send(Server.lineup.add(dancers("\u{200f}\u{200e}", 100)))
-    expect latest_change(ana) == "added Unnamed (20 m)"
-    director.send(Server.directing.move(id, opening))
-    expect latest_change(ana) == "moved Unnamed to number 1"
-    director.send(Server.directing.hand_over(id, id_of(director, "ana")))
-    expect latest_change(ana) == "handed Unnamed to ana"
-    remove_as(director, id)
-    expect latest_change(ana) == "removed Unnamed (20 m)"
-  })
 }

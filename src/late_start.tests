@@ -3,7 +3,7 @@ import calls { Edit }
 import tasks
 import test_tabs { BrowserTab, css }
 import time { TimeOfDay }
-import server/scenarios { TestClient, becomes_true, kill, start, wait }
+import server/scenarios { becomes_true, kill, start, wait }
 import ../share/course { Course }
 import ../share/sections { Section }
 import ./approval

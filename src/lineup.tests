@@ -1,6 +1,6 @@
 import json
-import server/scenarios { TestClient, anonymous, kill, start }
-import ../share/sections { PerformanceSeconds, dancers, float }
+import server/scenarios { anonymous, kill, start }
+import ../share/sections { dancers, float }
 import ./helpers/accounts { invited, joined, signed_in }
 import ./helpers/requests { change_to, remove_as, saved_sections }
 import ./main { play }

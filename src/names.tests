@@ -2,13 +2,15 @@ import calls { Edit }
 import test_tabs { BrowserTab, css }
 import server/scenarios { TestClient }
 import ../share/course { Course }
-import ../share/sections { drummers, float }
+import ../share/sections { dancers, drummers, float }
 import ./account
 import ./directing
-import ./helpers/accounts { invited, signed_in }
+import ./helpers/accounts { id_of, invited, signed_in }
 import ./helpers/requests {
-  approve_as, change_course, change_to, remove_as, saved_section, saved_sections, set_performance,
+  approve_as, change_course, change_to, latest_change, remove_as, saved_section, saved_sections,
+  set_performance,
 }
+import ./helpers/schools { School, approved_school }
 import ./history
 import ./lineup
 import ./main { play }
@@ -145,6 +147,20 @@ test "an email address can't have a mark" {
 }
 
 // ## The history
+
+test "a section whose name is only direction marks is called Unnamed" {
+  play(() => {
+    School { director, ana, opening, .. } = approved_school()
+    id = director.send(Server.lineup.add(dancers("\u{200f}\u{200e}", 100)))
+    expect latest_change(ana) == "added Unnamed (20 m)"
+    director.send(Server.directing.move(id, opening))
+    expect latest_change(ana) == "moved Unnamed to number 1"
+    director.send(Server.directing.hand_over(id, id_of(director, "ana")))
+    expect latest_change(ana) == "handed Unnamed to ana"
+    remove_as(director, id)
+    expect latest_change(ana) == "removed Unnamed (20 m)"
+  })
+}
 
 type Piece = mark(u8) | space | letter
 type Pieces = List<Piece> where it.size <= 4

@@ -1,5 +1,5 @@
 import test_tabs { css }
-import server/scenarios { TestClient, anonymous, checkpoint }
+import server/scenarios { anonymous, checkpoint }
 import ./directing
 import ./helpers/accounts { id_of, invited, mailed_code, signed_in }
 import ./helpers/schools { School, small_school }

@@ -1,5 +1,5 @@
 // These read the drawing back, and compare it with places that were worked out by hand.
-import test_tabs { BrowserTab, css }
+import test_tabs { css }
 import server/scenarios { becomes_true, wait }
 import ../share/course { Course }
 import ./directing

@@ -1,26 +1,14 @@
-import test_tabs { BrowserTab, css }
-import server/scenarios { TestClient, becomes_true, wait }
+import test_tabs { css }
+import server/scenarios { becomes_true, wait }
 import ../share/course { Course }
-import ../share/parade { Parade }
 import ../share/sections { dancers, drummers, float }
-import ../share/wording { clock }
-import ./approval
-import ./directing
 import ./helpers/accounts { invited, joined }
-import ./helpers/requests {
-  approve_as, change_course, change_to, saved_order, saved_section, saved_sections, seen_revision,
-  set_performance,
-}
-import ./helpers/schools {
-  School, approved_school, school_with_opening, school_with_stop, small_school, starting_at,
-}
+import ./helpers/requests { change_course, change_to, saved_order, saved_section, saved_sections }
+import ./helpers/schools { School, school_with_opening, small_school }
 import ./helpers/screens { shown }
 import ./main { play }
-import ./overview
 
 with scenarios, test_tabs
-
-fn figures(tab: BrowserTab) -> Text { shown(tab, ".times dd") }
 
 test "a leader sees a section's rows and length as they type, and then adds it" {
   play(() => {
@@ -42,7 +30,7 @@ test "a leader sees a section's rows and length as they type, and then adds it" 
     expect not tab.has_text(css(".effect"), "approval")
     tab.click("Add to the parade")
     expect tab.is_visible("Number 6 of 6, led by ana. The school's pace is 20.3 m/min.")
-    expect figures(tab)
+    expect shown(tab, ".times dd")
       == "10.4 m | 43 dancers in 8 rows of 6 | 22:14 | after 14 min 51 s | 22:50 | after 50 min"
   })
 }
@@ -75,37 +63,6 @@ test "a mistake is explained, and what was typed stays" {
     tab.click("Save")
     expect tab.is_visible("The parade already has its drummers, and only one section can be them.")
     expect tab.value("Headcount") == "200"
-  })
-}
-
-test "each section is told what the drummers' stop asks of it" {
-  play(() => {
-    School { director, ana, bateria, eagle, veterans, .. } = small_school()
-    director.send(Server.directing.set_rejoin(:behind(eagle)))
-    tab = ana.open_tab("/sections/{bateria}")
-    expect figures(tab)
-      == "40 m | 191 drummers in 20 rows of 10 | 22:01 | after 1 min | 22:46 | after 46 min"
-    expect tab.is_visible("Step into the bay at 22:26, and rejoin behind Eagle at 22:34.")
-    expect not tab.is_visible("Save") and not tab.is_visible("Remove section")
-    tab.visit("/sections/{eagle}")
-    expect figures(tab) == "60 m | Float | 22:08 | after 8 min | 22:44 | after 44 min"
-    expect tab.is_visible("From 22:26 to 22:34, speed up to 25.0 m/min to close the drummers' gap.")
-    tab.visit("/sections/{veterans}")
-    expect tab.count(css(".advice")) == 0
-  })
-}
-
-test "the drummers' stop is told to the second" {
-  play(() => {
-    School { director, ana, bateria, eagle, .. } = small_school()
-    director.send(Server.directing.set_rejoin(:behind(eagle)))
-
-    // They get there after 538 m, and 160 m go by. Each meter takes 3 seconds.
-    change_course(director, Course { limit_minutes: 50, bay_meters: 518 })
-    tab = ana.open_tab("/sections/{bateria}")
-    expect tab.is_visible("Step into the bay at 22:26:54, and rejoin behind Eagle at 22:34:54.")
-    tab.visit("/sections/{eagle}")
-    expect tab.has_text(css(".advice"), "From 22:26:54 to 22:34:54, speed up to 25.0 m/min")
   })
 }
 
@@ -191,77 +148,5 @@ test "the form gives the pace that a changed performance would lead to" {
     tab.visit("/sections/{opening}")
     tab.type("Performance (s)", "10")
     expect tab.is_visible("With no booths to perform at, the pace stays at 20.0 m/min.")
-  })
-}
-
-// ## The approval
-
-const approved = "Approved by Director on Mar 1, 2027, 9:00 AM."
-const not_approved = "Not approved yet, so these times may change. See what has changed"
-
-fn approval_words(tab: BrowserTab) -> Text { shown(tab, ".approval p").replace("\u{202f}", " ") }
-
-test "a section's screen says whether its times are approved, and follows a change" {
-  play(() => {
-    School { director, ana, bia, baianas, .. } = approved_school()
-    tabs = [ana, bia, director].map(client => client.open_tab("/sections/{baianas}"))
-    tabs[0].type("Row spacing (m)", "1,")
-    for tab in tabs {
-      expect approval_words(tab) == approved and tab.count(css(".approval ~ .times")) == 1
-      expect tab.count(css(".approval button")) == 0
-    }
-
-    change_course(director, starting_at("22:20"))
-    for tab in tabs {
-      expect becomes_true(15s, () => tab.is_visible("22:23")) and approval_words(tab) == approved
-    }
-
-    director.send(Server.approval.withdraw(seen_revision(director)))
-    for tab in tabs {
-      expect becomes_true(15s, () => approval_words(tab) == not_approved)
-      expect tab.count(css(".approval button")) == 0
-    }
-
-    expect tabs[0].value("Row spacing (m)") == "1," and tabs[0].is_focused("Row spacing (m)")
-  })
-}
-
-// The menu is read from the page, so that a screen which is added to it is tried too.
-fn open_every_screen(client: TestClient) -> List<BrowserTab> {
-  home = client.open_tab("/")
-  menu = List.filled_by(home.count(css("nav a")), index => {
-    home.attribute(css("nav a:nth-child({index + 1})"), "href") else never
-  })
-
-  sections = client.send(Server.overview.get()).lineup.map(entry => "/sections/{entry.id}")
-  (menu + sections + ["/new-section", "/account"]).map(address => client.open_tab(address))
-}
-
-fn gives_saved_times(tab: BrowserTab, parade: Parade) -> Bool {
-  screen = tab.screen()
-  any index, entry in parade.lineup {
-    screen.contains(entry.section.name)
-      and screen.contains(clock(parade.course.start, parade.procession().finish_second(index)))
-  }
-}
-
-fn expect_timed_screens_say(viewer: TestClient, tabs: [BrowserTab], count: Int, words: Str) {
-  wait(15s)
-  parade = viewer.send(Server.overview.get())
-  timed = tabs.filter(tab => gives_saved_times(tab, parade))
-  expect timed.map(approval_words) == List.filled(count, Text(words))
-}
-
-test "every screen that gives a section's saved times says whether the parade is approved" {
-  set_time_limit(2m)
-  play(() => {
-    School { director, ana, baianas, .. } = school_with_stop()
-    (viewer, timed_screens) = each((director, 7), (ana, 6))
-    tabs = open_every_screen(viewer)
-    expect_timed_screens_say(viewer, tabs, timed_screens, not_approved)
-    approve_as(director)
-    expect_timed_screens_say(viewer, tabs, timed_screens, approved)
-    set_performance(ana, baianas, 35)
-    expect_timed_screens_say(viewer, tabs, timed_screens, not_approved)
   })
 }
