@@ -4,8 +4,8 @@ import server/scenarios { TestClient, becomes_true }
 import ../share/sections { dancers, float }
 import ./directing
 import ./helpers/accounts { id_of, invited, joined, signed_in }
-import ./helpers/requests { approve_as, change_to, remove_as }
-import ./helpers/schools { School, small_school }
+import ./helpers/requests { approve_as, change_to, new_lines, remove_as }
+import ./helpers/schools { School, approved_school, small_school }
 import ./lineup
 import ./main { play }
 import ./people
@@ -37,6 +37,38 @@ test "the history says who did what, and which change cleared the approval" {
     ]
     expect tab.count(css(".list .badge")) == 1 and tab.count(css("li:nth-child(3) .badge")) == 1
     expect joined("mal").send(Server.history.list(none)) fails e and e.kind is :forbidden
+  })
+}
+
+test "the history has a line for each step from withdrawing the approval to loading the sample" {
+  play(() => {
+    School { director, bia, bateria, .. } = approved_school()
+    (office, tab) = (director.open_tab("/order"), bia.open_tab("/sections/{bateria}"))
+    office.click("Withdraw approval")
+    office.type("The drummers rejoin", "Nowhere, as they don't stop")
+    tab.type("Kind", "Dancers")
+    tab.type("Headcount", "191")
+    tab.type("People in a row", "10")
+    tab.type("Row spacing (m)", "2")
+    tab.click("Save")
+    expect becomes_true(15s, () => office.is_visible("There are no drummers yet"))
+    expect office.is_visible("No stop")
+
+    office.reload()
+    office.click("Start over")
+    office.click("Remove them all")
+    office.visit("/")
+    office.click("Load a sample parade")
+    expect new_lines(bia) == [
+      ("withdrew the approval", true),
+      ("took out the drummers' stop", false),
+      (
+        "changed Bateria, which is still 40 m, and made it no longer the drummers but a wing of dancers",
+        false,
+      ),
+      ("removed every section, to start over", false),
+      ("loaded the sample parade", false),
+    ]
   })
 }
 

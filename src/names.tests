@@ -7,8 +7,8 @@ import ./account
 import ./directing
 import ./helpers/accounts { id_of, invited, signed_in }
 import ./helpers/requests {
-  approve_as, change_course, change_to, latest_change, remove_as, saved_section, saved_sections,
-  set_performance,
+  approve_as, change_course, change_to, is_approved, latest_change, new_lines, remove_as,
+  saved_section, saved_sections, set_performance,
 }
 import ./helpers/schools { School, approved_school }
 import ./history
@@ -159,6 +159,22 @@ test "a section whose name is only direction marks is called Unnamed" {
     expect latest_change(ana) == "handed Unnamed to ana"
     remove_as(director, id)
     expect latest_change(ana) == "removed Unnamed (20 m)"
+  })
+}
+
+test "a mark that's added to a name isn't a change, and one that replaces it is" {
+  play(() => {
+    School { bia, eagle, .. } = approved_school()
+    tab = bia.open_tab("/sections/{eagle}")
+    tab.type("Name", "Eagle\u{200f}")
+    tab.click("Save")
+    expect tab.value("Name") == "Eagle" and new_lines(bia).is_empty() and is_approved(bia)
+
+    tab.type("Name", "\u{200f}")
+    tab.click("Save")
+    expect new_lines(bia) == [("changed Eagle (now Unnamed), which is still 60 m", false)]
+    tab.visit("/")
+    expect tab.is_visible("Rejoin behind Unnamed") and tab.is_visible("Approved")
   })
 }
 

@@ -4,12 +4,13 @@ import server/scenarios { becomes_true }
 import ../share/course { Course }
 import ../share/sections { Section, dancers }
 import ./directing
-import ./helpers/accounts { invited, signed_in }
+import ./helpers/accounts { id_of, invited, signed_in }
 import ./helpers/requests { change_course, change_to, latest_change }
-import ./helpers/schools { School, small_school }
+import ./helpers/schools { School, approved_school, small_school }
 import ./helpers/screens { shown }
 import ./lineup
 import ./main { play }
+import ./people
 import ./sample
 
 with scenarios, test_tabs
@@ -60,6 +61,23 @@ test "the timetable sorts by finishing time across midnight" {
     tab.click("Finishes")
     expect shown(tab, "td a") == "Opening | Baianas | Eagle | Veterans | Bateria"
     expect shown(tab, "td .finishes") == "23:54 | 23:59 | 00:02 | 00:06 | 00:08"
+  })
+}
+
+test "the timetable sorts by length, with a section that has lost its leader" {
+  play(() => {
+    School { director, ana, eagle, .. } = approved_school()
+    director.send(Server.people.invite("Cy", "cy@example.com", :leader))
+    director.send(Server.directing.hand_over(eagle, id_of(director, "cy")))
+    office = director.open_tab("/people")
+    office.click("Change cy@example.com")
+    office.click("Withdraw invitation")
+
+    tab = ana.open_tab("/")
+    tab.click("Length")
+    expect shown(tab, "td a") == "Opening | Bateria | Eagle | Veterans | Baianas"
+    expect shown(tab, "td .leader") == "Director | bia | Nobody yet | ana | ana"
+    expect tab.is_visible("Approved")
   })
 }
 

@@ -3,8 +3,11 @@ import server/scenarios { becomes_true, wait }
 import ../share/course { Course }
 import ../share/sections { dancers, drummers, float }
 import ./helpers/accounts { invited, joined }
-import ./helpers/requests { change_course, change_to, saved_order, saved_section, saved_sections }
-import ./helpers/schools { School, school_with_opening, small_school }
+import ./helpers/requests {
+  change_course, change_to, new_lines, parade_and_history, saved_order, saved_section,
+  saved_sections,
+}
+import ./helpers/schools { School, approved_school, school_with_opening, small_school }
 import ./helpers/screens { shown }
 import ./main { play }
 
@@ -63,6 +66,57 @@ test "a mistake is explained, and what was typed stays" {
     tab.click("Save")
     expect tab.is_visible("The parade already has its drummers, and only one section can be them.")
     expect tab.value("Headcount") == "200"
+  })
+}
+
+test "a name and numbers at their limits are saved" {
+  longest = "a".repeat(60)
+  (field, typed, name, meters) = each<(Str, Text, Text, Int)>(
+    ("Name", longest, longest, 100),
+    ("Headcount", "2,000", "Baianas", 625),
+    ("Row spacing (m)", ",5", "Baianas", 20),
+    ("Row spacing (m)", "2,", "Baianas", 80),
+  )
+
+  play(() => {
+    School { ana, baianas, .. } = approved_school()
+    tab = ana.open_tab("/sections/{baianas}")
+    tab.type(field, typed)
+    tab.click("Save")
+    saved = saved_section(ana, baianas)
+    expect saved.name == name and saved.length() == meters * 100
+  })
+}
+
+test "a name or a number that's just past its limit is refused" {
+  (field, typed, message) = each<(Str, Text, Str)>(
+    ("Name", "a".repeat(61), "Enter a name of up to 60 characters."),
+    ("Headcount", "2,001", "Enter from 1 to 2,000 people."),
+    ("Row spacing (m)", "20,01", "Enter from 0.5 to 20 meters."),
+  )
+
+  play(() => {
+    School { ana, baianas, .. } = approved_school()
+    (before, tab) = (parade_and_history(ana), ana.open_tab("/sections/{baianas}"))
+    tab.type(field, typed)
+    tab.click("Save")
+    expect shown(tab, ".field-error") == message and parade_and_history(ana) == before
+  })
+}
+
+test "a new leader begins a section, and cancels it" {
+  play(() => {
+    (_, (cida, _)) = (approved_school(), invited("cida"))
+    tab = cida.open_tab("/")
+    expect tab.is_visible(
+      "You don't lead a section yet. Add yours, or ask the director to hand you one."
+    )
+    tab.click("Add a section")
+    tab.type("Name", "Children")
+    tab.type("Headcount", "")
+    expect tab.is_visible("Fill in the numbers to see how long the section is.")
+    tab.click("Cancel")
+    expect tab.address() == "/" and tab.is_visible("Approved") and new_lines(cida).is_empty()
   })
 }
 
