@@ -5,8 +5,9 @@ import server/backend { Staff, User }
 import server/members { Member, Members }
 import server/private_rows { Private }
 import ../share/sections { Section }
+import ./names
 import ./roles { Role }
-import ./state { State }
+import ./state { Event, State }
 
 // Someone who has been let in. Only this module can make one, so an export can't skip the check.
 pub check Insider { pub readonly id: Text, pub readonly is_director: Bool }
@@ -23,9 +24,27 @@ pub fn insider(user: User) -> Insider {
 
 pub fn director(staff: Staff) -> Insider { Insider { id: staff.id, is_director: true } }
 
-// The parade is a secret from other schools, but everyone inside this one may read all of it.
-pub fn Insider.read<T: Copy + Owned>(self, stored: Private<T>) -> T {
+// The parade is a secret from other schools, but everyone inside this one may read all of it. This
+// isn't pub, so that no other module gets a name as it was typed.
+fn Insider.open<T: Copy + Owned>(self, stored: Private<T>) -> T {
   stored.read(private_rows.read_as(stored.owner)) else never
+}
+
+// The section as screens and the history show it. So it's also what a screen has seen, and what a
+// change or a removal is compared with.
+pub fn Insider.shown_section(self, stored: Private<Section>) -> Section {
+  names.shown_section(@open(stored))
+}
+
+// A line that an earlier release saved may have direction marks in its names.
+pub fn Insider.shown_event(self, stored: Private<Event>) -> Event {
+  event = @open(stored)
+  Event { ..event, words: names.without_marks(event.words) }
+}
+
+// The same section, with another leader.
+pub fn Insider.handed_to(self, stored: Private<Section>, leader_id: Str) -> Private<Section> {
+  Private(leader_id, @open(stored))
 }
 
 // Only a director is told anyone's email address.
@@ -37,7 +56,7 @@ pub fn Insider.may_change(self, stored: Private<Section>) -> Bool {
   @is_director or stored.owner == @id
 }
 
-pub fn Insider.section_to_change(self, db: State, id: Str) -> Private<Section> {
+pub fn Insider.row_to_change(self, db: State, id: Str) -> Private<Section> {
   stored = db.sections.get(id) else fail calls.not_found("That section has been removed.")
   if not @may_change(stored) {
     fail calls.forbidden("Only that section's leader or the director can change it.")

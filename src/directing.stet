@@ -1,14 +1,12 @@
 // What the director decides. Each export takes `Staff`, so it refuses anyone else.
 import calls { Edit, Seen }
 import server/backend { Staff, Tx }
-import server/private_rows { Private }
 import ../share/course { Course }
 import ../share/parade { Parade, Rejoin, moved }
 import ../share/wording { exact_start }
 import ./access
 import ./account
 import ./history
-import ./names
 import ./overview
 import ./state { Plan, State }
 import ./walking_time
@@ -32,7 +30,7 @@ export mutation move(staff: Staff, edit db: State, edit tx: Tx, id: Text, ahead_
   claim db.plan == Plan { ..old db.plan, order: db.plan.order }
 
   director = access.director(staff)
-  name = names.shown(director.read(director.section_to_change(db, id)).name)
+  section = director.shown_section(director.row_to_change(db, id))
   if ahead_of is some(next) and not db.sections.has(next) {
     fail calls.invalid("The section that you put it ahead of has been removed. Try again.")
   }
@@ -41,7 +39,7 @@ export mutation move(staff: Staff, edit db: State, edit tx: Tx, id: Text, ahead_
   if order == db.starting_order() { return }
   db.plan.order = order
   index = order.find(id) else panic("a move keeps every section")
-  history.record_and_reopen(edit db, edit tx, "moved {name} to number {index + 1}")
+  history.record_and_reopen(edit db, edit tx, "moved {section.name} to number {index + 1}")
 }
 
 // `State.invariants` refuses a place where they can't rejoin.
@@ -128,10 +126,10 @@ fn describe_course(saved: Course, edited: Course) -> Text {
 
 export mutation hand_over(staff: Staff, edit db: State, edit tx: Tx, id: Text, leader_id: Text) {
   director = access.director(staff)
-  section = director.read(director.section_to_change(db, id))
+  row = director.row_to_change(db, id)
   access.check_can_lead(tx.members.get(leader_id))
-  db.sections.put(id, Private(leader_id, section))
-  words: Text = "handed {names.shown(section.name)} to {account.name_of(db, leader_id)}"
+  db.sections.put(id, director.handed_to(row, leader_id))
+  words: Text = "handed {director.shown_section(row).name} to {account.name_of(db, leader_id)}"
   history.record(edit db, edit tx, words)
 }
 

@@ -4,7 +4,6 @@ import server/members { Members }
 import server/private_rows { Private }
 import ./access
 import ./account
-import ./names
 import ./roles { Role }
 import ./state { database, Event, State }
 
@@ -49,13 +48,13 @@ export query list(user: User, before: Text?) -> EventPage {
 pub fn page_for(user: User, db: State, accounts: Members, before: Text?) -> EventPage {
   insider = access.insider(user)
   page = db.history.all().reversed().page(before else "", page_size, (id, stored) => {
-    Event { at, words, cleared_approval } = insider.read(stored)
+    Event { at, words, cleared_approval } = insider.shown_event(stored)
     ListedEvent {
       id,
       at,
       author: account.name_of(db, stored.owner),
       author_email: insider.email_of(accounts, stored.owner),
-      words: names.without_marks(words),
+      words,
       cleared_approval,
     }
   })

@@ -24,9 +24,10 @@ export mutation add(user: User, edit db: State, edit tx: Tx, section: Section) -
 
   insider = access.insider(user)
   id = tx.new_id()
-  db.sections.insert(id, Private(insider.id, section))
+  row = Private(insider.id, section)
+  db.sections.insert(id, row)
   walking_time.check_enough_is_left(db, insider)
-  history.record_and_reopen(edit db, edit tx, describe_new(shown_section(section)))
+  history.record_and_reopen(edit db, edit tx, describe_new(insider.shown_section(row)))
   id
 }
 
@@ -50,21 +51,21 @@ export mutation change(
   }
 
   insider = access.insider(user)
-  stored = insider.section_to_change(db, id)
-  saved = shown_section(insider.read(stored))
-  typed = section.over(saved)
-  db.sections.put(id, Private(stored.owner, typed))
+  row_before = insider.row_to_change(db, id)
+  before = insider.shown_section(row_before)
+  row_after = Private(row_before.owner, section.over(before))
+  after = insider.shown_section(row_after)
+  db.sections.put(id, row_after)
   prove db.performing_seconds()
-    == old db.performing_seconds() + typed.performance - saved.performance
+    == old db.performing_seconds() + after.performance - before.performance
   walking_time.check_enough_is_left(db, insider)
-  edited = shown_section(typed)
-  if not edited.marches_like(saved) {
-    history.record_and_reopen(edit db, edit tx, describe_change(saved, edited))
-  } else if edited != saved {
-    history.record(edit db, edit tx, describe_change(saved, edited))
+  if not after.marches_like(before) {
+    history.record_and_reopen(edit db, edit tx, describe_change(before, after))
+  } else if after != before {
+    history.record(edit db, edit tx, describe_change(before, after))
   }
 
-  edited
+  after
 }
 
 // allow(mass-assignment): `seen` is only compared.
@@ -77,10 +78,10 @@ export mutation remove(user: User, edit db: State, edit tx: Tx, id: Text, seen: 
   }
 
   insider = access.insider(user)
-  saved = shown_section(insider.read(insider.section_to_change(db, id)))
-  seen.check_unchanged(saved)
+  section = insider.shown_section(insider.row_to_change(db, id))
+  seen.check_unchanged(section)
   db.sections.remove(id)
-  history.record_and_reopen(edit db, edit tx, "removed {saved.name} ({meters(saved.length())})")
+  history.record_and_reopen(edit db, edit tx, "removed {section.name} ({meters(section.length())})")
 }
 
 spec fn is_theirs_to_change(db: State, user: User, id: Text) -> Bool {

@@ -22,7 +22,7 @@ import ./state { database }
 
 // Only the rules, and someone who has been let in, can look inside a private row.
 claim never uses private_rows.read_as except [
-  access.Insider.read,
+  access.Insider.open,
   state.State.rules,
   state.State.invariants,
 ]

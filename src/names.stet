@@ -27,7 +27,7 @@ pub fn shown(name: Str) -> Text {
   if plain.is_blank() { "Unnamed" } else { plain }
 }
 
-// This is what a screen has seen, so it's also what a change or a removal is compared with.
+// Claims use this. Code gets a saved section from `Insider.shown_section`, which calls it.
 pub fn shown_section(section: Section) -> Section {
   claim never panics
 

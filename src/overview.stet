@@ -5,7 +5,6 @@ import ../share/sections { Section, max_sections }
 import ./access { Insider }
 import ./account
 import ./names
-import ./names { shown_section }
 import ./roles { Role }
 import ./state { State }
 
@@ -98,7 +97,7 @@ fn entry(db: State, insider: Insider, id: Text) -> Entry {
   stored = db.sections.get(id) else panic("the starting order has only saved sections")
   Entry {
     id,
-    section: shown_section(insider.read(stored)),
+    section: insider.shown_section(stored),
     leader: db.names.get(stored.owner)
       .map(name => Leader { id: stored.owner, name: names.shown(name) }),
     is_mine: stored.owner == insider.id,
