@@ -21,7 +21,7 @@ export mutation approve(staff: Staff, edit db: State, edit tx: Tx, revision: See
   if not procession.is_walkable() { fail calls.invalid(wording.too_fast(procession)) }
   if db.approval is not none { return }
   db.approve(revision, Approval { director_id: tx.user_id, at: tx.now })
-  history.record(edit db, edit tx, "approved the parade")
+  history.record(edit db, edit tx, :approved)
 }
 
 export mutation withdraw(_: Staff, edit db: State, edit tx: Tx, revision: Seen<Int>) {
@@ -30,6 +30,6 @@ export mutation withdraw(_: Staff, edit db: State, edit tx: Tx, revision: Seen<I
 
   revision.check_unchanged(db.revision, message: changed)
   if db.approval is not none {
-    history.record_and_reopen(edit db, edit tx, "withdrew the approval")
+    history.record_and_reopen(edit db, edit tx, :withdrew_approval)
   }
 }

@@ -3,10 +3,10 @@ import calls { Edit, Seen }
 import server/backend { Staff, Tx }
 import ../share/course { Course }
 import ../share/parade { Parade, Rejoin, moved }
-import ../share/wording { exact_start }
 import ./access
 import ./account
 import ./history
+import ./history_lines { Line }
 import ./overview
 import ./state { Plan, State }
 import ./walking_time
@@ -39,7 +39,7 @@ export mutation move(staff: Staff, edit db: State, edit tx: Tx, id: Text, ahead_
   if order == db.starting_order() { return }
   db.plan.order = order
   index = order.find(id) else panic("a move keeps every section")
-  history.record_and_reopen(edit db, edit tx, "moved {section.name} to number {index + 1}")
+  history.record_and_reopen(edit db, edit tx, :moved(section, index))
 }
 
 // `State.invariants` refuses a place where they can't rejoin.
@@ -48,14 +48,9 @@ export mutation set_rejoin(staff: Staff, edit db: State, edit tx: Tx, rejoin: Re
 
   if rejoin == db.plan.rejoin { return }
   db.plan.rejoin = rejoin
-  words = describe_stop(overview.parade_for(db, access.director(staff)))
-  history.record_and_reopen(edit db, edit tx, words)
-}
-
-fn describe_stop(planned: Parade) -> Text {
-  if planned.rejoin is :last { return "set the drummers to rejoin at the very end" }
-  stop = planned.stop() else return "took out the drummers' stop"
-  "set the drummers to rejoin behind {planned.lineup[stop.behind].section.name}"
+  row = if rejoin is :behind(id) { db.sections.get(id) } else { none }
+  behind = row.map(it => access.director(staff).shown_section(it))
+  history.record_and_reopen(edit db, edit tx, :set_rejoin(rejoin, behind))
 }
 
 // allow(mass-assignment): the director enters all of a Course.
@@ -86,13 +81,13 @@ export mutation set_course(
 
   edited = course.over(db.plan.course).with_booths_in_order()
   if edited != db.plan.course {
-    words = describe_course(db.plan.course, edited)
+    line = Line.set_course(db.plan.course, edited)
     if edited.walks_like(db.plan.course) {
       db.move_start(edited.start)
-      history.record(edit db, edit tx, words)
+      history.record(edit db, edit tx, line)
     } else {
       db.plan.course = edited
-      history.record_and_reopen(edit db, edit tx, words)
+      history.record_and_reopen(edit db, edit tx, line)
     }
   }
 
@@ -100,37 +95,13 @@ export mutation set_course(
   edited
 }
 
-fn describe_course(saved: Course, edited: Course) -> Text {
-  var changes = List<Text>()
-  if edited.start != saved.start {
-    changes.push("moved the start from {exact_start(saved)} to {exact_start(edited)}")
-  }
-
-  if not Course { ..edited, booths: [] }.walks_like(Course { ..saved, booths: [] }) {
-    changes.push("changed the avenue or the clock")
-  }
-
-  if edited.booths != saved.booths {
-    changes.push(
-      if edited.booths.is_empty() {
-        "took out the judges' booths"
-      } else {
-        "put the judges at {wording.booth_places(edited)}"
-      }
-    )
-  }
-
-  last = changes.pop() else panic("only a change is described")
-  if changes.is_empty() { last } else { "{changes.join(", ")}, and {last}" }
-}
-
 export mutation hand_over(staff: Staff, edit db: State, edit tx: Tx, id: Text, leader_id: Text) {
   director = access.director(staff)
   row = director.row_to_change(db, id)
   access.check_can_lead(tx.members.get(leader_id))
   db.sections.put(id, director.handed_to(row, leader_id))
-  words: Text = "handed {director.shown_section(row).name} to {account.name_of(db, leader_id)}"
-  history.record(edit db, edit tx, words)
+  line = Line.handed_over(director.shown_section(row), account.name_of(db, leader_id))
+  history.record(edit db, edit tx, line)
 }
 
 // Removes every section, as after trying the sample, or for next year. The avenue, the booths and
@@ -142,5 +113,5 @@ export mutation clear(_: Staff, edit db: State, edit tx: Tx, revision: Seen<Int>
   revision.check_unchanged(db.revision)
   for id in db.sections.all().keys() { db.sections.remove(id) }
   db.plan = Plan { course: db.plan.course }
-  history.record_and_reopen(edit db, edit tx, "removed every section, to start over")
+  history.record_and_reopen(edit db, edit tx, :started_over)
 }

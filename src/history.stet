@@ -4,18 +4,20 @@ import server/members { Members }
 import server/private_rows { Private }
 import ./access
 import ./account
+import ./history_lines { Line }
 import ./roles { Role }
 import ./state { database, Event, State }
 
-// `words` follow the name of whoever is calling, as in "approved the parade".
-pub fn record(edit db: State, edit tx: Tx, words: Text, cleared_approval: Bool = false) {
-  db.history.insert(tx.new_id(), Private(tx.user_id, Event { at: tx.now, words, cleared_approval }))
+// Adds a line in the name of whoever is calling.
+pub fn record(edit db: State, edit tx: Tx, line: Line, cleared_approval: Bool = false) {
+  event = Event { at: tx.now, words: line.words(), cleared_approval }
+  db.history.insert(tx.new_id(), Private(tx.user_id, event))
 }
 
 // Records a change that no approval can outlast.
-pub fn record_and_reopen(edit db: State, edit tx: Tx, words: Text) {
+pub fn record_and_reopen(edit db: State, edit tx: Tx, line: Line) {
   was_approved = db.approval is not none
-  record(edit db, edit tx, words, cleared_approval: was_approved)
+  record(edit db, edit tx, line, cleared_approval: was_approved)
   db.reopen()
 }
 

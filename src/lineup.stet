@@ -2,8 +2,7 @@
 import calls { Edit, Seen }
 import server/backend { Tx, User }
 import server/private_rows { Private }
-import ../share/sections { Kind, Section }
-import ../share/wording { meters }
+import ../share/sections { Section }
 import ./access
 import ./history
 import ./names { shown_section }
@@ -27,7 +26,7 @@ export mutation add(user: User, edit db: State, edit tx: Tx, section: Section) -
   row = Private(insider.id, section)
   db.sections.insert(id, row)
   walking_time.check_enough_is_left(db, insider)
-  history.record_and_reopen(edit db, edit tx, describe_new(insider.shown_section(row)))
+  history.record_and_reopen(edit db, edit tx, :added(insider.shown_section(row)))
   id
 }
 
@@ -60,9 +59,9 @@ export mutation change(
     == old db.performing_seconds() + after.performance - before.performance
   walking_time.check_enough_is_left(db, insider)
   if not after.marches_like(before) {
-    history.record_and_reopen(edit db, edit tx, describe_change(before, after))
+    history.record_and_reopen(edit db, edit tx, :changed(before, after))
   } else if after != before {
-    history.record(edit db, edit tx, describe_change(before, after))
+    history.record(edit db, edit tx, :changed(before, after))
   }
 
   after
@@ -81,7 +80,7 @@ export mutation remove(user: User, edit db: State, edit tx: Tx, id: Text, seen: 
   section = insider.shown_section(insider.row_to_change(db, id))
   seen.check_unchanged(section)
   db.sections.remove(id)
-  history.record_and_reopen(edit db, edit tx, "removed {section.name} ({meters(section.length())})")
+  history.record_and_reopen(edit db, edit tx, :removed(section))
 }
 
 spec fn is_theirs_to_change(db: State, user: User, id: Text) -> Bool {
@@ -92,44 +91,4 @@ spec fn is_theirs_to_change(db: State, user: User, id: Text) -> Bool {
 // Whether there's still time to walk with this much more performing at each booth.
 spec fn has_time_for(db: State, more_seconds: Int) -> Bool {
   db.plan.course.has_time_for(db.performing_seconds() + more_seconds)
-}
-
-fn describe_new(section: Section) -> Text {
-  added: Text = "added {section.name} ({meters(section.length())})"
-  if section.performance == 0 {
-    added
-  } else {
-    "{added}, which performs for {section.performance} s"
-  }
-}
-
-fn describe_change(saved: Section, edited: Section) -> Text {
-  name: Text = if edited.name == saved.name {
-    saved.name
-  } else {
-    "{saved.name} (now {edited.name})"
-  }
-
-  new_kind = describe_new_kind(saved.kind(), edited.kind())
-  new_performance: Text = if edited.performance == saved.performance {
-    ""
-  } else {
-    ", and changed its performance from {saved.performance} s to {edited.performance} s"
-  }
-
-  (was, now) = (meters(saved.length()), meters(edited.length()))
-  if was == now {
-    "changed {name}, which is still {now}{new_kind}{new_performance}"
-  } else {
-    "changed {name} from {was} to {now}{new_kind}{new_performance}"
-  }
-}
-
-table describe_new_kind(was: Kind, now: Kind) -> Str {
-  :float             | :dancers  => ", and made it a wing of dancers"
-  :dancers           | :float    => ", and made it a float"
-  :dancers or :float | :drummers => ", and made it the drummers"
-  :drummers          | :dancers  => ", and made it no longer the drummers but a wing of dancers"
-  :drummers          | :float    => ", and made it no longer the drummers but a float"
-  _                  | _         => ""
 }

@@ -20,7 +20,7 @@ export mutation load(staff: Staff, edit db: State, edit tx: Tx) {
   }
 
   walking_time.check_enough_is_left(db, access.director(staff))
-  history.record_and_reopen(edit db, edit tx, "loaded the sample parade")
+  history.record_and_reopen(edit db, edit tx, :loaded_sample)
 }
 
 const rejoin_behind = "Filhos de Iemanjá"
