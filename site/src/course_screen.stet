@@ -6,7 +6,7 @@ import ../../share/course { Course, max_booths }
 import ../../share/parade { Parade }
 import ../../src/directing
 import ./layout { Field }
-import ./number_fields { WholeField }
+import ./number_field { NumberField }
 import ./shell { Shell }
 import ./totals { NoTimeToWalk, Totals }
 
@@ -31,23 +31,26 @@ view CourseScreen() at "/avenue" in Shell {
     }
   >
     <div class="fields">
-      <WholeField
+      <NumberField
         label="Avenue length (m)"
         hint="From the start line to the finish line."
+        kind={:whole}
         value={edit @draft.avenue_meters}
-        on.read={editing.enter(edit @draft.avenue_meters, value.plain, shown: value.typed)}
+        enter={(plain, shown) => editing.enter(edit @draft.avenue_meters, plain, shown)}
       />
-      <WholeField
+      <NumberField
         label="Drummers' bay (m)"
         hint="From the start line to where their first row stops."
+        kind={:whole}
         value={edit @draft.bay_meters}
-        on.read={editing.enter(edit @draft.bay_meters, value.plain, shown: value.typed)}
+        enter={(plain, shown) => editing.enter(edit @draft.bay_meters, plain, shown)}
       />
-      <WholeField
+      <NumberField
         label="Comfortable pace (m/min)"
         hint="You're warned if anyone has to go faster."
+        kind={:whole}
         value={edit @draft.comfortable_pace}
-        on.read={editing.enter(edit @draft.comfortable_pace, value.plain, shown: value.typed)}
+        enter={(plain, shown) => editing.enter(edit @draft.comfortable_pace, plain, shown)}
       />
     </div>
     <div class="fields">
@@ -58,17 +61,19 @@ view CourseScreen() at "/avenue" in Shell {
         value={edit @draft.start}
         required
       />
-      <WholeField
+      <NumberField
         label="Time limit (min)"
         hint="For the last row to be over the finish line."
+        kind={:whole}
         value={edit @draft.limit_minutes}
-        on.read={editing.enter(edit @draft.limit_minutes, value.plain, shown: value.typed)}
+        enter={(plain, shown) => editing.enter(edit @draft.limit_minutes, plain, shown)}
       />
-      <WholeField
+      <NumberField
         label="Time to spare (min)"
         hint="The pace is set to finish this early."
+        kind={:whole}
         value={edit @draft.spare_minutes}
-        on.read={editing.enter(edit @draft.spare_minutes, value.plain, shown: value.typed)}
+        enter={(plain, shown) => editing.enter(edit @draft.spare_minutes, plain, shown)}
       />
     </div>
     <BoothFields course={edit @draft}/>
@@ -111,10 +116,11 @@ view BoothFields(edit course: Draft<Course>) {
     <div class="places">
       for index, _ in @course.booths key index {
         <div class="place">
-          <WholeField
+          <NumberField
             label="Booth {index + 1} (m)"
+            kind={:whole}
             value={edit @course.booths[index]}
-            on.read={editing.enter(edit @course.booths[index], value.plain, shown: value.typed)}
+            enter={(plain, shown) => editing.enter(edit @course.booths[index], plain, shown)}
           />
           <button
             type="button"

@@ -5,7 +5,7 @@ import ../../share/sections { Color, Rows, Section }
 import ../../share/wording { elapsed, meters, pace }
 import ./formation_drawing { FormationDrawing }
 import ./layout { Field }
-import ./number_fields { DecimalField, WholeField }
+import ./number_field { NumberField }
 import ./totals { NoTimeToWalk }
 
 // `id` is "" for a new section, and the children are the form's buttons.
@@ -30,22 +30,24 @@ pub view SectionFields(edit draft: Draft<Section>, parade: Parade, id: Str, chil
         </label>
       </div>
       if @draft.formation.float.is_on() {
-        <DecimalField
+        <NumberField
           label="Float length (m)"
           hint="Include the room that it needs in front and behind."
+          kind={:decimal}
           value={edit @draft.formation.float}
-          on.read={editing.enter(edit @draft.formation.float, value.plain, shown: value.typed)}
+          enter={(plain, shown) => editing.enter(edit @draft.formation.float, plain, shown)}
         />
       } else if @draft.formation.drummers.is_on() {
         <RowFields rows={edit @draft.formation.drummers}/>
       } else {
         <RowFields rows={edit @draft.formation.dancers}/>
       }
-      <WholeField
+      <NumberField
         label="Performance (s)"
         hint="The whole school stands still this long at each judges' booth. Enter 0 for none."
+        kind={:whole}
         value={edit @draft.performance}
-        on.read={editing.enter(edit @draft.performance, value.plain, shown: value.typed)}
+        enter={(plain, shown) => editing.enter(edit @draft.performance, plain, shown)}
       />
       <div class="row">children()</div>
     </div>
@@ -65,20 +67,23 @@ pub view SectionFields(edit draft: Draft<Section>, parade: Parade, id: Str, chil
 
 view RowFields(edit rows: Draft<Rows>) {
   <div class="fields">
-    <WholeField
+    <NumberField
       label="Headcount"
+      kind={:whole}
       value={edit @rows.headcount}
-      on.read={editing.enter(edit @rows.headcount, value.plain, shown: value.typed)}
+      enter={(plain, shown) => editing.enter(edit @rows.headcount, plain, shown)}
     />
-    <WholeField
+    <NumberField
       label="People in a row"
+      kind={:whole}
       value={edit @rows.width}
-      on.read={editing.enter(edit @rows.width, value.plain, shown: value.typed)}
+      enter={(plain, shown) => editing.enter(edit @rows.width, plain, shown)}
     />
-    <DecimalField
+    <NumberField
       label="Row spacing (m)"
+      kind={:decimal}
       value={edit @rows.spacing}
-      on.read={editing.enter(edit @rows.spacing, value.plain, shown: value.typed)}
+      enter={(plain, shown) => editing.enter(edit @rows.spacing, plain, shown)}
     />
   </div>
 }
