@@ -45,21 +45,24 @@ pub fn Course.booth_number(self, booth: BoothMeters) -> Int {
   @booths.count(other => other <= booth)
 }
 
-// How long the school plans to take.
-pub fn Course.seconds(self) -> Int { (@limit_minutes - @spare_minutes) * 60 }
+// The time limit, less the time to spare.
+pub fn Course.planned_seconds(self) -> Int { (@limit_minutes - @spare_minutes) * 60 }
 
 // How long the school stands still, if its sections' performances add up to `performing` seconds.
 pub fn Course.standing_seconds(self, performing: Int) -> Int { @booths.size * performing }
 
 pub const min_walking_seconds = 60
 
+// `performing` is the total for all the sections, at one booth.
 pub fn Course.leaves_time_to_walk(self, performing: Int) -> Bool {
-  claim result == @has_time_for(performing)
+  claim result == @leaves_time_to_walk_spec(performing)
 
-  @seconds() - @standing_seconds(performing) >= min_walking_seconds
+  @planned_seconds() - @standing_seconds(performing) >= min_walking_seconds
 }
 
-pub spec fn Course.has_time_for(self, performing: Int) -> Bool {
+// The rule stated a second time, for claims. It shares no code with the one above, so that a slip
+// in either fails a proof.
+pub spec fn Course.leaves_time_to_walk_spec(self, performing: Int) -> Bool {
   (@limit_minutes - @spare_minutes) * 60 - @booths.size * performing >= 60
 }
 

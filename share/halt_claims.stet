@@ -57,7 +57,7 @@ pub proof fn nobody_moves_in_a_halt(procession: Procession, place: Size, second:
   require place < procession.halts().size and second <= procession.course.limit_minutes * 60
 
   spec halt = procession.halts()[place]
-  claim 0 < halt.begins < halt.ends <= procession.course.seconds()
+  claim 0 < halt.begins < halt.ends <= procession.course.planned_seconds()
   claim if halt.begins <= second < halt.ends { procession.progress_at(second) == halt.progress }
   claim procession.front(halt.section, halt.progress - 1)
     < halt.booth * 100
@@ -102,7 +102,7 @@ pub proof fn walks_evenly_between_halts(procession: Procession, ended: Size, sec
 
 // Nor does it ever jump or go back, as a halt begins or ends.
 pub proof fn progress_keeps_the_pace(procession: Procession, earlier: Size, later: Size) {
-  require earlier <= later <= procession.course.seconds()
+  require earlier <= later <= procession.course.planned_seconds()
 
   spec gained = procession.progress_at(later) - procession.progress_at(earlier)
   claim gained >= 0
@@ -154,7 +154,7 @@ proof fn count_alike(halts: [Halt], turns: [Turn], section: Size, booth: BoothMe
 }
 
 proof fn ends_as_planned(procession: Procession, second: Size) {
-  require second <= procession.course.seconds()
+  require second <= procession.course.planned_seconds()
   claim procession.progress_at(second) <= procession.distance()
 
   halts = procession.halts()

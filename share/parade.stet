@@ -28,8 +28,10 @@ pub fn Parade.index_of(self, id: Str) -> Size? { @lineup.find_where(entry => ent
 // How long the sections perform at each booth.
 pub fn Parade.performing_seconds(self) -> Int { @lineup.sum(entry => entry.section.performance) }
 
-// A saved parade always has, but one that's being typed may not.
-pub fn Parade.has_time_to_walk(self) -> Bool { @course.leaves_time_to_walk(@performing_seconds()) }
+// A saved parade always does, but one that's being typed may not.
+pub fn Parade.leaves_time_to_walk(self) -> Bool {
+  @course.leaves_time_to_walk(@performing_seconds())
+}
 
 pub fn Parade.drummers_index(self) -> Size? {
   @lineup.find_where(entry => entry.section.is_drummers())
@@ -48,7 +50,7 @@ pub fn Parade.stop(self) -> Stop? {
 }
 
 pub fn Parade.procession(self) -> Procession {
-  require @lineup.size <= max_sections and @has_time_to_walk()
+  require @lineup.size <= max_sections and @leaves_time_to_walk()
   claim never panics
   claim result.lengths == @lineup.map(entry => entry.section.length())
   claim result.performances == @lineup.map(entry => entry.section.performance)

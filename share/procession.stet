@@ -54,9 +54,9 @@ pub fn Procession.walking_seconds(self) -> Int {
   claim result
     == (@course.limit_minutes - @course.spare_minutes) * 60
       - @course.booths.size * @performances.sum()
-  claim 60 <= result <= @course.seconds()
+  claim 60 <= result <= @course.planned_seconds()
 
-  @course.seconds() - @standing_seconds()
+  @course.planned_seconds() - @standing_seconds()
 }
 
 // ## Places
@@ -213,7 +213,7 @@ pub fn Procession.halts(self) -> List<Halt> {
   claim never panics
   claim result.size == @queue().size
   claim every place, halt in result { @is_halt_for(place, halt) }
-  claim every halt in result { 0 < halt.begins < halt.ends <= @course.seconds() }
+  claim every halt in result { 0 < halt.begins < halt.ends <= @course.planned_seconds() }
   claim every count in 0..=result.size { duration(result[..count]) == total(@queue()[..count]) }
 
   var halts = List<Halt>(), stood = 0
@@ -261,7 +261,7 @@ fn Procession.second_at(self, progress: Centimeters) -> Int {
   require 0 <= progress <= @distance()
   claim never panics
   claim result == @seconds_walked(progress) + stood_before(@queue(), progress)
-  claim 0 <= result <= @course.seconds()
+  claim 0 <= result <= @course.planned_seconds()
 
   @seconds_walked(progress)
     + @turns().sum(turn => if turn.progress < progress { turn.seconds } else { 0 })
@@ -315,7 +315,7 @@ pub fn Procession.comfortable_lateness(self) -> Int? {
   claim (result is not none) == (@pace() > @course.comfortable_pace * 100)
 
   walking = (@distance() * 60).ceil_div(@course.comfortable_pace * 100)
-  late = walking + @standing_seconds() - @course.seconds()
+  late = walking + @standing_seconds() - @course.planned_seconds()
   if late > 0 { late } else { none }
 }
 

@@ -49,7 +49,7 @@ test "the largest parade doesn't overflow" {
     stop: Stop { drummers: 0, behind: 99 },
   }
 
-  expect procession.finish_second(0) == procession.course.seconds()
+  expect procession.finish_second(0) == procession.course.planned_seconds()
   check_times(procession)
 }
 
@@ -91,7 +91,7 @@ fn check_times(procession: Procession) {
   }
 
   (some(stop), some(times)) = (procession.stop, procession.stop_times()) else return
-  for second in 0..=procession.course.seconds() {
+  for second in 0..=procession.course.planned_seconds() {
     is_in_bay = procession.is_in_bay(stop.drummers, procession.progress_at(second))
     expect is_in_bay == (times.steps_in <= second < times.rejoins)
   }

@@ -107,7 +107,7 @@ pub proof fn bay_times_match_the_drawing(procession: Procession, second: Size) {
   claim if (procession.stop, procession.stop_times()) is (some(stop), some(times)) {
     procession.is_in_bay(stop.drummers, procession.progress_at(second))
         == (times.steps_in <= second < times.rejoins)
-      and 0 < times.steps_in <= times.rejoins <= procession.course.seconds()
+      and 0 < times.steps_in <= times.rejoins <= procession.course.planned_seconds()
   }
 
   if procession.stop is some(stop) {
@@ -351,7 +351,7 @@ proof fn times_are_in_order(procession: Procession, earlier: Size, later: Size) 
   claim 0
     < procession.second_at(earlier)
     <= procession.second_at(later)
-    <= procession.course.seconds()
+    <= procession.course.planned_seconds()
 }
 
 // Says where a section starts, compared with the drummers and with the last section to pass them.

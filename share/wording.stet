@@ -62,7 +62,7 @@ pub fn too_fast(procession: Procession) -> Text {
 // Why a parade that has no time to walk can't be saved.
 pub fn no_time_to_walk(parade: Parade) -> Text {
   standing = parade.course.standing_seconds(parade.performing_seconds())
-  "The halts would take {elapsed(standing)}, and the planned time is {elapsed(parade.course.seconds())}. At least {min_walking_seconds} seconds have to be left for walking."
+  "The halts would take {elapsed(standing)}, and the planned time is {elapsed(parade.course.planned_seconds())}. At least {min_walking_seconds} seconds have to be left for walking."
 }
 
 // What a watch shows this many seconds after the start.

@@ -62,7 +62,7 @@ export mutation set_course(
 ) -> Course {
   claim succeeds
     == (course.over(old db.plan.course) returns typed
-      and typed.has_time_for(old db.performing_seconds()))
+      and typed.leaves_time_to_walk_spec(old db.performing_seconds_spec()))
   claim if succeeds {
     result == course.over(old db.plan.course).with_booths_in_order()
       and db.plan == Plan { ..old db.plan, course: result }
@@ -91,7 +91,7 @@ export mutation set_course(
     }
   }
 
-  walking_time.check_enough_is_left(db, access.director(staff))
+  walking_time.check_leaves_time_to_walk(db, access.director(staff))
   edited
 }
 

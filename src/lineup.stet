@@ -13,7 +13,9 @@ import ./walking_time
 // Whoever adds a section leads it.
 // allow(mass-assignment): a Section has only what its leader enters.
 export mutation add(user: User, edit db: State, edit tx: Tx, section: Section) -> Text {
-  claim succeeds == (user.role >= Role.leader.rank() and has_time_for(old db, section.performance))
+  spec performing = old db.performing_seconds_spec() + section.performance
+  claim succeeds
+    == (user.role >= Role.leader.rank() and old db.plan.course.leaves_time_to_walk_spec(performing))
   claim if succeeds {
     old db.section(result) is none
       and db.section(result) == section
@@ -25,7 +27,7 @@ export mutation add(user: User, edit db: State, edit tx: Tx, section: Section) -
   id = tx.new_id()
   row = Private(insider.id, section)
   db.sections.insert(id, row)
-  walking_time.check_enough_is_left(db, insider)
+  walking_time.check_leaves_time_to_walk(db, insider)
   history.record_and_reopen(edit db, edit tx, :added(insider.shown_section(row)))
   id
 }
@@ -42,7 +44,9 @@ export mutation change(
     == (is_theirs_to_change(old db, user, id)
       and old db.section(id) is some(was)
       and section.over(shown_section(was)) returns typed
-      and has_time_for(old db, typed.performance - was.performance))
+      and old db.plan.course.leaves_time_to_walk_spec(
+        old db.performing_seconds_spec() + typed.performance - was.performance
+      ))
   claim if succeeds and old db.section(id) is some(was) {
     db.section(id) == section.over(shown_section(was))
       and db.sections.row(id)?.owner == old db.sections.row(id)?.owner
@@ -55,9 +59,9 @@ export mutation change(
   row_after = Private(row_before.owner, section.over(before))
   after = insider.shown_section(row_after)
   db.sections.put(id, row_after)
-  prove db.performing_seconds()
-    == old db.performing_seconds() + after.performance - before.performance
-  walking_time.check_enough_is_left(db, insider)
+  prove db.performing_seconds_spec()
+    == old db.performing_seconds_spec() + after.performance - before.performance
+  walking_time.check_leaves_time_to_walk(db, insider)
   if not after.marches_like(before) {
     history.record_and_reopen(edit db, edit tx, :changed(before, after))
   } else if after != before {
@@ -86,9 +90,4 @@ export mutation remove(user: User, edit db: State, edit tx: Tx, id: Text, seen: 
 spec fn is_theirs_to_change(db: State, user: User, id: Text) -> Bool {
   user.role >= Role.director.rank()
     or (user.role >= Role.leader.rank() and db.sections.row(id)?.owner == user.id)
-}
-
-// Whether there's still time to walk with this much more performing at each booth.
-spec fn has_time_for(db: State, more_seconds: Int) -> Bool {
-  db.plan.course.has_time_for(db.performing_seconds() + more_seconds)
 }

@@ -22,7 +22,7 @@ export query get(user: User, db: State) -> Parade {
 pub spec fn shows(parade: Parade, db: State) -> Bool {
   parade.lineup.map(entry => entry.id) == db.starting_order()
     and (every entry in parade.lineup { is_sent_as(db.section(entry.id), entry.section) })
-    and parade.performing_seconds() == db.performing_seconds()
+    and parade.performing_seconds() == db.performing_seconds_spec()
     and parade.course == db.plan.course
     and parade.rejoin == db.plan.rejoin
     and parade.revision == db.revision
@@ -48,7 +48,7 @@ spec fn marks_own(parade: Parade, db: State, user_id: Text) -> Bool {
 pub proof fn chosen_stop_is_kept(db: State, parade: Parade) {
   require db.passes_checks() and shows(parade, db)
   claim parade.lineup.size <= max_sections and parade.has_no_repeats()
-  claim parade.has_time_to_walk()
+  claim parade.leaves_time_to_walk()
   claim if db.plan.rejoin is :behind(id) {
     parade.procession().stop is some(stop) and parade.lineup[stop.behind].id == id
   }
@@ -64,14 +64,14 @@ pub proof fn chosen_stop_is_kept(db: State, parade: Parade) {
 proof fn has_saved_performances(db: State, parade: Parade) {
   require is_permutation(parade.lineup.map(entry => entry.id), db.sections.all().keys())
   require every entry in parade.lineup { is_sent_as(db.section(entry.id), entry.section) }
-  claim parade.performing_seconds() == db.performing_seconds()
+  claim parade.performing_seconds() == db.performing_seconds_spec()
 
   ids = parade.lineup.map(entry => entry.id)
   state.performances_add_up(db, ids)
   sum_same(parade.lineup, entry => db.performance_of(entry.id), entry => entry.section.performance)
   prove ids.sum(id => db.performance_of(id))
     == parade.lineup.sum(entry => db.performance_of(entry.id))
-  prove parade.lineup.sum(entry => entry.section.performance) == db.performing_seconds()
+  prove parade.lineup.sum(entry => entry.section.performance) == db.performing_seconds_spec()
 }
 
 pub fn parade_for(db: State, insider: Insider) -> Parade {

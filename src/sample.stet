@@ -19,7 +19,7 @@ export mutation load(staff: Staff, edit db: State, edit tx: Tx) {
     if section.name == rejoin_behind { db.plan.rejoin = :behind(id) }
   }
 
-  walking_time.check_enough_is_left(db, access.director(staff))
+  walking_time.check_leaves_time_to_walk(db, access.director(staff))
   history.record_and_reopen(edit db, edit tx, :loaded_sample)
 }
 

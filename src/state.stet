@@ -201,7 +201,7 @@ pub State is saved_state.Stored {
     )
     checks.guard_rule(
       "the halts leave time to walk",
-      after.plan.course.leaves_time_to_walk(after.total_performances()),
+      after.plan.course.leaves_time_to_walk(after.performing_seconds()),
       message: "The halts have to leave at least 60 seconds for walking.",
     )
   }
@@ -222,11 +222,11 @@ pub spec fn State.passes_checks(self) -> Bool {
     and @drummers().size <= 1
     and @can_rejoin() returns _
     and @can_rejoin()
-    and @plan.course.has_time_for(@performing_seconds())
+    and @plan.course.leaves_time_to_walk_spec(@performing_seconds_spec())
 }
 
-// How long the sections perform at each booth.
-pub spec fn State.performing_seconds(self) -> Int {
+// `State.performing_seconds`, stated a second time for claims.
+pub spec fn State.performing_seconds_spec(self) -> Int {
   @sections.entries().sum(((_, row)) => contents(row).performance)
 }
 
@@ -235,7 +235,7 @@ pub spec fn State.performance_of(self, id: Text) -> Int { @section(id)?.performa
 // The order that they're added up in makes no difference.
 pub proof fn performances_add_up(db: State, ids: [Text]) {
   require is_permutation(ids, db.sections.all().keys())
-  claim ids.sum(id => db.performance_of(id)) == db.performing_seconds()
+  claim ids.sum(id => db.performance_of(id)) == db.performing_seconds_spec()
 
   (keys, entries) = (db.sections.all().keys(), db.sections.entries())
   permutation_sum(ids, keys, id => db.performance_of(id))
@@ -263,8 +263,9 @@ fn State.drummers(self) -> List<Text> {
   @sections.all().to_list().filter(((_, row)) => contents(row).is_drummers()).map(((id, _)) => id)
 }
 
-fn State.total_performances(self) -> Int {
-  claim result == @performing_seconds()
+// How long the sections perform at each booth.
+fn State.performing_seconds(self) -> Int {
+  claim result == @performing_seconds_spec()
 
   @sections.all().to_list().sum(((_, row)) => contents(row).performance)
 }

@@ -7,9 +7,9 @@ import ./state { State }
 
 // A mutation calls this once it has made its edits, and a refusal undoes them. `State.invariants`
 // would refuse them too, but its messages can't have figures in them.
-pub fn check_enough_is_left(db: State, insider: Insider) {
-  claim succeeds == db.plan.course.has_time_for(db.performing_seconds())
+pub fn check_leaves_time_to_walk(db: State, insider: Insider) {
+  claim succeeds == db.plan.course.leaves_time_to_walk_spec(db.performing_seconds_spec())
 
   parade = overview.parade_for(db, insider)
-  if not parade.has_time_to_walk() { fail calls.invalid(wording.no_time_to_walk(parade)) }
+  if not parade.leaves_time_to_walk() { fail calls.invalid(wording.no_time_to_walk(parade)) }
 }

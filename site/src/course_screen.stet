@@ -86,7 +86,7 @@ view CourseScreen() at "/avenue" in Shell {
     typed = Parade { ..@parade, course }
     <section class="stack">
       <h2>"What that asks of the school"</h2>
-      if typed.has_time_to_walk() {
+      if typed.leaves_time_to_walk() {
         <Totals parade={typed}/>
       } else {
         <NoTimeToWalk parade={typed}/>

@@ -16,7 +16,7 @@ const seconds_a_frame = 3
 pub view Player(parade: Parade, marks_own: Bool) {
   live procession = parade.procession()
   live halts = @procession.halts()
-  live end = parade.course.seconds()
+  live end = parade.course.planned_seconds()
 
   var chosen = first_minute(parade.procession()) * 60
   var is_playing = false
@@ -116,7 +116,7 @@ fn first_zoom() -> zoomable.Zoom {
 
 // The avenue is empty at the start, so it opens with the drummers in the bay, or else halfway.
 fn first_minute(procession: Procession) -> Int {
-  times = procession.stop_times() else return procession.course.seconds() / 120
+  times = procession.stop_times() else return procession.course.planned_seconds() / 120
   (times.steps_in + times.gap_closed) / 120
 }
 

@@ -91,7 +91,7 @@ view RowFields(edit rows: Draft<Rows>) {
 view Effect(saved: Parade, id: Str, section: Section) {
   changed = saved.with_section(id, section)
 
-  if not changed.has_time_to_walk() {
+  if not changed.leaves_time_to_walk() {
     <NoTimeToWalk parade={changed}/>
     return
   }

@@ -46,7 +46,7 @@ test "a leader who goes by the advice does what's drawn, at that second" (
   ([steps_in, rejoins], [speeds_up, slows_down]) =
     (seconds_told(parade, 1), seconds_told(parade, 2)) else panic("each is told two times")
   procession = parade.procession()
-  for second in 0..=parade.course.seconds() {
+  for second in 0..=parade.course.planned_seconds() {
     progress = procession.progress_at(second)
     expect procession.is_in_bay(1, progress) == (steps_in <= second < rejoins)
 

@@ -36,7 +36,7 @@ pub view Totals(parade: Parade) {
     <div>
       <dt>"Walking time"</dt>
       <dd>{elapsed(@procession.walking_seconds())}</dd>
-      <dd>"Of the {elapsed(course.seconds())} planned"</dd>
+      <dd>"Of the {elapsed(course.planned_seconds())} planned"</dd>
     </div>
     <div>
       <dt>"Drummers in the bay"</dt>
@@ -50,7 +50,7 @@ pub view Totals(parade: Parade) {
     </div>
     <div>
       <dt>"Last row finishes"</dt>
-      <dd>{clock(course.start, course.seconds())}</dd>
+      <dd>{clock(course.start, course.planned_seconds())}</dd>
       <dd>"Time runs out at {clock(course.start, course.limit_minutes * 60)}"</dd>
     </div>
   </dl>
