@@ -1,10 +1,12 @@
 // What the server saves, and the rules that it follows. Rows are held in memory, and each change is
 // synced to a log on disk before the reply is sent.
+part state_rules
+
 import calls { Seen }
 import time { TimeOfDay }
 import server/members
 import server/private_rows { Private }
-import server/saved_state
+import server/saved_state { Tx }
 import server/store
 import ../share/course { Course }
 import ../share/parade { Rejoin }
@@ -104,82 +106,24 @@ pub State is saved_state.Stored {
   staff_role = Role.director.rank()  // The lowest rank for an export that takes `Staff`.
 
   // This runs after every change, whichever mutation, job or sign-up made it. If a rule is broken,
-  // nothing is saved. `proved require` shows that no mutation can break one.
-  fn rules(before: State, after: State, edit tx: saved_state.Tx) {
-    State { names, sections, plan, approval, revision, history } = after
-    is_director = tx.role >= Role.director.rank()
+  // nothing is saved. Each is in state_rules.stet.
+  fn rules(before: State, after: State, edit tx: Tx) {
+    // A new field won't compile until it's listed here, so give it a rule then.
+    State { names: _, sections: _, plan: _, approval: _, revision: _, history: _ } = after
 
-    only_own_name = names.all_changes(before.names, (member_id, _, _) => member_id == tx.user_id)
-    tx.guard_rule("only a director can set someone else's name", only_own_name or is_director)
+    only_a_director_renames_others(before, after, edit tx)
+    leaders_change_only_their_own_sections(before, after, edit tx)
+    only_a_director_changes_the_plan(before, after, edit tx)
+    a_new_walk_clears_the_approval(before, after, edit tx)
+    a_new_start_keeps_the_approval(before, after, edit tx)
+    the_revision_never_goes_back(before, after, edit tx)
+    only_a_director_approves(before, after, edit tx)
+    newcomers_leave_the_approval_and_history_alone(before, after, edit tx)
+    the_history_is_only_added_to(before, after, edit tx)
 
-    only_own_sections = sections.all_changes(before.sections, (_, old_row, new_row) => {
-      tx.role >= Role.leader.rank()
-        and (old_row is none or old_row?.owner == tx.user_id)
-        and (new_row is none or new_row?.owner == tx.user_id)
-    })
-
-    kept_own_sections =
-      tx.keeps_rule("leaders change only their own sections", only_own_sections or is_director)
-    proved require kept_own_sections
-
-    kept_plan =
-      tx.keeps_rule("only a director changes the plan", plan == before.plan or is_director)
-    proved require kept_plan
-
-    is_reopened = approval is none and revision > before.revision
-    all_march_as_before = sections.all_changes(before.sections, (_, old_row, new_row) => {
-      (some(was), some(now)) = (old_row, new_row) else return false
-      contents(was).length() == contents(now).length()
-        and contents(was).kind() == contents(now).kind()
-        and contents(was).performance == contents(now).performance
-    })
-
-    at_old_start = Plan {
-      ..plan,
-      course: Course { ..plan.course, start: before.plan.course.start },
-    }
-
-    is_same_walk = all_march_as_before and at_old_start == before.plan
-    kept_clearing = tx.keeps_rule(
-      "any change to a length, a kind, a performance or the plan, but for its start, clears the approval",
-      is_same_walk or is_reopened,
-    )
-    proved require kept_clearing
-
-    moves_only_start = is_same_walk and plan != before.plan
-    kept_approval = tx.keeps_rule(
-      "moving only the start leaves the approval as it was, and raises the revision",
-      not moves_only_start or (approval == before.approval and revision > before.revision),
-    )
-    proved require kept_approval
-
-    // With the rules above, this means that a revision always stands for the same lengths, kinds,
-    // performances and plan.
-    kept_revision = tx.keeps_rule("the revision never goes back", revision >= before.revision)
-    proved require kept_revision
-
-    is_own_approval = is_director and approval?.director_id == tx.user_id
-    kept_approver = tx.keeps_rule(
-      "only a director approves, in their own name",
-      approval is none or approval == before.approval or is_own_approval,
-    )
-    proved require kept_approver
-
-    // The rules above already keep them from the sections and the plan.
-    leaves_the_rest = approval == before.approval
-      and revision == before.revision
-      and history.all_changes(before.history, (_, _, _) => false)
-    kept_newcomers_out = tx.keeps_rule(
-      "someone who hasn't been let in leaves the approval and the history alone",
-      tx.role >= Role.leader.rank() or leaves_the_rest,
-    )
-    proved require kept_newcomers_out
-
-    is_only_added_to = history.all_old_rows(before.history, _ => false)
-      and history.all_new_values(before.history, row => row.owner, id => id == tx.user_id)
-    kept_history =
-      tx.keeps_rule("people only add to the history, in their own name", is_only_added_to)
-    proved require kept_history
+    // This claims nothing itself. It has each rule's `proved require` handed on to the mutations,
+    // which Stet only does for a function that has such a line of its own.
+    proved require true
   }
 
   // Many mutations could break these, so they leave it to these messages to say what's wrong.
