@@ -42,7 +42,7 @@ export mutation move(staff: Staff, edit db: State, edit tx: Tx, id: Text, ahead_
   history.record_and_reopen(edit db, edit tx, :moved(section, index))
 }
 
-// `State.invariants` refuses a place where they can't rejoin.
+// A limit in state_limits.stet refuses a place where they can't rejoin.
 export mutation set_rejoin(staff: Staff, edit db: State, edit tx: Tx, rejoin: Rejoin) {
   claim succeeds and db.plan == Plan { ..old db.plan, rejoin }
 

@@ -46,7 +46,7 @@ spec fn marks_own(parade: Parade, db: State, user_id: Text) -> Bool {
 // Any parade that the server sends can be made into a procession. If the director has chosen a
 // section for the drummers to rejoin behind, that's where they do.
 pub proof fn chosen_stop_is_kept(db: State, parade: Parade) {
-  require db.passes_checks() and shows(parade, db)
+  require db.is_within_limits() and shows(parade, db)
   claim parade.lineup.size <= max_sections and parade.has_no_repeats()
   claim parade.leaves_time_to_walk()
   claim if db.plan.rejoin is :behind(id) {

@@ -1,6 +1,8 @@
-// What the server saves, and the rules that it follows. Rows are held in memory, and each change is
-// synced to a log on disk before the reply is sent.
+// What the server saves. Rows are held in memory, and each change is synced to a log on disk before
+// the reply is sent.
 part state_rules
+part state_limits
+part state_claims
 
 import calls { Seen }
 import time { TimeOfDay }
@@ -78,16 +80,6 @@ pub fn State.starting_order(self) -> List<Text> {
   @sections.all().keys().sorted_by(id => @plan.order.find(id) else @plan.order.size)
 }
 
-// Whether `one` has to start ahead of `other`. An older section has a smaller id.
-pub spec fn Plan.starts_ahead(self, one: Text, other: Text) -> Bool {
-  match (@order.find(one), @order.find(other)) {
-    (some(one_place), some(other_place)) => one_place < other_place
-    (some(_), none) => true
-    (none, some(_)) => false
-    (none, none) => one < other
-  }
-}
-
 pub const database = saved_state.Database<State>.new()
 
 // Users sign in with an email address that they've shown is theirs. Their session is in a cookie.
@@ -126,102 +118,13 @@ pub State is saved_state.Stored {
     proved require true
   }
 
-  // Many mutations could break these, so they leave it to these messages to say what's wrong.
+  // This runs after every change too, and on the saved data when a new release first starts.
   fn invariants(_before: State, after: State, edit checks: saved_state.Checks) {
-    checks.guard_rule(
-      "the parade isn't too large",
-      after.sections.size() <= max_sections,
-      message: "A parade can have up to 100 sections.",
-    )
-    checks.guard_rule(
-      "there's at most one section of drummers",
-      after.drummers().size <= 1,
-      message: "The parade already has its drummers, and only one section can be them.",
-    )
-    checks.guard_rule(
-      "the drummers rejoin behind a section that starts behind them",
-      after.can_rejoin(),
-      message: "The drummers have to start ahead of the section that they rejoin behind. The director can choose another place for them to rejoin first.",
-    )
-    checks.guard_rule(
-      "the halts leave time to walk",
-      after.plan.course.leaves_time_to_walk(after.performing_seconds()),
-      message: "The halts have to leave at least 60 seconds for walking.",
-    )
+    check_limits(after, edit checks)
   }
 }
 
-// What `State.invariants` checks on every change.
-pub spec fn State.passes_checks(self) -> Bool {
-  claim if result {
-    every one: Text {
-      every other: Text {
-        if @are_drummers(one) and @are_drummers(other) { one == other }
-      }
-    }
-  }
-
-  @sections.size() <= max_sections
-    and @drummers() returns _
-    and @drummers().size <= 1
-    and @can_rejoin() returns _
-    and @can_rejoin()
-    and @plan.course.leaves_time_to_walk_spec(@performing_seconds_spec())
-}
-
-// `State.performing_seconds`, stated a second time for claims.
-pub spec fn State.performing_seconds_spec(self) -> Int {
-  @sections.entries().sum(((_, row)) => contents(row).performance)
-}
-
-pub spec fn State.performance_of(self, id: Text) -> Int { @section(id)?.performance else 0 }
-
-// The order that they're added up in makes no difference.
-pub proof fn performances_add_up(db: State, ids: [Text]) {
-  require is_permutation(ids, db.sections.all().keys())
-  claim ids.sum(id => db.performance_of(id)) == db.performing_seconds_spec()
-
-  (keys, entries) = (db.sections.all().keys(), db.sections.entries())
-  permutation_sum(ids, keys, id => db.performance_of(id))
-  prove keys == entries.map(((id, _)) => id)
-  sum_same(entries, ((id, _)) => db.performance_of(id), ((_, row)) => contents(row).performance)
-}
-
-pub spec fn State.are_drummers(self, id: Text) -> Bool {
-  @section(id)?.formation is some(:drummers(_))
-}
-
-// ## What the rules look at
-
+// Only the rules and the limits may call this, as main.stet claims.
 fn contents(row: Private<Section>) -> Section {
   row.read(private_rows.read_as(row.owner)) else never
-}
-
-pub spec fn State.section(self, id: Text) -> Section? {
-  @sections.row(id).map(row => contents(row))
-}
-
-fn State.drummers(self) -> List<Text> {
-  claim every id: Text { result.has(id) == @are_drummers(id) }
-
-  @sections.all().to_list().filter(((_, row)) => contents(row).is_drummers()).map(((id, _)) => id)
-}
-
-// How long the sections perform at each booth.
-fn State.performing_seconds(self) -> Int {
-  claim result == @performing_seconds_spec()
-
-  @sections.all().to_list().sum(((_, row)) => contents(row).performance)
-}
-
-fn State.can_rejoin(self) -> Bool {
-  claim if result and @plan.rejoin is :behind(id) {
-    @starting_order().find(id) is some(place)
-      and any ahead in 0..place { @are_drummers(@starting_order()[ahead]) }
-  }
-
-  :behind(id) = @plan.rejoin else return true
-  order = @starting_order()
-  place = order.find(id) else return false
-  @drummers().any(drummers => order[..place].has(drummers))
 }

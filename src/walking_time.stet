@@ -5,8 +5,8 @@ import ./access { Insider }
 import ./overview
 import ./state { State }
 
-// A mutation calls this once it has made its edits, and a refusal undoes them. `State.invariants`
-// would refuse them too, but its messages can't have figures in them.
+// A mutation calls this once it has made its edits, and a refusal undoes them. The limit in
+// state_limits.stet would refuse them too, but its message can't have figures in it.
 pub fn check_leaves_time_to_walk(db: State, insider: Insider) {
   claim succeeds == db.plan.course.leaves_time_to_walk_spec(db.performing_seconds_spec())
 
