@@ -2,13 +2,14 @@ import test_tabs { css }
 import server/scenarios { becomes_true, wait }
 import ../share/course { Course }
 import ../share/sections { dancers, drummers, float }
-import ./helpers/accounts { invited, joined }
+import ./helpers/accounts { invited, joined, signed_in }
 import ./helpers/requests {
-  change_course, change_to, new_lines, parade_and_history, saved_order, saved_section,
+  approve_as, change_course, change_to, new_lines, parade_and_history, saved_order, saved_section,
   saved_sections,
 }
 import ./helpers/schools { School, approved_school, school_with_opening, small_school }
 import ./helpers/screens { shown }
+import ./lineup
 import ./main { play }
 
 with scenarios, test_tabs
@@ -202,5 +203,35 @@ test "the form gives the pace that a changed performance would lead to" {
     tab.visit("/sections/{opening}")
     tab.type("Performance (s)", "10")
     expect tab.is_visible("With no booths to perform at, the pace stays at 20.0 m/min.")
+  })
+}
+
+test "the form draws a section and gives its effect before it has a name" {
+  play(() => {
+    School { ana, baianas, .. } = approved_school()
+    tab = ana.open_tab("/sections/{baianas}")
+    tab.type("Name", "")
+    tab.type("Color", "green")
+    expect tab.count(css("figure.color-green .person")) == 315 and shown(tab, ".effect") == ""
+
+    tab.type("Kind", "Float")
+    tab.type("Float length (m)", "50")
+    expect tab.is_visible("A float of 50 m")
+    expect shown(tab, ".effect")
+      == "This makes the parade 50 m shorter, for a pace of 19.0 m/min. Saving it clears the director's approval."
+  })
+}
+
+test "in a full parade, the form gives a pace for a changed section, and none for a new one" {
+  play(() => {
+    director = signed_in("director")
+    ids = List.filled_by(100, _ => director.send(Server.lineup.add(float("Carro", 9))))
+    approve_as(director)
+    tab = director.open_tab("/new-section")
+    expect shown(tab, ".effect") == "Saving it clears the director's approval."
+    tab.visit("/sections/{ids[99]}")
+    tab.type("Float length (m)", "89")
+    expect shown(tab, ".effect")
+      == "This makes the parade 80 m longer, for a pace of 21.0 m/min. Saving it clears the director's approval."
   })
 }
