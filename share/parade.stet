@@ -92,18 +92,6 @@ pub spec fn Parade.has_no_repeats(self) -> Bool {
   }
 }
 
-// The parade as it would be if this section were saved. A new one has no id.
-pub fn Parade.with_section(self, id: Str, section: Section) -> Parade {
-  var changed = copy self
-  if @index_of(id) is some(index) {
-    changed.lineup[index].section = section
-  } else if @lineup.size < max_sections {
-    changed.lineup.push(Entry { id, section, leader: none, is_mine: true, may_change: true })
-  }
-
-  changed
-}
-
 // Returns the order with `id` just ahead of another section, or else last.
 pub fn moved(take order: List<Text>, id: Text, ahead_of: Text?) -> List<Text> {
   claim is_permutation(result, old order)

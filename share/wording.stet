@@ -1,7 +1,6 @@
 // How figures are written for people.
 import time { TimeOfDay }
 import ./course { BoothMeters, Course, min_walking_seconds }
-import ./parade { Parade }
 import ./procession { Halt, Pace, Procession, max_pace }
 import ./sections { Centimeters, Formation }
 
@@ -59,10 +58,10 @@ pub fn too_fast(procession: Procession) -> Text {
   "Too fast to approve: {reasons.join(", and ")}. The most is {max_pace / 100} m/min."
 }
 
-// Why a parade that has no time to walk can't be saved.
-pub fn no_time_to_walk(parade: Parade) -> Text {
-  standing = parade.course.standing_seconds(parade.performing_seconds())
-  "The halts would take {elapsed(standing)}, and the planned time is {elapsed(parade.course.planned_seconds())}. At least {min_walking_seconds} seconds have to be left for walking."
+// Why a parade that leaves no time to walk can't be saved.
+pub fn no_time_to_walk(course: Course, performing: Int) -> Text {
+  standing = course.standing_seconds(performing)
+  "The halts would take {elapsed(standing)}, and the planned time is {elapsed(course.planned_seconds())}. At least {min_walking_seconds} seconds have to be left for walking."
 }
 
 // What a watch shows this many seconds after the start.

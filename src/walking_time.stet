@@ -11,5 +11,7 @@ pub fn check_leaves_time_to_walk(db: State, insider: Insider) {
   claim succeeds == db.plan.course.leaves_time_to_walk_spec(db.performing_seconds_spec())
 
   parade = overview.parade_for(db, insider)
-  if not parade.leaves_time_to_walk() { fail calls.invalid(wording.no_time_to_walk(parade)) }
+  if not parade.leaves_time_to_walk() {
+    fail calls.invalid(wording.no_time_to_walk(parade.course, parade.performing_seconds()))
+  }
 }

@@ -89,7 +89,7 @@ view CourseScreen() at "/avenue" in Shell {
       if typed.leaves_time_to_walk() {
         <Totals parade={typed}/>
       } else {
-        <NoTimeToWalk parade={typed}/>
+        <NoTimeToWalk course={course} performing={typed.performing_seconds()}/>
       }
     </section>
   }

@@ -1,5 +1,5 @@
 // One section from above, heading to the right, with the sum that gives its length.
-import ../../share/sections { Rows, Section }
+import ../../share/sections { Color, Formation, Length, Rows }
 import ../../share/wording { meters }
 
 const middle_x = 300.0
@@ -10,24 +10,24 @@ const most_down = 190.0
 // A meter's size in the drawing, unless the section wouldn't then fit.
 const meter = 20.0
 
-pub view FormationDrawing(section: Section) {
-  <figure class="color-{section.color.name}">
-    <svg viewBox="0 0 600 240" role="img" aria-label={wording.makeup(section.formation)}>
-      if section.formation.rows() is some(rows) {
+pub view FormationDrawing(formation: Formation, color: Color) {
+  <figure class="color-{color.name}">
+    <svg viewBox="0 0 600 240" role="img" aria-label={wording.makeup(formation)}>
+      if formation.rows() is some(rows) {
         <People rows={rows}/>
       } else {
-        <Float section={section}/>
+        <Float length={formation.length()}/>
       }
       <path class="heading" d="M582 112 l8 8 l-8 8"/>
     </svg>
     <figcaption>
-      if section.formation.rows() is some(rows) {
+      if formation.rows() is some(rows) {
         <strong>
-          "{rows.count().with_noun("row", "rows")} × {meters(rows.spacing.units)} = {meters(section.length())}"
+          "{rows.count().with_noun("row", "rows")} × {meters(rows.spacing.units)} = {meters(formation.length())}"
         </strong>
         <span class="muted">{last_row_note(rows)}</span>
       } else {
-        <strong>"A float of {meters(section.length())}"</strong>
+        <strong>"A float of {meters(formation.length())}"</strong>
       }
     </figcaption>
   </figure>
@@ -49,8 +49,8 @@ view People(rows: Rows) {
   }
 }
 
-view Float(section: Section) {
-  width = min(most_across, F64(section.length()) / 100.0 * meter / 2.0)
+view Float(length: Length) {
+  width = min(most_across, F64(length) / 100.0 * meter / 2.0)
 
   <rect x={middle_x - width / 2.0} y="70" width={width} height="100" rx="12"/>
   <rect class="deck" x={middle_x - width * 0.4} y="84" width={width * 0.8} height="72" rx="8"/>

@@ -40,7 +40,7 @@ view NewSectionScreen() at "/new-section" in Shell {
       router.push("/sections/{id}")
     }
   >
-    <SectionFields draft={edit @draft} parade={@parade} id="">
+    <SectionFields draft={edit @draft} parade={@parade} id={none}>
       <button class="primary">"Add to the parade"</button>
       <button type="button" on.click={router.push("/")}>"Cancel"</button>
     </SectionFields>
@@ -68,7 +68,9 @@ view SectionScreen(id: Text) at "/sections/{id}" in Shell {
     if entry.may_change {
       <SectionEditor entry={entry} parade={@parade}/>
     } else {
-      <div class="half"><FormationDrawing section={entry.section}/></div>
+      <div class="half">
+        <FormationDrawing formation={entry.section.formation} color={entry.section.color}/>
+      </div>
     }
     if @me.role is :director { <HandOver entry={entry}/> }
   } else {

@@ -1,4 +1,5 @@
 // The figures for the whole school.
+import ../../share/course { Course }
 import ../../share/parade { Parade }
 import ../../share/procession { Procession }
 import ../../share/wording { clock, elapsed, meters, pace }
@@ -58,8 +59,8 @@ pub view Totals(parade: Parade) {
 }
 
 // A form shows this in place of its figures.
-pub view NoTimeToWalk(parade: Parade) {
-  <p class="alert danger no-time" role="status">{wording.no_time_to_walk(parade)}</p>
+pub view NoTimeToWalk(course: Course, performing: Int) {
+  <p class="alert danger no-time" role="status">{wording.no_time_to_walk(course, performing)}</p>
 }
 
 fn pace_warnings(procession: Procession) -> List<Text> {
