@@ -194,7 +194,7 @@ test "the halts and the times agree with a school that's walked a centimeter at 
   }
 }
 
-// This follows the ticket's words, and takes only the places from the procession.
+// This follows the rules for halts in NOTES.md, and takes only the places from the procession.
 fn check_by_walking(procession: Procession) {
   Procession { course, lengths, performances, .. } = procession
   distance = course.avenue_meters * 100 + lengths.sum()

@@ -2,7 +2,7 @@
 import ../../share/parade { Parade }
 import ../../share/procession { Halt }
 import ../../share/wording { from_and_to, which_booth }
-import ./section_parts { Swatch }
+import ./section_label { Swatch }
 
 pub view HaltList(parade: Parade, halts: List<Halt>, on.show: Halt) {
   <section class="halts">

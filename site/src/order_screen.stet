@@ -6,7 +6,7 @@ import ../../share/parade { Entry, Parade, Rejoin, moved }
 import ../../share/wording { clock, meters, pace }
 import ../../src/directing
 import ./approval_bar { ApprovalBar }
-import ./section_parts { SectionLabel }
+import ./section_label { SectionLabel }
 import ./shell { Shell }
 import ./totals { Totals }
 

@@ -7,7 +7,8 @@ import ../../src/overview
 import ../../src/sample
 import ./approval_bar { ApprovalBar }
 import ./player { Player }
-import ./section_parts { SectionTimes, Swatch }
+import ./section_label { Swatch }
+import ./section_times { SectionTimes }
 import ./shell { Shell }
 import ./timetable { Timetable }
 import ./totals { Totals }

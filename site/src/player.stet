@@ -7,7 +7,7 @@ import ../../share/sections { Centimeters }
 import ../../share/wording { clock, elapsed, exact_clock, which_booth }
 import ./avenue_drawing { AvenueDrawing, fraction_across }
 import ./halt_list { HaltList }
-import ./section_parts { Swatch }
+import ./section_label { Swatch }
 
 // Playing shows two minutes of the parade each second.
 const frame_time = 25ms

@@ -14,7 +14,7 @@ import ./approval_bar { ApprovalBar }
 import ./formation_drawing { FormationDrawing }
 import ./hand_over { HandOver }
 import ./section_fields { SectionFields }
-import ./section_parts { SectionTimes }
+import ./section_times { SectionTimes }
 import ./shell { Shell }
 
 view NewSectionScreen() at "/new-section" in Shell {

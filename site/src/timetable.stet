@@ -4,7 +4,7 @@ import extra/data_table { column }
 import ../../share/parade { Parade }
 import ../../share/sections { max_sections }
 import ../../share/wording { clock, elapsed, meters }
-import ./section_parts { SectionLabel }
+import ./section_label { SectionLabel }
 
 // The figures are kept as numbers, so that they sort by size, and across midnight.
 pub data Line {

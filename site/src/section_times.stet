@@ -1,30 +1,8 @@
-// The small ways in which a section is shown on several screens.
+// What a leader needs to know on the night: their times, and their cues for the drummers' stop.
 import ../../share/parade { Parade }
 import ../../share/procession { Procession }
-import ../../share/sections { Section }
 import ../../share/wording { clock, elapsed, exact_clock, from_and_to, meters, pace, which_booth }
 
-pub view Swatch(section: Section, index: Int) {
-  <span class="swatch color-{section.color.name}" class.float={section.formation is :float(_)}>
-    "{index + 1}"
-  </span>
-}
-
-// The children are the section's name.
-pub view SectionLabel(section: Section, index: Int, children: view()) {
-  <div class="section-label">
-    <Swatch section={section} index={index}/>
-    <div class="two-lines">
-      children()
-      <small>{wording.makeup(section.formation)}</small>
-      if section.performance > 0 {
-        <small class="performs">"Performs for {section.performance} s"</small>
-      }
-    </div>
-  </div>
-}
-
-// What a leader needs to know on the night.
 pub view SectionTimes(parade: Parade, index: Size) {
   live procession = parade.procession()
 
