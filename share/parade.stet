@@ -1,7 +1,7 @@
 // The parade as the server sends it to the page.
 import ./course { Course }
 import ./procession { Procession, Stop }
-import ./sections { Centimeters, Section, max_sections }
+import ./sections { Section, max_sections }
 
 pub data Leader { id: Text, name: Text }
 
@@ -22,7 +22,6 @@ pub data Parade {
   revision: Int,
 }
 
-pub fn Parade.length(self) -> Centimeters { @lineup.sum(entry => entry.section.length()) }
 pub fn Parade.index_of(self, id: Str) -> Size? { @lineup.find_where(entry => entry.id == id) }
 
 // How long the sections perform at each booth.

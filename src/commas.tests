@@ -49,7 +49,7 @@ test "a spacing of 1,5 is 1.5 m, however it's entered" {
     expect tab.is_visible("40 rows × 1.5 m = 60 m")
     tab.click("Save")
     expect saved_section(ana, baianas).length() == 6_000 and tab.value("Row spacing (m)") == "1.50"
-    expect ana.send(Server.overview.get()).length() == 26_000
+    expect ana.send(Server.overview.get()).procession().length() == 26_000
   })
 }
 
