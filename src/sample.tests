@@ -1,12 +1,25 @@
-import test_tabs { css }
+import test_tabs { css, open_tab }
 import server/scenarios
 import ../share/course { Course }
-import ./helpers/accounts { invited, signed_in }
+import ./helpers/accounts { invited, sign_in_by_form, signed_in }
 import ./helpers/requests { change_course }
+import ./helpers/screens { shown }
 import ./main { play }
 import ./overview
 
 with scenarios, test_tabs
+
+test "the example in README.md gives the figures that it says" {
+  play(() => {
+    tab = open_tab("/")
+    sign_in_by_form(tab, "director", "a-password")
+    tab.click("Load a sample parade")
+    expect shown(tab, ".totals dt + dd")
+      == "767.8 m | 18.4 m/min | 0 min | 80 min | 22:40–23:01 | 23:20"
+    tab.click("Approve the parade")
+    expect tab.has_text(css(".approval"), "Approved by Director")
+  })
+}
 
 test "only a director can load the sample, and only into an empty parade" {
   play(() => {
