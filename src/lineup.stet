@@ -61,6 +61,7 @@ export mutation change(
   db.sections.put(id, row_after)
   prove db.performing_seconds_spec()
     == old db.performing_seconds_spec() + after.performance - before.performance
+  prove old db.section(id) is some(was) and before == shown_section(was)
   walking_time.check_leaves_time_to_walk(db, insider)
   if not after.marches_like(before) {
     history.record_and_reopen(edit db, edit tx, :changed(before, after))
